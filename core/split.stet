@@ -1,0 +1,72 @@
+// Cuts a length into parts, and shares out what's left over.
+
+import ./geometry { Axis, Length, Offset, max_length }
+
+// What fills a part: a piece or a rule, by its position in the grammar.
+pub type Symbol = shape(Size) | rule(Size)
+
+// A part is never smaller than its size, and is only larger if it stretches.
+pub data Part { size: Length, stretches: Bool, symbol: Symbol }
+
+// The part at `repeated` is laid as many times as there's room for, and the others once.
+pub data Split { axis: Axis, parts: List<Part>, repeated: Size? = none }
+  where repeated is not some(index) or index < parts.size
+
+// Hands out a split's parts one at a time, so that a million repeats take no more memory than one.
+pub type Cutter {
+  // The parts that are still to come, and the length that they'll fill.
+  pub readonly parts: [Part],
+  pub readonly left: Offset,
+  // The part at `repeated` has this many copies to come besides its first.
+  repeated: Size,
+  copies: Offset,
+  // What's left over, and the total size of the stretching parts that will share it.
+  slack: Offset,
+  stretchy: Offset,
+}
+
+// Returns none if the parts need more than `length`, or less and none of them stretches.
+pub fn Split.cutter(self, length: Length) -> Cutter? {
+  var slack: Offset = length, stretchy: Offset = 0
+  for part in @parts {
+    if part.size > slack { return none }
+    slack -= part.size
+    if part.stretches { stretchy += part.size }
+  }
+
+  var copies: Offset = 0
+  if @repeated is some(index) {
+    tile = @parts[index]
+    copies = slack / tile.size
+    slack -= copies * tile.size
+    if tile.stretches { stretchy += copies * tile.size }
+  }
+
+  if slack > 0 and stretchy == 0 { return none }
+  Cutter { parts: @parts, left: length, repeated: @repeated else 0, copies, slack, stretchy }
+}
+
+// Returns the next part and its final size. Stretching parts share the slack in proportion to their
+// sizes. Each share is rounded down, and what that leaves goes on to the later ones.
+pub fn Cutter.cut(edit self) -> (Part, Length) {
+  require @left > 0
+
+  part = @parts[0]
+  if @repeated == 0 and @copies > 0 {
+    @copies -= 1
+  } else {
+    @parts = @parts[1..]
+    if @repeated > 0 { @repeated -= 1 }
+  }
+
+  var size = part.size
+  if part.stretches {
+    share = @slack * part.size / @stretchy
+    @slack -= share
+    @stretchy -= part.size
+    size += share
+  }
+
+  @left -= size
+  (part, size)
+}
