@@ -12,6 +12,11 @@ pub data Part { size: Length, stretches: Bool, symbol: Symbol }
 pub data Split { axis: Axis, parts: List<Part>, repeated: Size? = none }
   where repeated is not some(index) or index < parts.size
 
+// Returns the split that gives all of any spot to one symbol.
+pub fn whole(symbol: Symbol) -> Split {
+  Split { axis: :columns, parts: [Part { size: 1, stretches: true, symbol }] }
+}
+
 // Hands out a split's parts one at a time, so that a million repeats take no more memory than one.
 pub type Cutter {
   // The parts that are still to come, and the length that they'll fill.

@@ -1,0 +1,116 @@
+const sample = """
+  # A small house.
+  solid brick
+  window sash 0.8..1.3 x 1.2+
+  door door 1x2.1  # A keyword can be a name.
+
+  rule House
+    2.5 if street and not top: rows 3 Ground, repeat 2.8+ sash, 0.5 brick
+    0: brick
+    else: brick
+
+  rule Ground
+    door
+  """
+
+test "pieces are read with their kinds and sizes" {
+  expect parse(sample).shapes == [
+    Shape { label: "brick", kind: :solid, width: any_length, height: any_length },
+    Shape {
+      label: "sash",
+      kind: :window,
+      width: Span { least: 800, most: 1300 },
+      height: Span { least: 1200, most: max_length },
+    },
+    Shape {
+      label: "door",
+      kind: :door,
+      width: Span { least: 1000, most: 1000 },
+      height: Span { least: 2100, most: 2100 },
+    },
+  ]
+}
+
+test "rules are read with their weights, conditions and splits" {
+  [house, ground] = parse(sample).rules else panic("there are two rules")
+  expect (house.name, house.line) == ("House", 6)
+  expect house.options.map(option => option.weight) == [some(2500), none]
+  expect house.options[0].conditions
+    == [Condition { fact: :street, is_negated: false }, Condition { fact: :top, is_negated: true }]
+  expect house.options[0].split == Split {
+    axis: :rows,
+    parts: [
+      Part { size: 3000, stretches: false, symbol: :rule(1) },
+      Part { size: 2800, stretches: true, symbol: :shape(1) },
+      Part { size: 500, stretches: false, symbol: :shape(0) },
+    ],
+    repeated: 1,
+  }
+
+  expect ground.options == [Option { weight: 1000, conditions: [], split: split.whole(:shape(2)) }]
+}
+
+test "a file from Windows reads the same" {
+  expect parse("\u{feff}" + sample.replace("\n", "\r\n")) == parse(sample)
+}
+
+// Whether a condition holds for spots that are 1.999, 2 and 2.001 meters wide.
+fn around_two_meters(condition: Str) -> List<Bool> {
+  option = parse("solid a\nrule A\nif {condition}: a").rules[0].options[0]
+  [1999, 2000, 2001].map(width => {
+    wall = geometry.Wall { side: :back, width, height: 1, faces_street: false, contacts: [] }
+    option.applies(wall.whole(), wall)
+  })
+}
+
+test around_two_meters {
+  "width < 2"           => [true, false, false]
+  "width<=2"            => [true, true, false]
+  "width > 2"           => [false, false, true]
+  "width >= 2"          => [false, true, true]
+  "not width > 2"       => [true, true, false]
+  "height < 2 and back" => [true, true, true]
+  "back and street"     => [false, false, false]
+}
+
+// The start of the message about a mistake, up to any list of what would have been right.
+fn complaint(lines: Str) -> Text {
+  _ = parse("solid a\n{lines}") catch problem { return "{problem}".cut(',').0 }
+  "accepted"
+}
+
+test complaint {
+  "a"                                      => "line 2: expected `rule`"
+  "rule A\na\nsolid b\nb"                  => "line 5: expected `rule`"
+  "rule a"                                 => "line 2: `a` is declared twice"
+  "rule A B"                               => "line 2: expected the end of the line"
+  "rule A"                                 => "line 2: rule A has no line that can be chosen"
+  "rule A\n0: a"                           => "line 2: rule A has no line that can be chosen"
+  "window 1 x 2"                           => "line 2: expected a name after `window`"
+  "window w"                               => "line 2: a window needs a width and a height"
+  "door d 1 2"                             => "line 2: expected `x` and a height"
+  "door d 2..1 x 2"                        => "line 2: `2..1` has its larger end first"
+  "door d 1.. x 2"                         => "line 2: expected a length in meters"
+  "rule A\nb"                              => "line 3: no piece or rule is named `b`"
+  "rule A\n3:"                             => "line 3: expected the name of a piece or a rule"
+  "rule A\n3 a"                            => "line 3: expected `rows`"
+  "rule A\n-1: a"                          => "line 3: expected a weight"
+  "rule A\n9999999: a"                     => "line 3: expected a weight from 0 to 2147483"
+  "rule A\nif sunny: a"                    => "line 3: expected street"
+  "rule A\nif top or ground: a"            => "line 3: expected `and` or a colon"
+  "rule A\nif width = 2: a"                => "line 3: expected <"
+  "rule A\nrows"                           => "line 3: expected a length in meters"
+  "rule A\nrows 0 a"                       => "line 3: expected a length in meters"
+  "rule A\nrows 1 a 2 a"                   => "line 3: expected a comma or the end of the line"
+  "rule A\nrows repeat 1 a, repeat 1 a"    => "line 3: only one part of a line can repeat"
+  "solid rows\nrule A\nrows\nrows 1+ rows" => "accepted"
+}
+
+test "a mistake in a rule names the rule, and quotes what was found" {
+  expect parse("solid a\nrule Bay\n  rows 1 a; 2 a") fails Problem {
+    kind: :bad_rules,
+    message: "expected a comma or the end of the line, but found `;`",
+    rule: "Bay",
+    line: 3,
+  }
+}

@@ -1,0 +1,14 @@
+// Why rules were refused, or a building couldn't be made.
+
+pub type ProblemKind =
+  // The rules' text has a mistake.
+  | bad_rules
+
+// The message is for the artist. `rule` is empty and `line` is 0 where no rule or line is at fault.
+pub data Problem { kind: ProblemKind, message: Text, rule: Text = "", line: Size = 0 }
+
+Problem is Shown {
+  fn text(self) -> Text {
+    if @line == 0 { @message } else { "line {@line}: {@message}" }
+  }
+}
