@@ -1,0 +1,42 @@
+// Puts a rule's lines in the order in which they're tried at a spot.
+//
+// There's no stream of random numbers for one choice to take from another. Each spot has a key,
+// which comes from the seed and the path that led to it, and the key alone decides the order.
+
+import splitmix
+import ./geometry { Rect, Wall }
+import ./grammar { Option, Rule }
+
+// Returns one of a key's many children, which look unrelated to it and to each other.
+pub fn derive(key: u64, index: Size) -> u64 {
+  splitmix.mix(splitmix.mix(key) +% u64(index + 1) *% splitmix.increment)
+}
+
+pub data Candidate { option: read Option, time: F64 }
+
+// Adds the lines whose conditions hold, with the one to try first at the end.
+//
+// The lines run a race, in which each takes a random time that's exponential with its weight as the
+// rate. Whichever lines turn out to fit, each of those is then the first of them in proportion to
+// its weight. An `else` line never finishes, so those are tried last, from the top.
+pub fn line_up(edit untried: List<Candidate>, rule: Rule, spot: Rect, wall: Wall, key: u64) {
+  from rule
+
+  first = untried.size
+  for index, option in reverse rule.options {
+    if not option.applies(spot, wall) { continue }
+
+    time = match option.weight {
+      some(_) if rule.options.size == 1 => 0.0
+      some(weight) => -fraction(derive(key, index)).ln() / F64(weight)
+      none => F64.infinity()
+    }
+
+    untried.push(Candidate { option, time })
+  }
+
+  untried[first..].sort_by(candidate => -candidate.time)
+}
+
+// Turns random bits into a number above 0, and up to 1.
+fn fraction(bits: u64) -> F64 { F64((bits >> 11) + 1) / F64(1 << 53) }
