@@ -12,7 +12,7 @@ type Meters = Decimal(3)
 // Reads a number of meters, such as "1.25".
 pub fn read_length(text: Str) -> Length? { Length.of((try Meters.read(text)).units) }
 
-pub fn meters(length: Length) -> Text { Meters.units(length).text().without_trailing_zeros() }
+pub fn meters(length: Offset) -> Text { Meters.units(length).text().without_trailing_zeros() }
 
 // A rectangle on a wall, in millimeters from the wall's bottom left corner as seen from outside.
 pub data Rect { x: Offset, y: Offset, width: Length, height: Length }

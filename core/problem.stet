@@ -3,6 +3,10 @@
 pub type ProblemKind =
   // The rules' text has a mistake.
   | bad_rules
+  // Nothing that the rules offer can cover a wall.
+  | no_fit
+  // A wall took more than `max_steps`.
+  | too_much_work
 
 // The message is for the artist. `rule` is empty and `line` is 0 where no rule or line is at fault.
 pub data Problem { kind: ProblemKind, message: Text, rule: Text = "", line: Size = 0 }

@@ -1,0 +1,149 @@
+// Covers a wall with pieces, by expanding a rule until only pieces are left.
+//
+// A line fits a spot only if all that it leads to fits too, which is found out by trying it, and
+// taking its pieces back if it doesn't. Parts don't depend on each other, so one that has been
+// filled is never tried again. The rules in progress are kept in a list and not on the stack, which
+// belongs to the caller and may be small.
+
+import ./choice { Candidate }
+import ./geometry { Axis, Rect, Wall, meters }
+import ./grammar { Grammar, Kind }
+import ./problem { Problem }
+import ./split { Cutter }
+
+// A labeled piece of a wall. The label is borrowed from the rules.
+pub data Piece { label: Str, kind: Kind, rect: Rect }
+
+// A rule at a spot.
+data Call { rule: Size, spot: Rect }
+
+// A line that's being tried.
+data Attempt { axis: Axis, cutter: Cutter, parts_cut: Size = 0 }
+
+// A rule that's being expanded.
+data Frame {
+  call: Call,
+  key: u64,
+  // Where this rule's entries begin in the lists of pieces and of untried lines.
+  first_piece: Size,
+  first_untried: Size,
+  attempt: Attempt? = none,
+  // The innermost rule that had nothing to offer, in the last line that got as far as a rule.
+  dead_end: Call,
+}
+
+type Expansion {
+  grammar: read Grammar,
+  wall: Wall,
+  steps_left: Size,
+  frames: List<Frame> = [],
+  untried: List<Candidate> = [],
+  pieces: List<Piece> = [],
+}
+
+pub fn expand(grammar: Grammar, rule: Size, wall: Wall, key: u64, max_steps: Size) -> List<Piece>
+    fails Problem {
+  from grammar
+
+  var expansion = Expansion { grammar, wall, steps_left: max_steps }
+  expansion.enter(Call { rule, spot: wall.whole() }, key)
+  while not expansion.frames.is_empty() {
+    expansion.spend(1)
+    expansion.step()
+  }
+
+  expansion.pieces
+}
+
+fn Expansion.step(edit self) fails Problem {
+  edit frame = @frames.last() else panic("a rule is in progress")
+  edit attempt = frame.attempt else return @try_next_line()
+  if attempt.cutter.left == 0 { return @finish() }
+
+  start = frame.call.spot.extent(attempt.axis) - attempt.cutter.left
+  (part, size) = attempt.cutter.cut()
+  spot = frame.call.spot.strip(attempt.axis, start, size)
+  attempt.parts_cut += 1
+
+  match part.symbol {
+    :rule(rule) => @enter(Call { rule, spot }, choice.derive(frame.key, attempt.parts_cut))
+    :shape(index) => {
+      shape = @grammar.shape(index)
+      if shape.fits(spot, @wall) {
+        @pieces.push(Piece { label: shape.label, kind: shape.kind, rect: spot })
+      } else {
+        frame.attempt = none
+      }
+    }
+  }
+}
+
+fn Expansion.enter(edit self, call: Call, key: u64) fails Problem {
+  rule = @grammar.rule(call.rule)
+  @frames.push(Frame {
+    call,
+    key,
+    first_piece: @pieces.size,
+    first_untried: @untried.size,
+    dead_end: call,
+  })
+
+  for option in rule.options { @spend(1 + option.conditions.size) }
+  choice.line_up(edit @untried, rule, call.spot, @wall, choice.derive(key, 0))
+}
+
+// Takes back the pieces of the line that was tried last, if there was one, and begins another.
+fn Expansion.try_next_line(edit self) fails Problem {
+  edit frame = @frames.last() else panic("a rule is in progress")
+  @pieces.truncate(frame.first_piece)
+  if @untried.size <= frame.first_untried { return @give_up() }
+
+  split = (@untried.pop() else panic("it isn't empty")).option.split
+  if split.cutter(frame.call.spot.extent(split.axis)) is some(cutter) {
+    frame.attempt = Attempt { axis: split.axis, cutter }
+  }
+
+  @spend(split.parts.size)
+}
+
+// The innermost rule has filled its spot.
+fn Expansion.finish(edit self) {
+  frame = @frames.pop() else panic("a rule is in progress")
+  @untried.truncate(frame.first_untried)
+}
+
+// None of the innermost rule's lines fits, so neither does the line that led to it.
+fn Expansion.give_up(edit self) fails Problem {
+  frame = @frames.pop() else panic("a rule is in progress")
+  edit parent = @frames.last() else fail @no_fit(frame)
+  parent.attempt = none
+  parent.dead_end = frame.dead_end
+}
+
+fn Expansion.spend(edit self, steps: Int) fails Problem {
+  if steps > @steps_left { fail @too_much_work() }
+  @steps_left -= steps
+}
+
+fn Expansion.no_fit(self, outermost: Frame) -> Problem {
+  rule = @grammar.rule(outermost.dead_end.rule)
+  message = "no line of rule {rule.name} fits {@describe(outermost.dead_end.spot)}"
+  Problem { kind: :no_fit, message, rule: rule.name, line: rule.line }
+}
+
+// Blames the rule that's in progress the most times, since that's the one that recurses. If none
+// does, that's the innermost.
+fn Expansion.too_much_work(self) -> Problem {
+  var counts = Map<Size, Int>()
+  for frame in reverse @frames { counts.increment(frame.call.rule) }
+  busiest = counts.entry_list().max_by(entry => entry.value) else panic("a rule is in progress")
+
+  rule = @grammar.rule(busiest.key)
+  message = "rule {rule.name} was still going on the {@wall.side.name} wall after max_steps steps"
+  Problem { kind: :too_much_work, message, rule: rule.name, line: rule.line }
+}
+
+fn Expansion.describe(self, spot: Rect) -> Text {
+  size = "{meters(spot.width)} x {meters(spot.height)} m"
+  "the {size} spot at ({meters(spot.x)}, {meters(spot.y)}) on the {@wall.side.name} wall"
+}

@@ -1,0 +1,113 @@
+import ./geometry { Contact, Length }
+import ./notation
+
+const shapes = """
+  solid brick
+  window wide 2..3 x 1+
+  window slim 0.5..1 x 1+
+  door door 1 x 2
+
+  """
+
+fn wall_of(width: Length, height: Length = 2000, contacts: [Contact] = []) -> Wall {
+  Wall { side: :front, width, height, faces_street: true, contacts }
+}
+
+// Expands the first rule, and lists each piece with the position of its corner in meters.
+fn layout(rules: Str, wall: Wall, key: u8 = 0, max_steps: Size = 100_000) -> Text {
+  grammar = notation.parse(shapes + rules)
+  expand(grammar, 0, wall, key, max_steps)
+    .map(piece => "{piece.label}@{meters(piece.rect.x)},{meters(piece.rect.y)}")
+    .join(" ")
+}
+
+// Every layout that some key gives.
+fn layouts(rules: Str, wall: Wall) -> List<Text> {
+  Set.of(List.filled_by(40, key => layout(rules, wall, u8(key)))).keys().sorted()
+}
+
+test "a wall is split into floors, and floors into bays" {
+  rules = """
+    rule Wall
+      rows repeat 2+ Floor, 0.5 brick
+    rule Floor
+      if ground: columns 1 door, 1+ brick
+      else: columns repeat 2+ wide
+    """
+  expect layout(rules, wall_of(5000, 4500)) == "door@0,0 brick@1,0 wide@0,2 wide@2.5,2 brick@0,4"
+}
+
+test "a narrow wall gets a window that fits, or none" {
+  rules = "rule Bay\n100: wide\nslim\nelse: brick"
+  expect layouts(rules, wall_of(2000)) == ["wide@0,0"]
+  expect layouts(rules, wall_of(1999)) == ["brick@0,0"]
+  expect layouts(rules, wall_of(1000)) == ["slim@0,0"]
+  expect layouts(rules, wall_of(499)) == ["brick@0,0"]
+}
+
+test "a line is dropped, with its pieces, when something far below it doesn't fit" {
+  rules = """
+    rule Wall
+      100: columns 1 slim, 1+ Rest
+      brick
+    rule Rest
+      columns 1 slim, 0.1+ Last
+    rule Last
+      wide
+    """
+  expect layouts(rules, wall_of(3000)) == ["brick@0,0"]
+  expect layout(rules, wall_of(4000)) == "slim@0,0 slim@1,0 wide@2,0"
+}
+
+test "a door goes to the end of the wall that the neighbor leaves free" {
+  rules = "rule Wall\ncolumns 1 door, 1+ brick\ncolumns 1+ brick, 1 door"
+  (left, right) = ("door@0,0 brick@1,0", "brick@0,0 door@3,0")
+  expect layouts(rules, wall_of(4000)) == [right, left]
+
+  shed = Contact { x: -2000, y: 0, width: 2001, height: 1 }
+  expect layouts(rules, wall_of(4000, contacts: [shed])) == [right]
+}
+
+test "each bay makes its own choice" {
+  expect layouts("rule Wall\ncolumns repeat 1 Bay\nrule Bay\nslim\nbrick", wall_of(2000)).size == 4
+}
+
+test "if nothing fits, the error names the rule where the trail ended" {
+  expect layout("rule Wall\ncolumns 1 brick, 1+ Bay\nrule Bay\nwide", wall_of(2500)) fails Problem {
+    kind: :no_fit,
+    message: "no line of rule Bay fits the 1.5 x 2 m spot at (1, 0) on the front wall",
+    rule: "Bay",
+    line: 7,
+  }
+}
+
+test "a rule may recurse far deeper than a stack would allow" {
+  grammar = notation.parse("solid a\nrule Courses\nrows 0.001 a, 0.001+ Courses\nelse: a")
+  wall = wall_of(1000, 100_000)
+  expect expand(grammar, 0, wall, 0, 10_000_000).size == 100_000
+}
+
+test "a rule that would split a wall into dust is stopped, and named" {
+  rules = """
+    rule Wall
+      Dust
+    rule Dust
+      columns 0.001+ Dust, 0.001+ Dust
+      rows 0.001+ Dust, 0.001+ Dust
+      else: Speck
+    rule Speck
+      brick
+    """
+  expect layout(rules, wall_of(30_000, 30_000), max_steps: each(1000..1010)) fails Problem {
+    kind: :too_much_work,
+    rule: "Dust",
+    ..,
+  }
+}
+
+test "so is one that repeats a billion times" {
+  expect layout(
+    "rule Wall\nRow\nrule Row\ncolumns repeat 0.001 brick",
+    wall_of(1_000_000_000),
+  ) fails Problem { kind: :too_much_work, rule: "Row", .. }
+}
