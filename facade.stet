@@ -1,2 +1,80 @@
 // Splits the walls of plain building blocks into floors, bays, doors and windows, by an artist's
 // weighted rules and a seed.
+
+import ./core/choice
+import ./core/expand { Piece }
+import ./core/geometry { Contact, Length, Side, Wall }
+import ./core/grammar { Grammar }
+import ./core/notation
+import ./core/problem { Problem }
+
+// An artist's rules. They never change, so any number of threads may generate from them at once.
+pub type Rules { grammar: Grammar }
+
+// Reads rules. Bytes that aren't UTF-8 are harmless in a comment, and a mistake anywhere else.
+export fn Rules.parse(text: [u8]) -> Rules fails Problem {
+  Rules { grammar: notation.parse(text.utf8_lossy()) }
+}
+
+// A plain box, in millimeters. The front and the back are `width` wide, and the others `depth`.
+pub data Block { width: i32, depth: i32, height: i32 }
+
+// A wall and the pieces that cover it. Their labels last as long as the Rules do.
+pub data Facade { wall: Wall, pieces: List<Piece> }
+
+// Enough for a wall with tens of thousands of windows.
+export const default_max_steps: u32 = 2_000_000
+
+// Covers a block's four walls, starting each from the rule that `style` names. Returns the front,
+// the right, the back and the left, in that order. Each callback is asked about a wall once at
+// most. `max_steps` limits the time and the memory that one wall can take.
+export fn Rules.generate(
+  self,
+  style: [u8],
+  block: Block,
+  seed: u64,
+  max_steps: u32,
+  faces_street: fn(Side) -> Bool,
+  contacts: fn(Side) -> List<Contact>,
+) -> List<Facade> fails Problem {
+  from self
+
+  rule = @find_style(style.utf8_lossy())
+  (width, depth, height) = (dimension(block.width), dimension(block.depth), dimension(block.height))
+
+  var facades = List<Facade>()
+  for side in Side.all {
+    wall = Wall {
+      side,
+      width: if side is :front | :back { width } else { depth },
+      height,
+      faces_street: faces_street(side),
+      contacts: contacts(side),
+    }
+
+    check_contacts(wall)
+    pieces = expand.expand(@grammar, rule, wall, choice.derive(seed, Int(side)), max_steps)
+    facades.push(Facade { wall, pieces })
+  }
+
+  facades
+}
+
+fn Rules.find_style(self, name: Str) -> Size fails Problem {
+  if @grammar.names.get(name) is some(:rule(rule)) { return rule }
+  fail Problem { kind: :unknown_style, message: "no rule is named `{name}`", rule: name }
+}
+
+fn dimension(millimeters: i32) -> Length fails Problem {
+  message = "a block can't be {millimeters} mm across"
+  Length.of(millimeters) else fail Problem { kind: :bad_geometry, message }
+}
+
+// A contact with a negative size would cover nothing, and so let a door through. It's what a caller
+// gets by measuring from the wrong end of the wall.
+fn check_contacts(wall: Wall) fails Problem {
+  if wall.contacts.any(contact => contact.width < 0 or contact.height < 0) {
+    message = "a contact on the {wall.side.name} wall has a negative size"
+    fail Problem { kind: :bad_geometry, message }
+  }
+}

@@ -3,6 +3,10 @@
 pub type ProblemKind =
   // The rules' text has a mistake.
   | bad_rules
+  // No rule has the name that was given as a style.
+  | unknown_style
+  // A block or a contact has an impossible size.
+  | bad_geometry
   // Nothing that the rules offer can cover a wall.
   | no_fit
   // A wall took more than `max_steps`.

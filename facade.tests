@@ -1,0 +1,100 @@
+import ./core/geometry { Rect }
+
+const shed = """
+  solid brick
+  window pane 1 x 2
+  door door 1 x 2
+
+  rule Shed
+    if street: columns 1 door, 1+ brick
+    else: columns repeat 1 Bay
+
+  rule Bay
+    pane
+    brick
+  """
+
+const block = Block { width: 6000, depth: 4000, height: 2000 }
+
+fn alone(rules: Rules, style: Str, size: Block = block, seed: u64 = 1) -> List<Facade> {
+  rules.generate(style, size, seed, default_max_steps, side => side is :front, _ => [])
+}
+
+fn labels(facade: Facade) -> Text { facade.pieces.map(piece => piece.label).join(" ") }
+
+test "each wall has its own size and surroundings" {
+  rules = Rules.parse(shed)
+  whole = Contact { x: 0, y: 0, width: 4000, height: 2000 }
+  facades = rules.generate(
+    "Shed",
+    block,
+    1,
+    1000,
+    side => side is :front | :left,
+    side => {
+      if side is :right { [whole] } else { [] }
+    },
+  )
+
+  expect facades.map(facade => (facade.wall.side, facade.wall.width))
+    == [(:front, 6000), (:right, 4000), (:back, 6000), (:left, 4000)]
+  expect labels(facades[0]) == "door brick" and labels(facades[3]) == "door brick"
+  expect labels(facades[1]) == "brick brick brick brick"
+  expect facades[3].pieces[1] == Piece {
+    label: "brick",
+    kind: :solid,
+    rect: Rect { x: 1000, y: 0, width: 3000, height: 2000 },
+  }
+}
+
+test "a building doesn't depend on those that came before it" (seed: u64, others: List<u64>) {
+  (fresh, used) = (Rules.parse(shed), Rules.parse(shed))
+  for other in others { _ = alone(used, "Shed", seed: other) }
+  expect alone(used, "Shed", seed: seed) == alone(fresh, "Shed", seed: seed)
+}
+
+// If this fails, every city that was saved as its seeds has changed.
+test "a seed gives the building that it always has" {
+  expect alone(Rules.parse(shed), "Shed", seed: 2027).map(labels) == [
+    "door brick",
+    "pane pane brick pane",
+    "brick brick pane brick brick brick",
+    "pane pane brick brick",
+  ]
+}
+
+test "neighboring seeds, and a block's walls, make different choices" {
+  rules = Rules.parse(shed)
+  long = Block { ..block, width: 40_000, depth: 40_000 }
+  var seen = Set<Text>()
+  for seed in 0..20 {
+    for facade in alone(rules, "Shed", long, u64(seed))[1..] { seen.add(labels(facade)) }
+  }
+
+  expect seen.size == 60
+}
+
+test "a style has to be a rule" {
+  expect alone(Rules.parse(shed), each("", "shed", "brick")) fails Problem {
+    kind: :unknown_style,
+    ..,
+  }
+}
+
+test "impossible geometry is refused" {
+  rules = Rules.parse(shed)
+  flat =
+    each(Block { ..block, width: 0 }, Block { ..block, depth: -1 }, Block { ..block, height: 0 })
+  expect alone(rules, "Shed", flat) fails Problem { kind: :bad_geometry, .. }
+
+  mirrored = Contact { x: 4000, y: 0, width: -4000, height: 2000 }
+  expect rules.generate("Shed", block, 1, 1000, _ => true, _ => [mirrored]) fails Problem {
+    kind: :bad_geometry,
+    ..,
+  }
+}
+
+test "a comment may be in any encoding" {
+  expect Rules.parse(concat(["# fa", [u8(0xe7)], "ade\n", shed])) succeeds
+  expect Rules.parse(concat(["solid fa", [u8(0xe7)], "ade"])) fails Problem { kind: :bad_rules, .. }
+}
