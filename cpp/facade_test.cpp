@@ -1,0 +1,139 @@
+// Tests the built library through its C++ interface.
+#include <facade.hpp>
+
+#include <cstdio>
+#include <cstdlib>
+#include <optional>
+#include <thread>
+
+using namespace facade;
+
+#define EXPECT(condition)                                               \
+  do {                                                                  \
+    if (!(condition)) {                                                 \
+      std::printf("%s:%d: failed: %s\n", __FILE__, __LINE__, #condition); \
+      std::exit(1);                                                     \
+    }                                                                   \
+  } while (false)
+
+namespace {
+
+const char shed[] = R"(
+  solid brick
+  window pane 1 x 2
+  door door 1 x 2
+
+  rule Shed
+    if street: columns 1 door, 1+ brick
+    else: columns repeat 1 Bay
+
+  rule Bay
+    pane
+    brick
+)";
+
+const Block block{6000, 4000, 2000};
+const Surroundings alone{[](Side side) { return side == Side::front; },
+                         [](Side) { return std::vector<Rect>(); }};
+
+template <class Exception = Error, class Call>
+Exception thrown_by(Call call) {
+  std::optional<Exception> thrown;
+  try {
+    call();
+  } catch (const Exception &exception) {
+    thrown = exception;
+  }
+  EXPECT(thrown);
+  return *thrown;
+}
+
+// facade.tests expects the same building of a build that isn't optimized.
+void a_seed_gives_the_building_that_it_always_has() {
+  const std::vector<Piece> pieces = Rules(shed).generate("Shed", block, 2027, alone);
+  std::string initials;
+  for (const Piece &piece : pieces) initials += piece.label[0];
+  EXPECT(initials == "db" "ppbp" "bbpbbb" "ppbb");
+  EXPECT((pieces[0] == Piece{"door", Kind::door, Side::front, {0, 0, 1000, 2000}}));
+  EXPECT((pieces[5] == Piece{"pane", Kind::window, Side::right, {3000, 0, 1000, 2000}}));
+}
+
+void each_wall_is_asked_about_once_and_its_answers_are_used() {
+  std::vector<Side> asked;
+  const Surroundings terrace{
+      [](Side side) { return side != Side::right; },
+      [&](Side side) {
+        asked.push_back(side);
+        return side == Side::front ? std::vector<Rect>() : std::vector<Rect>{{-500, 0, 9000, 1}};
+      }};
+
+  int openings = 0;
+  for (const Piece &piece : Rules(shed).generate("Shed", block, 1, terrace)) {
+    openings += piece.kind != Kind::solid;
+    EXPECT(piece.kind == Kind::solid || piece.side == Side::front);
+  }
+  EXPECT(openings == 1);
+  EXPECT((asked == std::vector<Side>{Side::front, Side::right, Side::back, Side::left}));
+}
+
+void order_and_threads_make_no_difference() {
+  const Rules rules(shed);
+  const int count = 500;
+  std::vector<std::vector<Piece>> city;
+  for (int seed = 0; seed < count; seed++) city.push_back(rules.generate("Shed", block, seed, alone));
+
+  std::vector<std::thread> threads;
+  for (int stride : {1, 7, 101, count - 1}) {
+    threads.emplace_back([&, stride] {
+      for (int i = 0; i < count; i++) {
+        const int seed = i * stride % count;
+        EXPECT(rules.generate("Shed", block, seed, alone) == city[seed]);
+      }
+    });
+  }
+  for (std::thread &thread : threads) thread.join();
+}
+
+void mistakes_are_thrown_with_their_rule_and_line() {
+  const Error typo = thrown_by([] { Rules("solid brick\nrule Wall\n  brik"); });
+  EXPECT(typo.kind == ErrorKind::bad_rules && typo.rule == "Wall" && typo.line == 3);
+  EXPECT(std::string(typo.what()) == "line 3: no piece or rule is named `brik`");
+
+  const Rules rules(shed);
+  const auto kind_of = [&](std::string_view style, Block size, uint32_t max_steps) {
+    return thrown_by([&] { rules.generate(style, size, 1, alone, max_steps); }).kind;
+  };
+  EXPECT(kind_of({}, block, 1000) == ErrorKind::unknown_style);
+  EXPECT(kind_of("Shed", {6000, INT32_MIN, 2000}, 1000) == ErrorKind::bad_geometry);
+  EXPECT(kind_of("Shed", {999, 4000, 2000}, 1000) == ErrorKind::no_fit);
+  EXPECT(kind_of("Shed", block, 0) == ErrorKind::too_much_work);
+  EXPECT(!rules.generate("Shed", block, 1, alone).empty());
+}
+
+void a_callback_may_throw_or_call_the_library() {
+  Rules rules(shed);
+  const std::vector<Piece> expected = rules.generate("Shed", block, 1, alone);
+
+  Surroundings unloaded = alone;
+  unloaded.contacts = [](Side) -> std::vector<Rect> { throw std::out_of_range("no such lot"); };
+  thrown_by<std::out_of_range>([&] { rules.generate("Shed", block, 1, unloaded); });
+  thrown_by<std::bad_function_call>([&] { rules.generate("Shed", block, 1, {}); });
+
+  Surroundings nosy = alone;
+  nosy.faces_street = [&](Side side) {
+    rules = Rules(shed);
+    EXPECT(rules.generate("Shed", block, 1, alone) == expected);
+    return side == Side::front;
+  };
+  EXPECT(rules.generate("Shed", block, 1, nosy) == expected);
+}
+
+}  // namespace
+
+int main() {
+  a_seed_gives_the_building_that_it_always_has();
+  each_wall_is_asked_about_once_and_its_answers_are_used();
+  order_and_threads_make_no_difference();
+  mistakes_are_thrown_with_their_rule_and_line();
+  a_callback_may_throw_or_call_the_library();
+}
