@@ -2,6 +2,7 @@
 // weighted rules and a seed.
 
 import ./core/choice
+import ./core/endless
 import ./core/expand { Piece }
 import ./core/geometry { Contact, Length, Side, Wall }
 import ./core/grammar { Grammar }
@@ -13,7 +14,9 @@ pub type Rules { grammar: Grammar }
 
 // Reads rules. Bytes that aren't UTF-8 are harmless in a comment, and a mistake anywhere else.
 export fn Rules.parse(text: [u8]) -> Rules fails Problem {
-  Rules { grammar: notation.parse(text.utf8_lossy()) }
+  grammar = notation.parse(text.utf8_lossy())
+  endless.check(grammar)
+  Rules { grammar }
 }
 
 // A plain box, in millimeters. The front and the back are `width` wide, and the others `depth`.

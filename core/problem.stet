@@ -3,6 +3,8 @@
 pub type ProblemKind =
   // The rules' text has a mistake.
   | bad_rules
+  // A rule recurses forever.
+  | endless_rule
   // No rule has the name that was given as a style.
   | unknown_style
   // A block or a contact has an impossible size.

@@ -65,6 +65,7 @@ struct Surroundings {
 
 enum class ErrorKind {
   bad_rules = facade_ProblemKind_bad_rules,
+  endless_rule = facade_ProblemKind_endless_rule,
   unknown_style = facade_ProblemKind_unknown_style,
   bad_geometry = facade_ProblemKind_bad_geometry,
   no_fit = facade_ProblemKind_no_fit,
@@ -144,7 +145,7 @@ struct Answers {
 // An artist's rules. They never change, so copies are cheap and threads may share them.
 class Rules {
  public:
-  // Throws Error if the text has a mistake.
+  // Throws Error if the text has a mistake, or a rule that could never end.
   explicit Rules(std::string_view text) {
     auto parsed = std::make_shared<Parsed>();
     detail::throw_if_stopped(

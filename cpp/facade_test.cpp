@@ -110,6 +110,11 @@ void mistakes_are_thrown_with_their_rule_and_line() {
   EXPECT(!rules.generate("Shed", block, 1, alone).empty());
 }
 
+void an_endless_rule_is_named() {
+  const Error no_way_out = thrown_by([] { Rules("solid a\nrule Floors\n  rows 3 a, 1+ Floors"); });
+  EXPECT(no_way_out.kind == ErrorKind::endless_rule && no_way_out.rule == "Floors");
+}
+
 void a_callback_may_throw_or_call_the_library() {
   Rules rules(shed);
   const std::vector<Piece> expected = rules.generate("Shed", block, 1, alone);
@@ -135,5 +140,6 @@ int main() {
   each_wall_is_asked_about_once_and_its_answers_are_used();
   order_and_threads_make_no_difference();
   mistakes_are_thrown_with_their_rule_and_line();
+  an_endless_rule_is_named();
   a_callback_may_throw_or_call_the_library();
 }
