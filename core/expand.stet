@@ -30,7 +30,11 @@ data Frame {
   attempt: Attempt? = none,
   // The innermost rule that had nothing to offer, in the last line that got as far as a rule.
   dead_end: Call,
+  // The position of the outermost frame that one of this rule's lines has come back around to.
+  loops_to: Size? = none,
 }
+
+fn Frame.note_loop(edit self, depth: Size) { @loops_to = min(depth, @loops_to else depth) }
 
 type Expansion {
   grammar: read Grammar,
@@ -66,7 +70,7 @@ fn Expansion.step(edit self) fails Problem {
   attempt.parts_cut += 1
 
   match part.symbol {
-    :rule(rule) => @enter(Call { rule, spot }, choice.derive(frame.key, attempt.parts_cut))
+    :rule(rule) => @descend(Call { rule, spot }, choice.derive(frame.key, attempt.parts_cut))
     :shape(index) => {
       shape = @grammar.shape(index)
       if shape.fits(spot, @wall) {
@@ -76,6 +80,25 @@ fn Expansion.step(edit self) fails Problem {
       }
     }
   }
+}
+
+// A line that comes back to a rule at the same spot has got nowhere, so it's dropped.
+fn Expansion.descend(edit self, call: Call, key: u64) fails Problem {
+  depth = @find_in_progress(call) else return @enter(call, key)
+  edit frame = @frames.last() else panic("a rule is in progress")
+  frame.attempt = none
+  frame.note_loop(depth)
+}
+
+fn Expansion.find_in_progress(edit self, call: Call) -> Size? fails Problem {
+  // Spots never grow, so the frames at this one are the innermost.
+  for depth in reverse 0..@frames.size {
+    if @frames[depth].call.spot != call.spot { break }
+    if @frames[depth].call.rule == call.rule { return depth }
+    @spend(1)
+  }
+
+  none
 }
 
 fn Expansion.enter(edit self, call: Call, key: u64) fails Problem {
@@ -115,9 +138,15 @@ fn Expansion.finish(edit self) {
 // None of the innermost rule's lines fits, so neither does the line that led to it.
 fn Expansion.give_up(edit self) fails Problem {
   frame = @frames.pop() else panic("a rule is in progress")
+
+  // If it led back to itself, and to no rule further out that might still find a way out, then
+  // going around forever is all that's left for it.
+  if frame.loops_to == @frames.size { fail @endless(frame.call) }
+
   edit parent = @frames.last() else fail @no_fit(frame)
   parent.attempt = none
   parent.dead_end = frame.dead_end
+  if frame.loops_to is some(depth) { parent.note_loop(depth) }
 }
 
 fn Expansion.spend(edit self, steps: Int) fails Problem {
@@ -129,6 +158,12 @@ fn Expansion.no_fit(self, outermost: Frame) -> Problem {
   rule = @grammar.rule(outermost.dead_end.rule)
   message = "no line of rule {rule.name} fits {@describe(outermost.dead_end.spot)}"
   Problem { kind: :no_fit, message, rule: rule.name, line: rule.line }
+}
+
+fn Expansion.endless(self, call: Call) -> Problem {
+  rule = @grammar.rule(call.rule)
+  message = "rule {rule.name} recurses forever at {@describe(call.spot)}"
+  Problem { kind: :endless_rule, message, rule: rule.name, line: rule.line }
 }
 
 // Blames the rule that's in progress the most times, since that's the one that recurses. If none

@@ -87,6 +87,38 @@ test "a rule may recurse far deeper than a stack would allow" {
   expect expand(grammar, 0, wall, 0, 10_000_000).size == 100_000
 }
 
+test "a rule that comes back to its spot with no way out is named, and no fallback hides it" {
+  rules = """
+    rule Wall
+      Bays
+      else: brick
+    rule Bays
+      if width > 3: columns repeat 2+ Bays
+      else: wide
+    """
+  expect layout(rules, wall_of(5000)) == "wide@0,0 wide@2.5,0"
+  expect layout(rules, wall_of(3500)) fails Problem {
+    kind: :endless_rule,
+    message: "rule Bays recurses forever at the 3.5 x 2 m spot at (0, 0) on the front wall",
+    rule: "Bays",
+    line: 8,
+  }
+}
+
+test "a loop through several rules is named by the first of them" {
+  rules = "rule Wall\nA\nrule A\nB\nrule B\nB\nrows 1+ A\nif not street: brick"
+  expect layout(rules, wall_of(1000), u8(each(0..8))) fails Problem {
+    kind: :endless_rule,
+    rule: "A",
+    ..,
+  }
+}
+
+test "a loop that has a way out always takes it" {
+  expect layouts("rule A\n1000: A\nbrick", wall_of(1000)) == ["brick@0,0"]
+  expect layouts("rule A\nB\nelse: slim\nrule B\nA\nB\nwide", wall_of(1000)) == ["slim@0,0"]
+}
+
 test "a rule that would split a wall into dust is stopped, and named" {
   rules = """
     rule Wall

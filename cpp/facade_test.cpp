@@ -113,6 +113,10 @@ void mistakes_are_thrown_with_their_rule_and_line() {
 void an_endless_rule_is_named() {
   const Error no_way_out = thrown_by([] { Rules("solid a\nrule Floors\n  rows 3 a, 1+ Floors"); });
   EXPECT(no_way_out.kind == ErrorKind::endless_rule && no_way_out.rule == "Floors");
+
+  const Rules rules("solid a\nrule Bays\n  columns repeat 4+ Bays\n  if width < 3: a");
+  const Error stuck = thrown_by([&] { rules.generate("Bays", block, 1, alone); });
+  EXPECT(stuck.kind == ErrorKind::endless_rule && stuck.rule == "Bays" && stuck.line == 2);
 }
 
 void a_callback_may_throw_or_call_the_library() {
