@@ -43,6 +43,9 @@ type Expansion {
   frames: List<Frame> = [],
   untried: List<Candidate> = [],
   pieces: List<Piece> = [],
+  // Calls that are known not to fit, whatever their key, with their dead ends. Without this, a
+  // recursive rule could try every mix of floors before it found that no roof fits on any of them.
+  misfits: Map<Call, Call> = Map(),
 }
 
 pub fn expand(grammar: Grammar, rule: Size, wall: Wall, key: u64, max_steps: Size) -> List<Piece>
@@ -82,12 +85,19 @@ fn Expansion.step(edit self) fails Problem {
   }
 }
 
-// A line that comes back to a rule at the same spot has got nowhere, so it's dropped.
 fn Expansion.descend(edit self, call: Call, key: u64) fails Problem {
-  depth = @find_in_progress(call) else return @enter(call, key)
-  edit frame = @frames.last() else panic("a rule is in progress")
-  frame.attempt = none
-  frame.note_loop(depth)
+  if @find_in_progress(call) is some(depth) {
+    // The line has come back to a rule at the same spot, and so has got nowhere.
+    edit frame = @frames.last() else panic("a rule is in progress")
+    frame.attempt = none
+    frame.note_loop(depth)
+  } else if @misfits.get(call) is some(dead_end) {
+    edit frame = @frames.last() else panic("a rule is in progress")
+    frame.attempt = none
+    frame.dead_end = dead_end
+  } else {
+    @enter(call, key)
+  }
 }
 
 fn Expansion.find_in_progress(edit self, call: Call) -> Size? fails Problem {
@@ -146,7 +156,11 @@ fn Expansion.give_up(edit self) fails Problem {
   edit parent = @frames.last() else fail @no_fit(frame)
   parent.attempt = none
   parent.dead_end = frame.dead_end
-  if frame.loops_to is some(depth) { parent.note_loop(depth) }
+  match frame.loops_to {
+    // It might fit if it were reached another way, without that frame in progress.
+    some(depth) => parent.note_loop(depth)
+    none => @misfits[frame.call] = frame.dead_end
+  }
 }
 
 fn Expansion.spend(edit self, steps: Int) fails Problem {

@@ -87,6 +87,34 @@ test "a rule may recurse far deeper than a stack would allow" {
   expect expand(grammar, 0, wall, 0, 10_000_000).size == 100_000
 }
 
+test "a tower whose roof never fits falls back, without trying every mix of floors" {
+  rules = """
+    rule Wall
+      Floors
+      else: brick
+    rule Floors
+      rows 3 brick, 1+ Floors
+      rows 3.5 brick, 1+ Floors
+      rows 4 brick, 1+ Floors
+      if height < 5: wide
+    """
+  expect layout(rules, wall_of(9000, 300_000)) == "brick@0,0"
+}
+
+test "a rule that only failed because of a loop can still fit that spot later" {
+  rules = """
+    rule Wall
+      columns 1 A, 1 wide
+      else: columns 1 B, 1 brick
+    rule A
+      B
+      else: slim
+    rule B
+      A
+    """
+  expect layout(rules, wall_of(2000)) == "slim@0,0 brick@1,0"
+}
+
 test "a rule that comes back to its spot with no way out is named, and no fallback hides it" {
   rules = """
     rule Wall
