@@ -1,7 +1,6 @@
 // Splits the walls of plain building blocks into floors, bays, doors and windows, by an artist's
 // weighted rules and a seed.
 
-import ./core/choice
 import ./core/endless
 import ./core/expand { Piece }
 import ./core/geometry { Contact, Length, Side, Wall }
@@ -56,7 +55,7 @@ export fn Rules.generate(
     }
 
     check_contacts(wall)
-    pieces = expand.expand(@grammar, rule, wall, choice.derive(seed, Int(side)), max_steps)
+    pieces = expand.expand(@grammar, rule, wall, seed, max_steps)
     facades.push(Facade { wall, pieces })
   }
 

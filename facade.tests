@@ -74,6 +74,24 @@ test "neighboring seeds, and a block's walls, make different choices" {
   expect seen.size == 60
 }
 
+test "a rule that's per building makes one choice for every wall, and seeds vary it" {
+  rules = Rules.parse(shed.replace("rule Bay", "rule Bay per building"))
+  var choices = Set<Text>()
+  for seed in 0..20 {
+    bays = alone(rules, "Shed", seed: u64(seed))[1..].flat_map(facade => facade.pieces)
+    expect bays.all(bay => bay.label == bays[0].label)
+    choices.add(bays[0].label)
+  }
+
+  expect choices.size == 2
+}
+
+test "adding rules that a building doesn't use leaves it as it was" (seed: u64) {
+  text = shed.replace("rule Bay", each("rule Bay", "rule Bay per building"))
+  (before, after) = (Rules.parse(text), Rules.parse("solid tin\nrule Hut\ntin\n{text}"))
+  expect alone(before, "Shed", seed: seed) == alone(after, "Shed", seed: seed)
+}
+
 test "a style has to be a rule" {
   expect alone(Rules.parse(shed), each("", "shed", "brick")) fails Problem {
     kind: :unknown_style,

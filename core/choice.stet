@@ -3,6 +3,7 @@
 // There's no stream of random numbers for one choice to take from another. Each spot has a key,
 // which comes from the seed and the path that led to it, and the key alone decides the order.
 
+import fnv
 import splitmix
 import ./geometry { Rect, Wall }
 import ./grammar { Option, Rule }
@@ -10,6 +11,13 @@ import ./grammar { Option, Rule }
 // Returns one of a key's many children, which look unrelated to it and to each other.
 pub fn derive(key: u64, index: Size) -> u64 {
   splitmix.mix(splitmix.mix(key) +% u64(index + 1) *% splitmix.increment)
+}
+
+// Returns the key that a rule chooses by, at a spot that has the key `spot_key`. A rule goes by its
+// name and not its position, so that adding another rule above it changes nothing.
+pub fn key_for(rule: Rule, seed: u64, spot_key: u64) -> u64 {
+  if not rule.is_per_building { return derive(spot_key, 0) }
+  splitmix.mix(seed) ^ fnv.hash_64(rule.name)
 }
 
 pub data Candidate { option: read Option, time: F64 }

@@ -39,6 +39,7 @@ fn Frame.note_loop(edit self, depth: Size) { @loops_to = min(depth, @loops_to el
 type Expansion {
   grammar: read Grammar,
   wall: Wall,
+  seed: u64,
   steps_left: Size,
   frames: List<Frame> = [],
   untried: List<Candidate> = [],
@@ -48,12 +49,12 @@ type Expansion {
   misfits: Map<Call, Call> = Map(),
 }
 
-pub fn expand(grammar: Grammar, rule: Size, wall: Wall, key: u64, max_steps: Size) -> List<Piece>
+pub fn expand(grammar: Grammar, rule: Size, wall: Wall, seed: u64, max_steps: Size) -> List<Piece>
     fails Problem {
   from grammar
 
-  var expansion = Expansion { grammar, wall, steps_left: max_steps }
-  expansion.enter(Call { rule, spot: wall.whole() }, key)
+  var expansion = Expansion { grammar, wall, seed, steps_left: max_steps }
+  expansion.enter(Call { rule, spot: wall.whole() }, choice.derive(seed, Int(wall.side)))
   while not expansion.frames.is_empty() {
     expansion.spend(1)
     expansion.step()
@@ -122,7 +123,7 @@ fn Expansion.enter(edit self, call: Call, key: u64) fails Problem {
   })
 
   for option in rule.options { @spend(1 + option.conditions.size) }
-  choice.line_up(edit @untried, rule, call.spot, @wall, choice.derive(key, 0))
+  choice.line_up(edit @untried, rule, call.spot, @wall, choice.key_for(rule, @seed, key))
 }
 
 // Takes back the pieces of the line that was tried last, if there was one, and begins another.

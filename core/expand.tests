@@ -14,16 +14,16 @@ fn wall_of(width: Length, height: Length = 2000, contacts: [Contact] = []) -> Wa
 }
 
 // Expands the first rule, and lists each piece with the position of its corner in meters.
-fn layout(rules: Str, wall: Wall, key: u8 = 0, max_steps: Size = 100_000) -> Text {
+fn layout(rules: Str, wall: Wall, seed: u8 = 0, max_steps: Size = 100_000) -> Text {
   grammar = notation.parse(shapes + rules)
-  expand(grammar, 0, wall, key, max_steps)
+  expand(grammar, 0, wall, seed, max_steps)
     .map(piece => "{piece.label}@{meters(piece.rect.x)},{meters(piece.rect.y)}")
     .join(" ")
 }
 
-// Every layout that some key gives.
+// Every layout that some seed gives.
 fn layouts(rules: Str, wall: Wall) -> List<Text> {
-  Set.of(List.filled_by(40, key => layout(rules, wall, u8(key)))).keys().sorted()
+  Set.of(List.filled_by(40, seed => layout(rules, wall, u8(seed)))).keys().sorted()
 }
 
 test "a wall is split into floors, and floors into bays" {

@@ -74,7 +74,12 @@ fn declare(edit grammar: Grammar, line: Str, number: Size) -> Symbol? fails Mist
     symbol = :shape(grammar.shapes.size)
     grammar.shapes.push(parse_shape(edit input, name, shape_kind))
   } else {
-    grammar.rules.push(Rule { name, line: number, options: [] })
+    is_per_building = input.eat_keyword("per", name_chars)
+    if is_per_building and not input.eat_keyword("building", name_chars) {
+      fail expected(input, "`per building`")
+    }
+
+    grammar.rules.push(Rule { name, line: number, is_per_building, options: [] })
   }
 
   expect_end(edit input, "the end of the line")

@@ -9,7 +9,7 @@ const sample = """
     0: brick
     else: brick
 
-  rule Ground
+  rule Ground per building
     door
   """
 
@@ -34,6 +34,7 @@ test "pieces are read with their kinds and sizes" {
 test "rules are read with their weights, conditions and splits" {
   [house, ground] = parse(sample).rules else panic("there are two rules")
   expect (house.name, house.line) == ("House", 6)
+  expect ground.is_per_building and not house.is_per_building
   expect house.options.map(option => option.weight) == [some(2500), none]
   expect house.options[0].conditions
     == [Condition { fact: :street, is_negated: false }, Condition { fact: :top, is_negated: true }]
@@ -83,6 +84,7 @@ test complaint {
   "a"                                      => "line 2: expected `rule`"
   "rule A\na\nsolid b\nb"                  => "line 5: expected `rule`"
   "rule a"                                 => "line 2: `a` is declared twice"
+  "rule A per wall"                        => "line 2: expected `per building`"
   "rule A B"                               => "line 2: expected the end of the line"
   "rule A"                                 => "line 2: rule A has no line that can be chosen"
   "rule A\n0: a"                           => "line 2: rule A has no line that can be chosen"
