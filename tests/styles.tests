@@ -1,0 +1,65 @@
+// Tries the starter styles on boxes of real sizes.
+
+import /core/geometry { Contact }
+import /facade { Block, Facade, Rules, default_max_steps }
+
+const town: [u8] = embed "../styles/town.rules"
+
+type Style = row_house | corner_shop | warehouse
+type Across = i32 where 1 <= it <= 60_000
+
+table name_of(style: Style) -> Str {
+  :row_house   => "RowHouse"
+  :corner_shop => "CornerShop"
+  :warehouse   => "Warehouse"
+}
+
+fn count(facade: Facade, label: Str) -> Int { facade.pieces.count(piece => piece.label == label) }
+
+test "every style covers every box, and keeps its openings clear of a neighbor" (
+  style: Style,
+  width: Across,
+  height: Across,
+  shared: (Across, Across),
+  is_street: Bool,
+  seed: u64,
+) {
+  rules = Rules.parse(town)
+  contact = Contact { x: 0, y: 0, width: shared.0, height: shared.1 }
+  block = Block { width, depth: 9000, height }
+  for facade in rules.generate(
+    name_of(style),
+    block,
+    seed,
+    default_max_steps,
+    _ => is_street,
+    _ => [contact],
+  ) {
+    expect facade.pieces.sum(piece => piece.rect.width * piece.rect.height)
+      == facade.wall.width * height
+    for piece in facade.pieces {
+      expect piece.kind is :solid or piece.rect.x >= shared.0 or piece.rect.y >= shared.1
+    }
+  }
+}
+
+test "a front of any usual size has a door of its own style, and windows" {
+  rules = Rules.parse(town)
+  (style, door) =
+    each(("RowHouse", "house_door"), ("CornerShop", "shop_door"), ("Warehouse", "loading_door"))
+  for width in 4500..30_000 by 370 {
+    for height in [5500, 9500, 14_000] {
+      block = Block { width: i32(width), depth: 9000, height: i32(height) }
+      front = rules.generate(
+        style,
+        block,
+        u64(width),
+        default_max_steps,
+        side => side is :front,
+        _ => [],
+      )[0]
+      expect count(front, door) >= 1
+      expect height == 5500 or front.pieces.any(piece => piece.kind is :window)
+    }
+  }
+}
