@@ -4,6 +4,9 @@ CFLAGS = -O2 -fPIC
 CXXFLAGS = -O2 -std=c++17 -Wall -Wextra
 LINK = $(CXX) $(CXXFLAGS) -Idist/include $< dist/libfacade.a -pthread -o $@
 
+dist/street: demo/street.cpp $(wildcard demo/*.hpp) dist/libfacade.a
+	$(LINK)
+
 dist/libfacade.a: facade.stet $(wildcard core/*.stet) cpp/facade.hpp
 	stet build --lib c facade.stet -o dist/c
 	$(CC) $(CFLAGS) -c dist/c/facade_rt.c -o dist/c/facade_rt.o

@@ -1,6 +1,25 @@
 #!/bin/sh
-# Builds the library for C++, and runs the tests that call it from there.
+# Builds the library for C++, and runs the tests and the demo that call it from there.
 set -e
 
-make -s dist/facade_test
+make -s dist/facade_test dist/street
 dist/facade_test
+
+work=$(mktemp -d)
+trap 'rm -r "$work"' EXIT
+
+# A seed draws the same street every time, and another seed draws another.
+dist/street styles/town.rules "$work/first.png" 7
+dist/street styles/town.rules "$work/again.png" 7
+dist/street styles/town.rules "$work/other.png" 8
+head -c 4 "$work/first.png" | grep -q PNG
+cmp "$work/first.png" "$work/again.png"
+if cmp -s "$work/first.png" "$work/other.png"; then exit 1; fi
+
+# An endless rule is named, and no picture is written.
+printf 'solid brick\nrule RowHouse\n  rows 3 brick, 1+ RowHouse\n' > "$work/endless.rules"
+status=0
+dist/street "$work/endless.rules" "$work/none.png" 2> "$work/message" || status=$?
+test "$status" = 1
+grep -q 'line 2: rule RowHouse recurses forever' "$work/message"
+test ! -e "$work/none.png"
