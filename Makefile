@@ -16,5 +16,5 @@ dist/libfacade.a: facade.stet $(wildcard core/*.stet) cpp/facade.hpp
 	cp dist/c/libfacade.a $@
 	$(AR) rs $@ dist/c/facade_rt.o dist/c/facade_try.o
 
-dist/%_test: cpp/%_test.cpp dist/libfacade.a
+dist/%_test: cpp/%_test.cpp cpp/expect.hpp dist/libfacade.a
 	$(LINK)

@@ -1,20 +1,11 @@
 // Tests the built library through its C++ interface.
-#include <facade.hpp>
-
-#include <cstdio>
-#include <cstdlib>
-#include <optional>
 #include <thread>
 
-using namespace facade;
+#include <facade.hpp>
 
-#define EXPECT(condition)                                               \
-  do {                                                                  \
-    if (!(condition)) {                                                 \
-      std::printf("%s:%d: failed: %s\n", __FILE__, __LINE__, #condition); \
-      std::exit(1);                                                     \
-    }                                                                   \
-  } while (false)
+#include "expect.hpp"
+
+using namespace facade;
 
 namespace {
 
@@ -35,18 +26,6 @@ const char shed[] = R"(
 const Block block{6000, 4000, 2000};
 const Surroundings alone{[](Side side) { return side == Side::front; },
                          [](Side) { return std::vector<Rect>(); }};
-
-template <class Exception = Error, class Call>
-Exception thrown_by(Call call) {
-  std::optional<Exception> thrown;
-  try {
-    call();
-  } catch (const Exception &exception) {
-    thrown = exception;
-  }
-  EXPECT(thrown);
-  return *thrown;
-}
 
 // facade.tests expects the same building of a build that isn't optimized.
 void a_seed_gives_the_building_that_it_always_has() {

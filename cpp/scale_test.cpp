@@ -1,0 +1,104 @@
+// Runs the largest jobs, and the worst rules, on a thread with a small stack. Prints how long each took.
+//
+//     scale_test styles/town.rules
+#include <pthread.h>
+
+#include <chrono>
+#include <fstream>
+#include <iterator>
+
+#include <facade.hpp>
+
+#include "expect.hpp"
+
+using namespace facade;
+
+namespace {
+
+const Surroundings terrace{[](Side side) { return side == Side::front; },
+                           [](Side side) {
+                             const bool is_shared = side == Side::left || side == Side::right;
+                             return std::vector<Rect>(is_shared, {0, 0, 9000, 10000});
+                           }};
+
+template <class Job>
+void timed(const char *what, Job job) {
+  const auto start = std::chrono::steady_clock::now();
+  job();
+  const std::chrono::duration<double, std::milli> time = std::chrono::steady_clock::now() - start;
+  std::printf("%8.1f ms  %s\n", time.count(), what);
+}
+
+int64_t area(const std::vector<Piece> &pieces) {
+  int64_t total = 0;
+  for (const Piece &piece : pieces) total += int64_t(piece.rect.width) * piece.rect.height;
+  return total;
+}
+
+void expect_stopped(const std::string &text, const char *culprit) {
+  const Rules rules("solid brick\nrule Wall\n" + text);
+  const Error error = thrown_by([&] { rules.generate("Wall", {INT32_MAX, 1, INT32_MAX}, 1, terrace); });
+  EXPECT(error.kind == ErrorKind::too_much_work && error.rule == culprit);
+}
+
+void *run(void *town_text) {
+  const Rules town(*static_cast<std::string *>(town_text));
+
+  timed("a city of 10,000 buildings", [&] {
+    const char *styles[] = {"RowHouse", "CornerShop", "Warehouse"};
+    for (int i = 0; i < 10000; i++) {
+      const Block block{4000 + i * 37 % 14000, 8000 + i * 53 % 6000, 6000 + i * 71 % 14000};
+      const int64_t walls = int64_t(2) * (block.width + block.depth) * block.height;
+      EXPECT(area(town.generate(styles[i % 3], block, i, terrace)) == walls);
+    }
+  });
+
+  timed("a tower of 100 x 100 x 800 m", [&] {
+    EXPECT(area(town.generate("CornerShop", {100000, 100000, 800000}, 1, terrace)) == 320000000000);
+  });
+
+  timed("a rule that recurses 100,000 deep", [] {
+    const Rules rules("solid brick\nrule Wall\nrows 0.001 brick, 0.001+ Wall\nelse: brick");
+    EXPECT(rules.generate("Wall", {1, 1, 100000}, 1, terrace).size() == 400000);
+  });
+
+  timed("runaway recursion, down", [] {
+    expect_stopped("Up\nrule Up\nrows 0.001+ Up, 0.001 brick\nelse: brick", "Up");
+  });
+
+  timed("runaway recursion, outward", [] {
+    expect_stopped("Dust\nrule Dust\ncolumns 0.001+ Dust, 0.001+ Dust\nelse: brick", "Dust");
+  });
+
+  timed("two billion repeats", [] { expect_stopped("columns repeat 0.001 brick", "Wall"); });
+
+  timed("a rule with 100,000 lines", [] {
+    std::string lines = "rows repeat 0.001 Many\nrule Many\n";
+    for (int i = 0; i < 100000; i++) lines += "brick\n";
+    expect_stopped(lines, "Many");
+  });
+
+  timed("a loop of 100,000 rules", [] {
+    std::string text;
+    for (int i = 0; i < 100000; i++) {
+      text += "rule R" + std::to_string(i) + "\nR" + std::to_string((i + 1) % 100000) + "\n";
+    }
+    const Error error = thrown_by([&] { Rules{text}; });
+    EXPECT(error.kind == ErrorKind::endless_rule && error.rule == "R0");
+  });
+
+  return nullptr;
+}
+
+}  // namespace
+
+int main(int argc, char **argv) {
+  EXPECT(argc == 2);
+  std::ifstream file(argv[1]);
+  std::string town(std::istreambuf_iterator<char>(file), {});
+
+  pthread_attr_t small_stack;
+  pthread_t thread;
+  EXPECT(pthread_attr_init(&small_stack) == 0 && pthread_attr_setstacksize(&small_stack, 256 << 10) == 0);
+  EXPECT(pthread_create(&thread, &small_stack, run, &town) == 0 && pthread_join(thread, nullptr) == 0);
+}
