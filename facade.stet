@@ -1,6 +1,9 @@
 // Splits the walls of plain building blocks into floors, bays, doors and windows, by an artist's
 // weighted rules and a seed.
 
+// A panic would reach the artist's editor, so every index and every sum has to be proved.
+must only panic explicitly
+
 import ./core/endless
 import ./core/expand { Piece }
 import ./core/geometry { Contact, Length, Side, Wall }

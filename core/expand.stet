@@ -6,7 +6,7 @@
 // belongs to the caller and may be small.
 
 import ./choice { Candidate }
-import ./geometry { Axis, Rect, Wall, meters }
+import ./geometry { Axis, Offset, Rect, Wall, max_length, meters }
 import ./grammar { Grammar, Kind }
 import ./problem { Problem }
 import ./split { Cutter }
@@ -18,7 +18,8 @@ pub data Piece { label: Str, kind: Kind, rect: Rect }
 data Call { rule: Size, spot: Rect }
 
 // A line that's being tried.
-data Attempt { axis: Axis, cutter: Cutter, parts_cut: Size = 0 }
+data Attempt { axis: Axis, cutter: Cutter, parts_cut: Offset = 0 }
+  where parts_cut + cutter.left <= max_length
 
 // A rule that's being expanded.
 data Frame {
@@ -32,7 +33,7 @@ data Frame {
   dead_end: Call,
   // The position of the outermost frame that one of this rule's lines has come back around to.
   loops_to: Size? = none,
-}
+} where attempt is not some(line) or line.cutter.left <= call.spot.extent(line.axis)
 
 fn Frame.note_loop(edit self, depth: Size) { @loops_to = min(depth, @loops_to else depth) }
 
@@ -53,9 +54,13 @@ pub fn expand(grammar: Grammar, rule: Size, wall: Wall, seed: u64, max_steps: Si
     fails Problem {
   from grammar
 
+  claim terminates
+
   var expansion = Expansion { grammar, wall, seed, steps_left: max_steps }
   expansion.enter(Call { rule, spot: wall.whole() }, choice.derive(seed, Int(wall.side)))
   while not expansion.frames.is_empty() {
+    decreases expansion.steps_left
+
     expansion.spend(1)
     expansion.step()
   }
@@ -164,7 +169,7 @@ fn Expansion.give_up(edit self) fails Problem {
   }
 }
 
-fn Expansion.spend(edit self, steps: Int) fails Problem {
+fn Expansion.spend(edit self, steps: Size) fails Problem {
   if steps > @steps_left { fail @too_much_work() }
   @steps_left -= steps
 }

@@ -29,11 +29,34 @@ pub type Cutter {
   slack: Offset,
   stretchy: Offset,
 }
+  claim @copies == 0 or @repeated < @parts.size
+  claim @left == total(@parts, @repeated, @copies) + @slack
+  claim @stretchy == stretchy_total(@parts, @repeated, @copies)
+  claim @slack == 0 or @stretchy > 0
+
+spec fn total(parts: [Part], repeated: Int, copies: Int) -> Int {
+  parts.sum(part => part.size)
+    + if parts.get(repeated) is some(tile) { copies * tile.size } else { 0 }
+}
+
+spec fn stretchy_size(part: Part) -> Int {
+  if part.stretches { part.size } else { 0 }
+}
+
+spec fn stretchy_total(parts: [Part], repeated: Int, copies: Int) -> Int {
+  parts.sum(stretchy_size)
+    + if parts.get(repeated) is some(tile) { copies * stretchy_size(tile) } else { 0 }
+}
 
 // Returns none if the parts need more than `length`, or less and none of them stretches.
 pub fn Split.cutter(self, length: Length) -> Cutter? {
+  claim if result is some(cutter) { cutter.left == length and cutter.parts == @parts }
+
   var slack: Offset = length, stretchy: Offset = 0
-  for part in @parts {
+  for at, part in @parts {
+    invariant slack == length - @parts[..at].sum(each => each.size)
+    invariant stretchy == @parts[..at].sum(stretchy_size) and stretchy <= length - slack
+
     if part.size > slack { return none }
     slack -= part.size
     if part.stretches { stretchy += part.size }
@@ -55,6 +78,11 @@ pub fn Split.cutter(self, length: Length) -> Cutter? {
 // sizes. Each share is rounded down, and what that leaves goes on to the later ones.
 pub fn Cutter.cut(edit self) -> (Part, Length) {
   require @left > 0
+
+  // No part is squashed, and nothing is lost or gained.
+  claim result.0 == old @parts[0]
+  claim if result.0.stretches { result.1 >= result.0.size } else { result.1 == result.0.size }
+  claim @left == old @left - result.1
 
   part = @parts[0]
   if @repeated == 0 and @copies > 0 {
