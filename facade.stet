@@ -15,7 +15,7 @@ import ./core/problem { Problem }
 pub type Rules { grammar: Grammar }
 
 // Reads rules. Bytes that aren't UTF-8 are harmless in a comment, and a mistake anywhere else.
-export fn Rules.parse(text: [u8]) -> Rules fails Problem {
+export fn Rules.parse(text: [u8]) -> Rules fails Problem uses nothing {
   grammar = notation.parse(text.utf8_lossy())
   endless.check(grammar)
   Rules { grammar }
@@ -41,8 +41,27 @@ export fn Rules.generate(
   max_steps: u32,
   faces_street: fn(Side) -> Bool,
   contacts: fn(Side) -> List<Contact>,
-) -> List<Facade> fails Problem {
+) -> List<Facade> fails Problem uses nothing {
   from self
+
+  // These are the block's own walls.
+  claim if succeeds {
+    result.size == 4 and every at, facade in result { is_wall_of(facade.wall, block, Side.all[at]) }
+  }
+
+  // **Never squashed.**
+  claim if succeeds {
+    every facade in result {
+      every piece in facade.pieces { piece.is_declared(@grammar) }
+    }
+  }
+
+  // **Never into the neighbor.**
+  claim if succeeds {
+    every facade in result {
+      every piece in facade.pieces { not piece.is_blocked(contacts(facade.wall.side)) }
+    }
+  }
 
   rule = @find_style(style.utf8_lossy())
   (width, depth, height) = (dimension(block.width), dimension(block.depth), dimension(block.height))
@@ -63,6 +82,12 @@ export fn Rules.generate(
   }
 
   facades
+}
+
+spec fn is_wall_of(wall: Wall, block: Block, side: Side) -> Bool {
+  wall.side == side
+    and wall.height == block.height
+    and wall.width == if side is :left | :right { block.depth } else { block.width }
 }
 
 fn Rules.find_style(self, name: Str) -> Size fails Problem {

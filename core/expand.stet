@@ -6,13 +6,32 @@
 // belongs to the caller and may be small.
 
 import ./choice { Candidate }
-import ./geometry { Axis, Offset, Rect, Wall, max_length, meters }
+import ./geometry { Axis, Contact, Offset, Rect, Wall, max_length, meters }
 import ./grammar { Grammar, Kind }
 import ./problem { Problem }
 import ./split { Cutter }
 
 // A labeled piece of a wall. The label is borrowed from the rules.
 pub data Piece { label: Str, kind: Kind, rect: Rect }
+
+// Whether the rules declare this piece, and allow it the size that it has.
+pub spec fn Piece.is_declared(self, grammar: Grammar) -> Bool {
+  any shape in grammar.shapes {
+    shape.label == @label
+      and shape.kind == @kind
+      and shape.width.least <= @rect.width <= shape.width.most
+      and shape.height.least <= @rect.height <= shape.height.most
+  }
+}
+
+// Whether a neighbor stands behind any square millimeter of a door or a window.
+pub spec fn Piece.is_blocked(self, contacts: [Contact]) -> Bool {
+  @kind is :door | :window and any contact in contacts {
+    any x: Int {
+      any y: Int { contact.has(x, y) and @rect.has(x, y) }
+    }
+  }
+}
 
 // A rule at a spot.
 data Call { rule: Size, spot: Rect }
@@ -49,12 +68,20 @@ type Expansion {
   // recursive rule could try every mix of floors before it found that no roof fits on any of them.
   misfits: Map<Call, Call> = Map(),
 }
+  claim every piece in @pieces {
+    piece.is_declared(@grammar) and not piece.is_blocked(@wall.contacts)
+  }
 
 pub fn expand(grammar: Grammar, rule: Size, wall: Wall, seed: u64, max_steps: Size) -> List<Piece>
     fails Problem {
   from grammar
 
   claim terminates
+  claim if succeeds {
+    every piece in result {
+      piece.is_declared(grammar) and not piece.is_blocked(wall.contacts)
+    }
+  }
 
   var expansion = Expansion { grammar, wall, seed, steps_left: max_steps }
   expansion.enter(Call { rule, spot: wall.whole() }, choice.derive(seed, Int(wall.side)))
