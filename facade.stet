@@ -49,6 +49,11 @@ export fn Rules.generate(
     result.size == 4 and every at, facade in result { is_wall_of(facade.wall, block, Side.all[at]) }
   }
 
+  // **Covered exactly.**
+  claim if succeeds {
+    every facade in result { expand.tiles(facade.pieces, facade.wall.whole()) }
+  }
+
   // **Never squashed.**
   claim if succeeds {
     every facade in result {

@@ -5,11 +5,13 @@
 // filled is never tried again. The rules in progress are kept in a list and not on the stack, which
 // belongs to the caller and may be small.
 
+part tiling
+
 import ./choice { Candidate }
 import ./geometry { Axis, Contact, Offset, Rect, Wall, max_length, meters }
 import ./grammar { Grammar, Kind }
 import ./problem { Problem }
-import ./split { Cutter }
+import ./split { Cutter, Symbol }
 
 // A labeled piece of a wall. The label is borrowed from the rules.
 pub data Piece { label: Str, kind: Kind, rect: Rect }
@@ -29,6 +31,15 @@ pub spec fn Piece.is_blocked(self, contacts: [Contact]) -> Bool {
   @kind is :door | :window and any contact in contacts {
     any x: Int {
       any y: Int { contact.has(x, y) and @rect.has(x, y) }
+    }
+  }
+}
+
+// Whether each square millimeter of the area is in exactly one piece, and no other is in any.
+pub spec fn tiles(pieces: [Piece], area: Rect) -> Bool {
+  every x: Int {
+    every y: Int {
+      pieces.count(piece => piece.rect.has(x, y)) == Int(area.has(x, y))
     }
   }
 }
@@ -77,6 +88,7 @@ pub fn expand(grammar: Grammar, rule: Size, wall: Wall, seed: u64, max_steps: Si
   from grammar
 
   claim terminates
+  claim if succeeds { tiles(result, wall.whole()) }
   claim if succeeds {
     every piece in result {
       piece.is_declared(grammar) and not piece.is_blocked(wall.contacts)
@@ -87,6 +99,7 @@ pub fn expand(grammar: Grammar, rule: Size, wall: Wall, seed: u64, max_steps: Si
   expansion.enter(Call { rule, spot: wall.whole() }, choice.derive(seed, Int(wall.side)))
   while not expansion.frames.is_empty() {
     decreases expansion.steps_left
+    invariant expansion.is_tiling(none)
 
     expansion.spend(1)
     expansion.step()
@@ -96,38 +109,54 @@ pub fn expand(grammar: Grammar, rule: Size, wall: Wall, seed: u64, max_steps: Si
 }
 
 fn Expansion.step(edit self) fails Problem {
-  edit frame = @frames.last() else panic("a rule is in progress")
-  edit attempt = frame.attempt else return @try_next_line()
+  claim if succeeds and (old self).is_tiling(none) { @is_tiling(none) }
+
+  attempt = @innermost().attempt else return @try_next_line()
   if attempt.cutter.left == 0 { return @finish() }
 
-  start = frame.call.spot.extent(attempt.axis) - attempt.cutter.left
-  (part, size) = attempt.cutter.cut()
-  spot = frame.call.spot.strip(attempt.axis, start, size)
-  attempt.parts_cut += 1
-
-  match part.symbol {
-    :rule(rule) => @descend(Call { rule, spot }, choice.derive(frame.key, attempt.parts_cut))
-    :shape(index) => {
-      shape = @grammar.shape(index)
-      if shape.fits(spot, @wall) {
-        @pieces.push(Piece { label: shape.label, kind: shape.kind, rect: spot })
-      } else {
-        frame.attempt = none
-      }
-    }
+  (symbol, spot, key) = @cut_next_part()
+  match symbol {
+    :rule(rule) => @descend(Call { rule, spot }, key)
+    :shape(index) => @place(index, spot)
   }
 }
 
+fn Expansion.innermost(self) -> edit Frame { @frames.last() else panic("a rule is in progress") }
+
+// Returns what goes in the next part of the line that's being tried, with its spot and its key.
+fn Expansion.cut_next_part(edit self) -> (Symbol, Rect, u64) {
+  require @frames.last() is some(last) and last.attempt is some(line) and line.cutter.left > 0
+
+  claim if (old self).is_tiling(none) { @is_tiling(result.1) }
+  claim @frames.size > 0
+
+  edit frame = @innermost()
+  edit attempt = frame.attempt else never
+  start = frame.call.spot.extent(attempt.axis) - attempt.cutter.left
+  (part, size) = attempt.cutter.cut()
+  attempt.parts_cut += 1
+  spot = frame.call.spot.strip(attempt.axis, start, size)
+  (part.symbol, spot, choice.derive(frame.key, attempt.parts_cut))
+}
+
+fn Expansion.place(edit self, index: Size, spot: Rect) {
+  claim if (old self).is_tiling(spot) { @is_tiling(none) }
+
+  shape = @grammar.shape(index)
+  if not shape.fits(spot, @wall) { return @drop_line() }
+  @pieces.push(Piece { label: shape.label, kind: shape.kind, rect: spot })
+}
+
 fn Expansion.descend(edit self, call: Call, key: u64) fails Problem {
+  claim if succeeds and (old self).is_tiling(call.spot) { @is_tiling(none) }
+
   if @find_in_progress(call) is some(depth) {
     // The line has come back to a rule at the same spot, and so has got nowhere.
-    edit frame = @frames.last() else panic("a rule is in progress")
-    frame.attempt = none
-    frame.note_loop(depth)
+    @innermost().note_loop(depth)
+    @drop_line()
   } else if @misfits.get(call) is some(dead_end) {
-    edit frame = @frames.last() else panic("a rule is in progress")
-    frame.attempt = none
-    frame.dead_end = dead_end
+    @innermost().dead_end = dead_end
+    @drop_line()
   } else {
     @enter(call, key)
   }
@@ -145,6 +174,8 @@ fn Expansion.find_in_progress(edit self, call: Call) -> Size? fails Problem {
 }
 
 fn Expansion.enter(edit self, call: Call, key: u64) fails Problem {
+  claim if succeeds and (old self).is_tiling(call.spot) { @is_tiling(none) }
+
   rule = @grammar.rule(call.rule)
   @frames.push(Frame {
     call,
@@ -158,13 +189,15 @@ fn Expansion.enter(edit self, call: Call, key: u64) fails Problem {
   choice.line_up(edit @untried, rule, call.spot, @wall, choice.key_for(rule, @seed, key))
 }
 
-// Takes back the pieces of the line that was tried last, if there was one, and begins another.
 fn Expansion.try_next_line(edit self) fails Problem {
-  edit frame = @frames.last() else panic("a rule is in progress")
-  @pieces.truncate(frame.first_piece)
+  require @frames.last() is some(last) and last.attempt is none
+
+  claim if succeeds and (old self).is_tiling(none) { @is_tiling(none) }
+
+  edit frame = @innermost()
   if @untried.size <= frame.first_untried { return @give_up() }
 
-  split = (@untried.pop() else panic("it isn't empty")).option.split
+  split = (@untried.pop() else never).option.split
   if split.cutter(frame.call.spot.extent(split.axis)) is some(cutter) {
     frame.attempt = Attempt { axis: split.axis, cutter }
   }
@@ -172,28 +205,44 @@ fn Expansion.try_next_line(edit self) fails Problem {
   @spend(split.parts.size)
 }
 
+// The line that's being tried doesn't fit, so its pieces are taken back.
+fn Expansion.drop_line(edit self) {
+  claim if (old self).has_sound_ancestors() { @is_tiling(none) }
+
+  edit frame = @innermost()
+  frame.attempt = none
+  @pieces.truncate(frame.first_piece)
+}
+
 // The innermost rule has filled its spot.
 fn Expansion.finish(edit self) {
-  frame = @frames.pop() else panic("a rule is in progress")
+  require @frames.last() is some(last) and last.attempt is some(line) and line.cutter.left == 0
+
+  claim if (old self).is_tiling(none) { @is_tiling(none) }
+
+  frame = @frames.pop() else never
   @untried.truncate(frame.first_untried)
 }
 
 // None of the innermost rule's lines fits, so neither does the line that led to it.
 fn Expansion.give_up(edit self) fails Problem {
+  claim if succeeds and (old self).has_sound_ancestors() { @is_tiling(none) }
+
   frame = @frames.pop() else panic("a rule is in progress")
 
   // If it led back to itself, and to no rule further out that might still find a way out, then
   // going around forever is all that's left for it.
   if frame.loops_to == @frames.size { fail @endless(frame.call) }
+  if @frames.is_empty() { fail @no_fit(frame) }
 
-  edit parent = @frames.last() else fail @no_fit(frame)
-  parent.attempt = none
-  parent.dead_end = frame.dead_end
   match frame.loops_to {
     // It might fit if it were reached another way, without that frame in progress.
-    some(depth) => parent.note_loop(depth)
+    some(depth) => @innermost().note_loop(depth)
     none => @misfits[frame.call] = frame.dead_end
   }
+
+  @innermost().dead_end = frame.dead_end
+  @drop_line()
 }
 
 fn Expansion.spend(edit self, steps: Size) fails Problem {

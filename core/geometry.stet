@@ -75,7 +75,13 @@ pub data Wall {
   contacts: List<Contact>,
 }
 
-pub fn Wall.whole(self) -> Rect { Rect { x: 0, y: 0, width: @width, height: @height } }
+pub fn Wall.whole(self) -> Rect {
+  claim every x: Int {
+    every y: Int { result.has(x, y) == (0 <= x < @width and 0 <= y < @height) }
+  }
+
+  Rect { x: 0, y: 0, width: @width, height: @height }
+}
 
 pub fn Wall.touches_neighbor(self, spot: Rect) -> Bool {
   @contacts.any(contact => contact.overlaps(spot))
