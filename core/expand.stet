@@ -82,6 +82,8 @@ type Expansion {
   claim every piece in @pieces {
     piece.is_declared(@grammar) and not piece.is_blocked(@wall.contacts)
   }
+  // This is why `expand` ends.
+  claim every method except [innermost] { @steps_left <= old @steps_left }
 
 pub fn expand(grammar: Grammar, rule: Size, wall: Wall, seed: u64, max_steps: Size) -> List<Piece>
     fails Problem {
