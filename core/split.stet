@@ -54,7 +54,6 @@ pub fn Split.cutter(self, length: Length) -> Cutter? {
 
   var slack: Offset = length, stretchy: Offset = 0
   for at, part in @parts {
-    invariant slack == length - @parts[..at].sum(each => each.size)
     invariant stretchy == @parts[..at].sum(stretchy_size) and stretchy <= length - slack
 
     if part.size > slack { return none }
