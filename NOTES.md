@@ -18,3 +18,20 @@
    a building.
 6. A rule that recurses forever comes back as an error that names it. Nothing that I type hangs or
    crashes my editor.
+
+## Other rules that a user would notice
+- Leftover millimeters that can't be shared evenly go to the later parts.
+- A repeat is laid as many times as its size allows. If those don't fit, fewer aren't tried.
+- A door may be on any floor, as a loft's is. `if ground` keeps one down.
+- A door or a window may touch the edge of a contact.
+- A rule that goes around forever at a spot is an error even if a rule further out has another line
+  that would fit. But it's only found by a seed that reaches it.
+- A recursion that shrinks its spot until nothing fits has ended, so it's a line that doesn't fit.
+- A rule that could never end is refused even if no style uses it.
+- `too_much_work` names the rule that's in progress the most times, or else the innermost. `no_fit`
+  names the innermost rule of the last dead end.
+- Only the first mistake is reported, and one in a declaration comes before one in a rule's line.
+- Adding or moving whole rules changes no building. Reordering a rule's lines may, and so may renaming
+  a rule that's `per building`.
+- Names are ASCII letters, digits and underscores, and their case matters. None is reserved.
+- Lengths and weights go up to 2,147,483.647, since the caller's millimeters have 32 bits.
