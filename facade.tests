@@ -86,6 +86,13 @@ test "a rule that's per building makes one choice for every wall, and seeds vary
   expect choices.size == 2
 }
 
+test "over many seeds, buildings follow the weights of the lines that fit" {
+  scope = each("", "per building")
+  rules = Rules.parse("solid a\nsolid b\nwindow huge 9 x 9\nrule A {scope}\n1: a\n3: b\n50: huge")
+  fronts = List.filled_by(4000, seed => labels(alone(rules, "A", seed: u64(seed))[0]))
+  expect (fronts.count(front => front == "a") - 1000).abs() < 100
+}
+
 test "adding rules that a building doesn't use leaves it as it was" (seed: u64) {
   text = shed.replace("rule Bay", each("rule Bay", "rule Bay per building"))
   (before, after) = (Rules.parse(text), Rules.parse("solid tin\nrule Hut\ntin\n{text}"))
@@ -97,6 +104,10 @@ test "a style has to be a rule" {
     kind: :unknown_style,
     ..,
   }
+}
+
+test "an empty text has no styles" {
+  expect alone(Rules.parse(""), "Shed") fails Problem { kind: :unknown_style, .. }
 }
 
 test "impossible geometry is refused" {

@@ -16,6 +16,12 @@ fn wall_of(width: Length, height: Length = 2000, contacts: [Contact] = []) -> Wa
 // Expands the first rule, and lists each piece with the position of its corner in meters.
 fn layout(rules: Str, wall: Wall, seed: u8 = 0, max_steps: Size = 100_000) -> Text {
   grammar = notation.parse(shapes + rules)
+
+  // Damaged text may have no rule left, which Rules.generate refuses before it calls `expand`.
+  if grammar.rules.is_empty() {
+    fail Problem { kind: :unknown_style, message: "no first rule" }
+  }
+
   expand(grammar, 0, wall, seed, max_steps)
     .map(piece => "{piece.label}@{meters(piece.rect.x)},{meters(piece.rect.y)}")
     .join(" ")
