@@ -1,5 +1,6 @@
 // Tries the starter styles on boxes of real sizes.
 
+import fnv
 import /core/geometry { Contact }
 import /facade { Block, Facade, Rules, default_max_steps }
 
@@ -62,4 +63,42 @@ test "a front of any usual size has a door of its own style, and windows" {
       expect height == 5500 or front.pieces.any(piece => piece.kind is :window)
     }
   }
+}
+
+// A hash of a style's buildings, on boxes from tiny to large, with and without neighbors.
+fn fingerprint(style: Style, heights: [i32]) -> u64 {
+  rules = Rules.parse(town)
+  neighbors: List<List<Contact>> = [
+    [],
+    [Contact { x: 0, y: 0, width: 30_000, height: 3500 }],
+    [Contact { x: 1500, y: 2900, width: 2500, height: 2500 }],
+  ]
+
+  var text = "", seed: u64 = 0
+  for height in heights {
+    for width in [1200, 2300, 4000, 6000, 8400, 17_500] {
+      for contacts in neighbors {
+        seed += 1
+        block = Block { width: i32(width), depth: 9000, height }
+        for facade in rules.generate(
+          name_of(style),
+          block,
+          seed,
+          default_max_steps,
+          side => side is :front | :right,
+          _ => contacts,
+        ) {
+          for piece in facade.pieces { text.add("{piece.label} {piece.rect}\n") }
+        }
+      }
+    }
+  }
+
+  fnv.hash_64(text)
+}
+
+// If this fails, a city that was saved as its seeds has changed.
+test "warehouses, and row houses from 7.4 m up, are what they always have been" {
+  expect fingerprint(:warehouse, [3000, 5100, 6500, 7400, 9300, 13_000]) == 6501674771243806963
+  expect fingerprint(:row_house, [7400, 7401, 9000, 10_299, 10_300, 16_300]) == 16234645667544925555
 }
