@@ -1,7 +1,7 @@
 // Tries the starter styles on boxes of real sizes.
 
 import fnv
-import /core/geometry { Contact }
+import /core/geometry { Contact, Rect }
 import /facade { Block, Facade, Rules, default_max_steps }
 
 const town: [u8] = embed "../styles/town.rules"
@@ -101,4 +101,42 @@ fn fingerprint(style: Style, heights: [i32]) -> u64 {
 test "warehouses, and row houses from 7.4 m up, are what they always have been" {
   expect fingerprint(:warehouse, [3000, 5100, 6500, 7400, 9300, 13_000]) == 6501674771243806963
   expect fingerprint(:row_house, [7400, 7401, 9000, 10_299, 10_300, 16_300]) == 16234645667544925555
+}
+
+// The four walls of a building whose front and right are on the street, with no neighbor.
+fn on_corner(rules: Rules, style: Style, block: Block, seed: u64) -> List<Facade> {
+  rules.generate(
+    name_of(style),
+    block,
+    seed,
+    default_max_steps,
+    side => side is :front | :right,
+    _ => [],
+  )
+}
+
+fn rects(facade: Facade, label: Str) -> List<Rect> {
+  facade.pieces.filter(piece => piece.label == label).map(piece => piece.rect)
+}
+
+fn display_width(facade: Facade) -> Int { rects(facade, "display").sum(rect => rect.width) }
+
+test "a corner shop has glass on both streets, wherever its door is" {
+  rules = Rules.parse(town)
+  (width, depth) = each((8400, 9000), (20_000, 9000), (6400, 4000))
+  block = Block { width: i32(width), depth: i32(depth), height: 10_600 }
+
+  // Whether there's glass to the left of the door, and to its right.
+  var layouts = Set<(Bool, Bool)>()
+  for seed in 1..=200 {
+    [front, right, ..] = on_corner(rules, :corner_shop, block, u64(seed)) else panic("four walls")
+    expect display_width(front) >= width / 2
+    expect display_width(right) >= depth / 2
+    expect count(front, "shop_door") == 1
+
+    (door, glass) = (rects(front, "shop_door")[0], rects(front, "display"))
+    layouts.add((glass.any(pane => pane.x < door.x), glass.any(pane => pane.x > door.x)))
+  }
+
+  expect layouts == Set.of([(false, true), (true, false), (true, true)])
 }
