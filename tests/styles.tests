@@ -140,3 +140,20 @@ test "a corner shop has glass on both streets, wherever its door is" {
 
   expect layouts == Set.of([(false, true), (true, false), (true, true)])
 }
+
+type Frontage = i32 where 4000 <= it <= 30_000
+type Height = i32 where 4500 <= it <= 20_000
+
+test "half of every street wall of a shop is display windows" (
+  width: Frontage,
+  depth: Frontage,
+  height: Height,
+  seed: u64,
+) {
+  block = Block { width, depth, height }
+  for facade in Rules.parse(town)
+      .generate("CornerShop", block, seed, default_max_steps, _ => true, _ => []) {
+    expect 2 * display_width(facade) >= facade.wall.width
+    expect count(facade, "shop_door") == Int(facade.wall.side is :front)
+  }
+}
