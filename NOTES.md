@@ -18,6 +18,8 @@
    a building.
 6. A rule that recurses forever comes back as an error that names it. Nothing that I type hangs or
    crashes my editor.
+7. A shop of an ordinary size has shop windows on every street wall. On a CornerShop's wall that's 4
+   to 30 m wide, at least 4.5 m high and free of neighbors, they take up half of the width or more.
 
 ## Other rules that a user would notice
 - Leftover millimeters that can't be shared evenly go to the later parts.

@@ -93,8 +93,10 @@ rule ShopFront
   2 if front: columns 0.35 pilaster, 1.5+ Display, 1.2 ShopEntry, 1.5+ Display, 0.35 pilaster
   else: columns 0.1+ pilaster, 1.2 ShopEntry, 0.1+ pilaster
 
+# A display window is 3 m wide at most, so a wider spot gets several.
 rule Display
   Glazing
+  else if width > 3: columns repeat 1.5+ Display
   else: panel
 
 rule Glazing per building
