@@ -1,7 +1,7 @@
 // Tries the starter styles on boxes of real sizes.
 
 import fnv
-import /core/geometry { Contact, Rect }
+import /core/geometry { Contact, Rect, Side }
 import /facade { Block, Facade, Rules, default_max_steps }
 
 const town: [u8] = embed "../styles/town.rules"
@@ -156,4 +156,71 @@ test "half of every street wall of a shop is display windows" (
     expect 2 * display_width(facade) >= facade.wall.width
     expect count(facade, "shop_door") == Int(facade.wall.side is :front)
   }
+}
+
+// The windows that make a story, so not the fanlight over a door.
+fn windows(facade: Facade) -> List<Rect> {
+  facade.pieces
+    .filter(piece => piece.kind is :window and piece.label != "fanlight")
+    .map(piece => piece.rect)
+}
+
+fn has_low_window(facade: Facade) -> Bool { windows(facade).any(window => window.y <= 1600) }
+
+// Whether some window is wholly above every door, fanlight and sign.
+fn has_upstairs(facade: Facade) -> Bool {
+  below = facade.pieces.filter(piece => piece.kind is :door or piece.label is "fanlight" | "sign")
+  windows(facade).any(window => below.all(piece => piece.rect.y + piece.rect.height <= window.y))
+}
+
+fn has_slim_trim(facade: Facade) -> Bool {
+  (rects(facade, "cornice") + rects(facade, "lintel")).all(rect => rect.height <= 800)
+}
+
+// The four walls of a row house of 6 x 9 m, whose front is on the street.
+fn house(
+  rules: Rules,
+  height: i32,
+  seed: u64,
+  contacts: fn(Side) -> List<Contact>,
+) -> List<Facade> {
+  block = Block { width: 6000, depth: 9000, height }
+  rules.generate("RowHouse", block, seed, default_max_steps, side => side is :front, contacts)
+}
+
+test "a row house from 6 to 7.4 m high has a ground floor and an upstairs" {
+  rules = Rules.parse(town)
+  height: i32 = each(6000, 6500, 7000, 7399)
+  var at_back = List<Rect>()
+  for seed in 1..=200 {
+    [front, _, back, _] = house(rules, height, u64(seed), _ => []) else panic("four walls")
+    expect count(front, "house_door") == 1
+    expect has_low_window(front) and has_upstairs(front) and has_slim_trim(front)
+    at_back += windows(back)
+  }
+
+  expect at_back.any(window => window.y < 2300) and at_back.any(window => window.y > 3000)
+}
+
+test "a row house 5 m high has its windows near the ground" (seed: u64) {
+  front = house(Rules.parse(town), 5000, seed, _ => [])[0]
+  expect count(front, "house_door") == 1 and has_low_window(front)
+}
+
+test "a corner shop 7.2 m high has windows above its sign" {
+  block = Block { width: 8000, depth: 9000, height: 7200 }
+  for facade in on_corner(Rules.parse(town), :corner_shop, block, 2)[..2] {
+    expect count(facade, "sign") == 1 and has_upstairs(facade) and has_slim_trim(facade)
+  }
+}
+
+test "a two-story house keeps both stories clear of its neighbors" (seed: u64) {
+  facades = house(Rules.parse(town), 7000, seed, side => match side {
+    :left => [Contact { x: 0, y: 0, width: 9000, height: 7000 }]
+    :right => [Contact { x: 0, y: 0, width: 9000, height: 3500 }]
+    else => []
+  })
+
+  expect facades[3].pieces.all(piece => piece.kind is :solid)
+  expect facades[1].pieces.all(piece => piece.kind is :solid or piece.rect.y >= 3500)
 }
