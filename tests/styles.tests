@@ -224,3 +224,55 @@ test "a two-story house keeps both stories clear of its neighbors" (seed: u64) {
   expect facades[3].pieces.all(piece => piece.kind is :solid)
   expect facades[1].pieces.all(piece => piece.kind is :solid or piece.rect.y >= 3500)
 }
+
+// How many rows the windows are in, one wholly above another.
+fn count_rows(windows: [Rect]) -> Int {
+  var rows = 0, top = 0
+  for window in windows.sorted_by(rect => rect.y) {
+    if window.y >= top { rows += 1 }
+    top = max(top, window.y + window.height)
+  }
+
+  rows
+}
+
+fn expect_stories(style: Style, block: Block, first_seed: u64) {
+  rules = Rules.parse(town)
+  is_two_story = block.height >= if style is :row_house { 6000 } else { 6500 }
+
+  // A bay on a back or a side may be blank, so it takes several seeds to see all of their stories.
+  var seen = List.filled(4, List<Rect>())
+  for offset in 0..16 {
+    facades = on_corner(rules, style, block, first_seed +% u64(offset))
+    for facade in facades[..2] {
+      expect has_low_window(facade) and has_slim_trim(facade)
+      expect has_upstairs(facade) or not is_two_story
+    }
+
+    for at, facade in facades { seen[at] += windows(facade) }
+  }
+
+  for wall in seen {
+    expect count_rows(wall) == count_rows(seen[0])
+    expect wall.any(window => window.y < 2300)
+  }
+}
+
+test "a house or a shop has the stories that it's tall enough for, on every wall" (
+  width: Frontage,
+  depth: Frontage,
+  height: Height,
+  seed: u64,
+) {
+  expect_stories(each(:row_house, :corner_shop), Block { width, depth, height }, seed)
+}
+
+// A style changes its line at a round height, and the millimeter below is the most stretched.
+test "no story is lost at any tenth of a meter in height, or just under one" {
+  style: Style = each(:row_house, :corner_shop)
+  for height in 4500..11_000 by 100 {
+    for extra in [0, 99] {
+      expect_stories(style, Block { width: 6000, depth: 4000, height: i32(height + extra) }, 1)
+    }
+  }
+}
