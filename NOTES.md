@@ -20,6 +20,10 @@
    crashes my editor.
 7. A shop of an ordinary size has shop windows on every street wall. On a CornerShop's wall that's 4
    to 30 m wide, at least 4.5 m high and free of neighbors, they take up half of the width or more.
+8. A house or a shop that's tall enough for two stories gets both: a RowHouse from 6 m, and a
+   CornerShop from 6.5 m. From 4.5 m up, a street wall that's 4 to 30 m wide and free of neighbors has
+   a window that begins at 1.6 m or lower, and no cornice or lintel taller than 0.8 m. The other
+   walls have as many stories as the front.
 
 ## Other rules that a user would notice
 - Leftover millimeters that can't be shared evenly go to the later parts.
@@ -37,3 +41,5 @@
   a rule that's `per building`.
 - Names are ASCII letters, digits and underscores, and their case matters. None is reserved.
 - Lengths and weights go up to 2,147,483.647, since the caller's millimeters have 32 bits.
+- A RowHouse or a CornerShop that's too low for an upstairs has blank brick above its one story. An
+  upstairs that's less than 2.9 m high has small windows.

@@ -29,9 +29,15 @@ door loading_door  2.6..3.4 x 2.8..3.6
 
 # ---- Row houses ----
 
+# From 7.4 m, a house has full stories. From 6 m it has two lower ones, and from 4.5 m it has one
+# story under a parapet.
 rule RowHouse
   if street: rows 3.7 HouseGround, 0.2 stone, 2.9+ Upstairs, 0.6 cornice
+  else if street: rows 3.4 HouseGround, 0.1 stone, 2.2+ LowFloor, 0.3 cornice
+  else if street: rows 3.7 HouseGround, 0.2 stone, 0.3+ brick, 0.3 cornice
   else if street: rows 3.7+ HouseGround, 0.3 cornice
+  # A house gets its upstairs sooner than a shop does, and so sooner than Rear would give it one.
+  else if height < 7.4: rows 3.5 RearGround, 2.2+ LowRearFloor, 0.15 brick, 0.15 stone
   else: Rear
 
 rule HouseGround
@@ -49,7 +55,7 @@ rule Plinth
   rows 0.5 stone, 0.1+ brick
 
 rule ParlorBay
-  rows 0.5 stone, 3+ Bay
+  rows 0.5 stone, 2.9+ Bay
 
 rule Upstairs
   rows repeat 2.9+ Floor
@@ -57,6 +63,19 @@ rule Upstairs
 rule Floor
   columns repeat 1.9+ UpperBay
   else: Bay
+
+# The upstairs of a building under 7.4 m, which may be too low for a sash.
+rule LowFloor
+  if height >= 2.9: Floor
+  else: columns repeat 1.9+ LowBay
+  else: LowBay
+
+rule LowBay
+  columns 0.15+ brick, 0.9 LowWindow, 0.15+ brick
+  else: brick
+
+rule LowWindow
+  rows 0.5+ brick, 0.1 sill, 1.2 small_window, 0.15 lintel, 0.25+ brick
 
 rule UpperBay per building
   3: Bay
@@ -81,8 +100,12 @@ rule BalconyWindow
 
 # ---- Corner shops, with apartments above ----
 
+# From 7.4 m, a shop has full stories above it. From 6.5 m it has a lower one, and from 4.7 m it
+# has a parapet.
 rule CornerShop
   if street: rows 3.1 ShopFront, 0.8 Fascia, 2.9+ Upstairs, 0.6 cornice
+  else if street: rows 3.1 ShopFront, 0.8 Fascia, 2.2+ LowFloor, 0.4 cornice
+  else if street: rows 3.1 ShopFront, 0.8 Fascia, 0.2+ brick, 0.6 cornice
   else if street: rows 3.1 ShopFront, 0.8 Fascia, 0.2+ cornice
   else: Rear
 
@@ -156,8 +179,11 @@ rule LoftWindow
 
 # ---- Backs and sides, and any front that's too small for its style ----
 
+# Each line's least height is one at which a front changes, so that all walls have the same stories.
 rule Rear
   rows 3.9 RearGround, repeat 2.9+ RearFloor, 0.45 brick, 0.15 stone
+  else: rows 3.9 RearGround, 2.2+ LowRearFloor, 0.25 brick, 0.15 stone
+  else: rows 3.9 RearGround, 0.45+ brick, 0.15 stone
   else: rows 2.7+ RearGround, 0.15 stone
   else: brick
 
@@ -172,6 +198,11 @@ rule RearEntry
 
 rule RearFloor
   columns repeat 2.4+ RearBay
+  else: brick
+
+rule LowRearFloor
+  if height >= 2.9: RearFloor
+  else: columns repeat 2.4+ LowBay
   else: brick
 
 rule RearBay
