@@ -1,12 +1,9 @@
 # Notes
 
 ## Open questions about the spec
-- **Is a window on a shared wall as bad as a door?** The spec only forbids doors. I took it that it
-  is, so neither is ever placed against a neighbor.
-- **Does a neighbor touch a whole wall?** I took it that it may touch only a part, as a low shop does
-  beside a tall house. So the callback answers with rectangles, and the rest of the wall is free.
-- **Is a rule endless if it can come back to the same spot, but also has a way out?** I took it that
-  it isn't. The way out is taken, and there's an error only if none fits.
+- **Does every story of a back or a side need a window?** I took it that it doesn't. A bay there is
+  sometimes blank, so on a short wall a whole story may be, though it's at the same height as the
+  front's. Ruling that out would change row houses of 7.4 m or more, which have to stay as they are.
 
 ## Rules that must always hold
 1. The same rules, box, surroundings and seed give me the same building, in whatever order and on
@@ -43,3 +40,5 @@
 - Lengths and weights go up to 2,147,483.647, since the caller's millimeters have 32 bits.
 - A RowHouse or a CornerShop that's too low for an upstairs has blank brick above its one story. An
   upstairs that's less than 2.9 m high has small windows.
+- A shop's door comes at the left, at the right or in the middle, by the seed. The middle needs a
+  front that's 4.9 m wide.

@@ -134,7 +134,9 @@ throw `std::logic_error`. The compiler checks that the library uses no clock, fi
 and that generating can't change the rules.
 
 Only tested:
-- Reading the notation, and the starter styles.
+- Reading the notation.
+- The starter styles: that they cover any box, that a shop of an ordinary size has display windows on
+  every street wall, and that a house from 6 m, or a shop from 6.5 m, has an upstairs.
 - That a seed gives the same building in any order, on several threads at once.
 - That weights, conditions and `else` are honored, that a building is found whenever one fits, and
   that an endless rule is named. All but the weights are compared with a plain model on random rules.
