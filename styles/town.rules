@@ -179,7 +179,7 @@ rule LoftWindow
 
 # ---- Backs and sides, and any front that's too small for its style ----
 
-# Each line's least height is one at which a front changes, so that all walls have the same stories.
+# The first two lines need 7.4 and 6.5 m, as CornerShop's do, so all walls have the same stories.
 rule Rear
   rows 3.9 RearGround, repeat 2.9+ RearFloor, 0.45 brick, 0.15 stone
   else: rows 3.9 RearGround, 2.2+ LowRearFloor, 0.25 brick, 0.15 stone
