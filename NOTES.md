@@ -31,6 +31,8 @@
   that would fit. But it's only found by a seed that reaches it.
 - A recursion that shrinks its spot until nothing fits has ended, so it's a line that doesn't fit.
 - A rule that could never end is refused even if no style uses it.
+- Each door, window and `neighbor` condition that's tried takes an extra step for every 64 contacts on
+  its wall. So a wall with thousands of both contacts and windows may need a larger `max_steps`.
 - `too_much_work` names the rule that's in progress the most times, or else the innermost. `no_fit`
   names the innermost rule of the last dead end.
 - Only the first mistake is reported, and one in a declaration comes before one in a rule's line.

@@ -80,7 +80,7 @@ int main() {
 | `bad_rules` | The text has a mistake. |
 | `endless_rule` | A rule has no way out at all, which is found as the text is read, or it comes back to the same spot and no way out fits there. |
 | `no_fit` | Nothing that the style offers covers a wall. |
-| `too_much_work` | A wall took more than `max_steps`, an optional last argument. The default of 2,000,000 stops a runaway rule within about 0.2 s and 200 MB, and is ample for an 800 m tower. |
+| `too_much_work` | A wall took more than `max_steps`, an optional last argument. The default of 2,000,000 stops a runaway rule within about 0.2 s and 200 MB, and is ample for an 800 m tower, even with 5,000 contacts on each wall. |
 | `unknown_style` | No rule has that name. |
 | `bad_geometry` | A block's size isn't positive, or a contact's is negative. |
 

@@ -8,6 +8,7 @@
 part tiling
 
 import ./choice { Candidate }
+import ./effort
 import ./geometry { Axis, Contact, Offset, Rect, Wall, max_length, meters }
 import ./grammar { Grammar, Kind }
 import ./problem { Problem }
@@ -141,10 +142,11 @@ fn Expansion.cut_next_part(edit self) -> (Symbol, Rect, u64) {
   (part.symbol, spot, choice.derive(frame.key, attempt.parts_cut))
 }
 
-fn Expansion.place(edit self, index: Size, spot: Rect) {
-  claim if (old self).is_tiling(spot) { @is_tiling(none) }
+fn Expansion.place(edit self, index: Size, spot: Rect) fails Problem {
+  claim if succeeds and (old self).is_tiling(spot) { @is_tiling(none) }
 
   shape = @grammar.shape(index)
+  @spend(effort.to_place(shape, @wall))
   if not shape.fits(spot, @wall) { return @drop_line() }
   @pieces.push(Piece { label: shape.label, kind: shape.kind, rect: spot })
 }
@@ -187,7 +189,11 @@ fn Expansion.enter(edit self, call: Call, key: u64) fails Problem {
     dead_end: call,
   })
 
-  for option in rule.options { @spend(1 + option.conditions.size) }
+  for option in rule.options {
+    @spend(1)
+    for condition in option.conditions { @spend(effort.to_test(condition, @wall)) }
+  }
+
   choice.line_up(edit @untried, rule, call.spot, @wall, choice.key_for(rule, @seed, key))
 }
 

@@ -177,3 +177,39 @@ test "so is one that repeats a billion times" {
     wall_of(1_000_000_000),
   ) fails Problem { kind: :too_much_work, rule: "Row", .. }
 }
+
+// Contacts below the wall. They touch nothing, so a search has to look at every one.
+fn cellars(count: Size) -> List<Contact> {
+  List.filled(count, Contact { x: 0, y: -10, width: 5, height: 5 })
+}
+
+// The least `max_steps` that's enough for a wall.
+fn steps_taken(rules: Str, wall: Wall) -> Size {
+  var least: Size = 0
+  loop {
+    _ = layout(rules, wall, max_steps: least) catch Problem { kind: :too_much_work, .. } {
+      least += 1
+      continue
+    }
+
+    return least
+  }
+}
+
+// What some contacts add to the steps that three bays take.
+fn steps_for_contacts(bay: Str, count: Size) -> Int {
+  rules = "rule Wall\ncolumns repeat 1 Bay\nrule Bay\n{bay}"
+  steps_taken(rules, wall_of(3000, contacts: cellars(count))) - steps_taken(rules, wall_of(3000))
+}
+
+test steps_for_contacts {
+  "slim", 63                                    => 0
+  "slim", 64                                    => 3
+  "slim", 640                                   => 30
+  "door", 640                                   => 30
+  "brick", 640                                  => 0
+  "if street and ground: brick", 640            => 0
+  "if not neighbor: brick", 640                 => 30
+  "if not neighbor and not neighbor: slim", 640 => 90
+  "if neighbor: brick\nelse: brick", 640        => 30
+}

@@ -1,9 +1,10 @@
-// Runs the largest jobs, and the worst rules, on a thread with a small stack. Prints how long each took.
+// Runs the largest jobs, and the worst rules, on a thread with a small stack. Prints how long each took,
+// and fails if one took ten times the 0.2 s that README.md gives a runaway rule.
 //
 //     scale_test styles/town.rules
 #include <pthread.h>
 
-#include <chrono>
+#include <ctime>
 #include <fstream>
 #include <iterator>
 
@@ -21,12 +22,20 @@ const Surroundings terrace{[](Side side) { return side == Side::front; },
                              return std::vector<Rect>(is_shared, {0, 0, 9000, 10000});
                            }};
 
+// The contacts are below the wall, so a search has to look at every one.
+Surroundings crowded(int count) {
+  return {[](Side) { return true; },
+          [=](Side) { return std::vector<Rect>(count, {0, -10, 5, 5}); }};
+}
+
+// This counts the processor's time, which a busy machine doesn't stretch as it does the clock's.
 template <class Job>
 void timed(const char *what, Job job) {
-  const auto start = std::chrono::steady_clock::now();
+  const std::clock_t start = std::clock();
   job();
-  const std::chrono::duration<double, std::milli> time = std::chrono::steady_clock::now() - start;
-  std::printf("%8.1f ms  %s\n", time.count(), what);
+  const double milliseconds = 1000.0 * (std::clock() - start) / CLOCKS_PER_SEC;
+  std::printf("%8.1f ms  %s\n", milliseconds, what);
+  EXPECT(milliseconds < 2000);
 }
 
 int64_t area(const std::vector<Piece> &pieces) {
@@ -35,9 +44,9 @@ int64_t area(const std::vector<Piece> &pieces) {
   return total;
 }
 
-void expect_stopped(const std::string &text, const char *culprit) {
-  const Rules rules("solid brick\nrule Wall\n" + text);
-  const Error error = thrown_by([&] { rules.generate("Wall", {INT32_MAX, 1, INT32_MAX}, 1, terrace); });
+void expect_stopped(const std::string &text, const std::string &culprit, const Surroundings &lot = terrace) {
+  const Rules rules("solid brick\nwindow pane 0.001+ x 0.001+\nrule Wall\n" + text);
+  const Error error = thrown_by([&] { rules.generate("Wall", {INT32_MAX, 1, INT32_MAX}, 1, lot); });
   EXPECT(error.kind == ErrorKind::too_much_work && error.rule == culprit);
 }
 
@@ -57,6 +66,10 @@ void *run(void *town_text) {
     EXPECT(area(town.generate("CornerShop", {100000, 100000, 800000}, 1, terrace)) == 320000000000);
   });
 
+  timed("the same tower, with 5,000 contacts on each wall", [&] {
+    EXPECT(area(town.generate("CornerShop", {100000, 100000, 800000}, 1, crowded(5000))) == 320000000000);
+  });
+
   timed("a rule that recurses 100,000 deep", [] {
     const Rules rules("solid brick\nrule Wall\nrows 0.001 brick, 0.001+ Wall\nelse: brick");
     EXPECT(rules.generate("Wall", {1, 1, 100000}, 1, terrace).size() == 400000);
@@ -71,6 +84,16 @@ void *run(void *town_text) {
   });
 
   timed("two billion repeats", [] { expect_stopped("columns repeat 0.001 brick", "Wall"); });
+
+  timed("two billion windows, among 5,000 contacts", [] {
+    expect_stopped("columns repeat 0.001 pane", "Wall", crowded(5000));
+  });
+
+  timed("a line that asks 100,000 times about 100,000 contacts", [] {
+    std::string line = "if street";
+    for (int i = 0; i < 100000; i++) line += " and not neighbor";
+    expect_stopped(line + ": brick", "Wall", crowded(100000));
+  });
 
   timed("a rule with 100,000 lines", [] {
     std::string lines = "rows repeat 0.001 Many\nrule Many\n";
