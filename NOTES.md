@@ -33,6 +33,7 @@
 - A rule that could never end is refused even if no style uses it.
 - Each door, window and `neighbor` condition that's tried takes an extra step for every 64 contacts on
   its wall. So a wall with thousands of both contacts and windows may need a larger `max_steps`.
+- A piece, or a rule that's `per building`, takes an extra step for every 64 letters of its name.
 - `too_much_work` names the rule that's in progress the most times, or else the innermost. `no_fit`
   names the innermost rule of the last dead end.
 - Only the first mistake is reported, and one in a declaration comes before one in a rule's line.

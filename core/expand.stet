@@ -189,6 +189,7 @@ fn Expansion.enter(edit self, call: Call, key: u64) fails Problem {
     dead_end: call,
   })
 
+  @spend(effort.to_enter(rule))
   for option in rule.options {
     @spend(1)
     for condition in option.conditions { @spend(effort.to_test(condition, @wall)) }

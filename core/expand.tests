@@ -213,3 +213,18 @@ test steps_for_contacts {
   "if not neighbor and not neighbor: slim", 640 => 90
   "if neighbor: brick\nelse: brick", 640        => 30
 }
+
+// What it adds to the steps of three bays if NAME is a long one.
+fn steps_for_name(bay: Str, letters: Size) -> Int {
+  rules = "rule Wall\ncolumns repeat 1 NAME\n{bay}"
+  steps_taken(rules.replace("NAME", "n".repeat(letters)), wall_of(3000))
+    - steps_taken(rules, wall_of(3000))
+}
+
+test steps_for_name {
+  "solid NAME", 63                     => 0
+  "solid NAME", 640                    => 30
+  "window NAME 1 x 2", 640             => 30
+  "rule NAME\nbrick", 640              => 0
+  "rule NAME per building\nbrick", 640 => 30
+}

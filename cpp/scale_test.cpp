@@ -95,6 +95,16 @@ void *run(void *town_text) {
     expect_stopped(line + ": brick", "Wall", crowded(100000));
   });
 
+  timed("names of 100,000 letters", [] {
+    const std::string name(100000, 'n');
+    expect_stopped("columns repeat 0.001 " + name + "\nrule " + name + " per building\nbrick", name);
+
+    // These pieces are few, but their labels would take 4 GB.
+    const Rules rules("solid " + name + "\nrule Wall\ncolumns repeat 0.001 " + name);
+    const Error error = thrown_by([&] { rules.generate("Wall", {10000, 10000, 1}, 1, terrace); });
+    EXPECT(error.kind == ErrorKind::too_much_work);
+  });
+
   timed("a rule with 100,000 lines", [] {
     std::string lines = "rows repeat 0.001 Many\nrule Many\n";
     for (int i = 0; i < 100000; i++) lines += "brick\n";
