@@ -49,6 +49,21 @@ export fn Rules.generate(
     result.size == 4 and every at, facade in result { is_wall_of(facade.wall, block, Side.all[at]) }
   }
 
+  // Each wall has the surroundings that the callbacks give for it.
+  claim if succeeds {
+    every facade in result {
+      facade.wall.faces_street == faces_street(facade.wall.side)
+        and facade.wall.contacts == contacts(facade.wall.side)
+    }
+  }
+
+  // No contact is let through that was measured from the wrong end, and so would cover nothing.
+  claim if succeeds {
+    every facade in result {
+      every contact in facade.wall.contacts { contact.width >= 0 and contact.height >= 0 }
+    }
+  }
+
   // **Covered exactly.**
   claim if succeeds {
     every facade in result { expand.tiles(facade.pieces, facade.wall.whole()) }
