@@ -30,6 +30,24 @@ pub data Candidate { option: read Option, time: F64 }
 pub fn line_up(edit untried: List<Candidate>, rule: Rule, spot: Rect, wall: Wall, key: u64) {
   from rule
 
+  spec first_added = old untried.size
+
+  // The lines of the rules further out are left alone.
+  claim untried.size >= first_added and identical(untried[..first_added], old untried)
+
+  // Only this rule's lines are added, and only if their conditions hold.
+  claim every candidate in untried[first_added..] {
+    rule.options.has(candidate.option) and candidate.option.is_allowed(spot, wall)
+  }
+
+  // None of those is left out, and each is added once.
+  claim untried.size - first_added == rule.options.count(option => option.is_allowed(spot, wall))
+  claim every option in rule.options {
+    if option.is_allowed(spot, wall) {
+      any candidate in untried[first_added..] { candidate.option == option }
+    }
+  }
+
   first = untried.size
   for index, option in reverse rule.options {
     if not option.applies(spot, wall) { continue }

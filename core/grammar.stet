@@ -40,11 +40,36 @@ pub type Weight = Int where 1 <= it <= 2_147_483_647
 // split into one stretching part.
 pub data Option { weight: Weight?, conditions: List<Condition>, split: Split }
 
+pub spec fn Option.is_allowed(self, spot: Rect, wall: Wall) -> Bool {
+  every condition in @conditions { condition.is_met(spot, wall) }
+}
+
 pub fn Option.applies(self, spot: Rect, wall: Wall) -> Bool {
+  claim result == @is_allowed(spot, wall)
+
   @conditions.all(condition => condition.fact.holds(spot, wall) != condition.is_negated)
 }
 
 pub data Condition { fact: Fact, is_negated: Bool }
+
+// What README.md says that a condition means. It calls none of the code that it's a check on.
+pub spec fn Condition.is_met(self, spot: Rect, wall: Wall) -> Bool {
+  is_so = match @fact {
+    :street => wall.faces_street
+    :neighbor => any contact in wall.contacts {
+      any x: Int {
+        any y: Int { contact.has(x, y) and spot.has(x, y) }
+      }
+    }
+    :ground => spot.has(spot.x, 0)
+    :top => spot.y + spot.height == wall.height
+    :side(side) => wall.side == side
+    :extent(:columns, span) => span.least <= spot.width <= span.most
+    :extent(:rows, span) => span.least <= spot.height <= span.most
+  }
+
+  if @is_negated { not is_so } else { is_so }
+}
 
 pub type Fact = street | neighbor | ground | top | side(Side) | extent(Axis, Span)
 
