@@ -83,6 +83,13 @@ export fn Rules.generate(
     }
   }
 
+  // **Only lines whose conditions hold.**
+  claim if succeeds {
+    @grammar.names.get(style.utf8_lossy()) is some(:rule(first)) and every facade in result {
+      every piece in facade.pieces { piece.follows_from(@grammar, first, facade.wall) }
+    }
+  }
+
   rule = @find_style(style.utf8_lossy())
   (width, depth, height) = (dimension(block.width), dimension(block.depth), dimension(block.height))
 

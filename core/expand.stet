@@ -5,12 +5,12 @@
 // filled is never tried again. The rules in progress are kept in a list and not on the stack, which
 // belongs to the caller and may be small.
 
-part tiling
+part lineage, tiling
 
 import ./choice { Candidate }
 import ./effort
-import ./geometry { Axis, Contact, Offset, Rect, Wall, max_length, meters }
-import ./grammar { Grammar, Kind }
+import ./geometry { Contact, Offset, Rect, Wall, max_length, meters }
+import ./grammar { Grammar, Kind, Option }
 import ./problem { Problem }
 import ./split { Cutter, Symbol }
 
@@ -45,11 +45,41 @@ pub spec fn tiles(pieces: [Piece], area: Rect) -> Bool {
   }
 }
 
+// Whether the style leads to this piece, only through lines whose conditions hold at their spots.
+pub spec fn Piece.follows_from(self, grammar: Grammar, style: Size, wall: Wall) -> Bool {
+  any index, shape in grammar.shapes {
+    shape.label == @label and any depth: Size {
+      is_reached(:shape(index), @rect, depth, grammar, style, wall)
+    }
+  }
+}
+
+// Whether `depth` lines lead from the style, on the whole wall, to a symbol at a spot.
+spec fn is_reached(
+  symbol: Symbol,
+  spot: Rect,
+  depth: Int,
+  grammar: Grammar,
+  style: Size,
+  wall: Wall,
+) -> Bool {
+  decreases depth
+
+  if depth <= 0 { return symbol == :rule(style) and spot == wall.whole() }
+  any outer: Call {
+    is_reached(:rule(outer.rule), outer.spot, depth - 1, grammar, style, wall)
+      and grammar.rules.get(outer.rule) is some(rule)
+      and any option in rule.options {
+        option.is_allowed(outer.spot, wall) and option.split.may_lay(symbol, spot, outer.spot)
+      }
+  }
+}
+
 // A rule at a spot.
 data Call { rule: Size, spot: Rect }
 
 // A line that's being tried.
-data Attempt { axis: Axis, cutter: Cutter, parts_cut: Offset = 0 }
+data Attempt { option: read Option, cutter: Cutter, parts_cut: Offset = 0 }
   where parts_cut + cutter.left <= max_length
 
 // A rule that's being expanded.
@@ -64,12 +94,13 @@ data Frame {
   dead_end: Call,
   // The position of the outermost frame that one of this rule's lines has come back around to.
   loops_to: Size? = none,
-} where attempt is not some(line) or line.cutter.left <= call.spot.extent(line.axis)
+} where attempt is not some(line) or line.cutter.left <= call.spot.extent(line.option.split.axis)
 
 fn Frame.note_loop(edit self, depth: Size) { @loops_to = min(depth, @loops_to else depth) }
 
 type Expansion {
   grammar: read Grammar,
+  style: Size,
   wall: Wall,
   seed: u64,
   steps_left: Size,
@@ -86,7 +117,7 @@ type Expansion {
   // This is why `expand` ends.
   claim every method except [innermost] { @steps_left <= old @steps_left }
 
-pub fn expand(grammar: Grammar, rule: Size, wall: Wall, seed: u64, max_steps: Size) -> List<Piece>
+pub fn expand(grammar: Grammar, style: Size, wall: Wall, seed: u64, max_steps: Size) -> List<Piece>
     fails Problem {
   from grammar
 
@@ -98,11 +129,16 @@ pub fn expand(grammar: Grammar, rule: Size, wall: Wall, seed: u64, max_steps: Si
     }
   }
 
-  var expansion = Expansion { grammar, wall, seed, steps_left: max_steps }
-  expansion.enter(Call { rule, spot: wall.whole() }, choice.derive(seed, Int(wall.side)))
+  claim if succeeds {
+    every piece in result { piece.follows_from(grammar, style, wall) }
+  }
+
+  var expansion = Expansion { grammar, style, wall, seed, steps_left: max_steps }
+  expansion.enter(Call { rule: style, spot: wall.whole() }, choice.derive(seed, Int(wall.side)))
   while not expansion.frames.is_empty() {
     decreases expansion.steps_left
     invariant expansion.is_tiling(none)
+    invariant expansion.is_lawful()
 
     expansion.spend(1)
     expansion.step()
@@ -113,6 +149,7 @@ pub fn expand(grammar: Grammar, rule: Size, wall: Wall, seed: u64, max_steps: Si
 
 fn Expansion.step(edit self) fails Problem {
   claim if succeeds and (old self).is_tiling(none) { @is_tiling(none) }
+  claim if succeeds and (old self).is_lawful() { @is_lawful() }
 
   attempt = @innermost().attempt else return @try_next_line()
   if attempt.cutter.left == 0 { return @finish() }
@@ -131,19 +168,24 @@ fn Expansion.cut_next_part(edit self) -> (Symbol, Rect, u64) {
   require @frames.last() is some(last) and last.attempt is some(line) and line.cutter.left > 0
 
   claim if (old self).is_tiling(none) { @is_tiling(result.1) }
+  claim if (old self).is_lawful() { @is_lawful() and @reaches(result.0, result.1) }
   claim @frames.size > 0
 
   edit frame = @innermost()
   edit attempt = frame.attempt else never
-  start = frame.call.spot.extent(attempt.axis) - attempt.cutter.left
+  axis = attempt.option.split.axis
+  start = frame.call.spot.extent(axis) - attempt.cutter.left
   (part, size) = attempt.cutter.cut()
   attempt.parts_cut += 1
-  spot = frame.call.spot.strip(attempt.axis, start, size)
+  spot = frame.call.spot.strip(axis, start, size)
   (part.symbol, spot, choice.derive(frame.key, attempt.parts_cut))
 }
 
 fn Expansion.place(edit self, index: Size, spot: Rect) fails Problem {
   claim if succeeds and (old self).is_tiling(spot) { @is_tiling(none) }
+  claim if succeeds and (old self).is_lawful() and (old self).reaches(:shape(index), spot) {
+    @is_lawful()
+  }
 
   shape = @grammar.shape(index)
   @spend(effort.to_place(shape, @wall))
@@ -153,6 +195,9 @@ fn Expansion.place(edit self, index: Size, spot: Rect) fails Problem {
 
 fn Expansion.descend(edit self, call: Call, key: u64) fails Problem {
   claim if succeeds and (old self).is_tiling(call.spot) { @is_tiling(none) }
+  claim if succeeds and (old self).is_lawful() and (old self).reaches(:rule(call.rule), call.spot) {
+    @is_lawful()
+  }
 
   if @find_in_progress(call) is some(depth) {
     // The line has come back to a rule at the same spot, and so has got nowhere.
@@ -179,6 +224,9 @@ fn Expansion.find_in_progress(edit self, call: Call) -> Size? fails Problem {
 
 fn Expansion.enter(edit self, call: Call, key: u64) fails Problem {
   claim if succeeds and (old self).is_tiling(call.spot) { @is_tiling(none) }
+  claim if succeeds and (old self).is_lawful() and (old self).reaches(:rule(call.rule), call.spot) {
+    @is_lawful()
+  }
 
   rule = @grammar.rule(call.rule)
   @frames.push(Frame {
@@ -202,13 +250,15 @@ fn Expansion.try_next_line(edit self) fails Problem {
   require @frames.last() is some(last) and last.attempt is none
 
   claim if succeeds and (old self).is_tiling(none) { @is_tiling(none) }
+  claim if succeeds and (old self).is_lawful() { @is_lawful() }
 
   edit frame = @innermost()
   if @untried.size <= frame.first_untried { return @give_up() }
 
-  split = (@untried.pop() else never).option.split
+  option = (@untried.pop() else never).option
+  split = option.split
   if split.cutter(frame.call.spot.extent(split.axis)) is some(cutter) {
-    frame.attempt = Attempt { axis: split.axis, cutter }
+    frame.attempt = Attempt { option, cutter }
   }
 
   @spend(split.parts.size)
@@ -217,6 +267,7 @@ fn Expansion.try_next_line(edit self) fails Problem {
 // The line that's being tried doesn't fit, so its pieces are taken back.
 fn Expansion.drop_line(edit self) {
   claim if (old self).has_sound_ancestors() { @is_tiling(none) }
+  claim if (old self).is_lawful() { @is_lawful() }
 
   edit frame = @innermost()
   frame.attempt = none
@@ -228,6 +279,7 @@ fn Expansion.finish(edit self) {
   require @frames.last() is some(last) and last.attempt is some(line) and line.cutter.left == 0
 
   claim if (old self).is_tiling(none) { @is_tiling(none) }
+  claim if (old self).is_lawful() { @is_lawful() }
 
   frame = @frames.pop() else never
   @untried.truncate(frame.first_untried)
@@ -236,6 +288,11 @@ fn Expansion.finish(edit self) {
 // None of the innermost rule's lines fits, so neither does the line that led to it.
 fn Expansion.give_up(edit self) fails Problem {
   claim if succeeds and (old self).has_sound_ancestors() { @is_tiling(none) }
+  claim if succeeds
+      and (old self).is_lawful()
+      and old @untried.size <= (old self).innermost().first_untried {
+    @is_lawful()
+  }
 
   frame = @frames.pop() else panic("a rule is in progress")
 

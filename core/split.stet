@@ -1,6 +1,6 @@
 // Cuts a length into parts, and shares out what's left over.
 
-import ./geometry { Axis, Length, Offset, max_length }
+import ./geometry { Axis, Length, Offset, Rect, max_length }
 
 // What fills a part: a piece or a rule, by its position in the grammar.
 pub type Symbol = shape(Size) | rule(Size)
@@ -11,6 +11,25 @@ pub data Part { size: Length, stretches: Bool, symbol: Symbol }
 // The part at `repeated` is laid as many times as there's room for, and the others once.
 pub data Split { axis: Axis, parts: List<Part>, repeated: Size? = none }
   where repeated is not some(index) or index < parts.size
+
+// Whether `spot` is a column or a row of `outer`, of a size that a part with this symbol may have.
+pub spec fn Split.may_lay(self, symbol: Symbol, spot: Rect, outer: Rect) -> Bool {
+  is_strip = match @axis {
+    :columns => spot.y == outer.y
+      and spot.height == outer.height
+      and outer.x <= spot.x
+      and spot.x + spot.width <= outer.x + outer.width
+    :rows => spot.x == outer.x
+      and spot.width == outer.width
+      and outer.y <= spot.y
+      and spot.y + spot.height <= outer.y + outer.height
+  }
+
+  size = if @axis is :columns { spot.width } else { spot.height }
+  is_strip and any part in @parts {
+    part.symbol == symbol and (size == part.size or (part.stretches and size > part.size))
+  }
+}
 
 // Returns the split that gives all of any spot to one symbol.
 pub fn whole(symbol: Symbol) -> Split {
@@ -82,6 +101,7 @@ pub fn Cutter.cut(edit self) -> (Part, Length) {
   claim result.0 == old @parts[0]
   claim if result.0.stretches { result.1 >= result.0.size } else { result.1 == result.0.size }
   claim @left == old @left - result.1
+  claim @parts == old @parts or @parts == (old @parts)[1..]
 
   part = @parts[0]
   if @repeated == 0 and @copies > 0 {

@@ -9,7 +9,7 @@ spec fn layers(pieces: [Piece], x: Int, y: Int) -> Int {
 spec fn Frame.has_cut(self, x: Int, y: Int) -> Bool {
   line = @attempt else return false
   spot = @call.spot
-  spot.has(x, y) and match line.axis {
+  spot.has(x, y) and match line.option.split.axis {
     :columns => x < spot.x + spot.width - line.cutter.left
     :rows => y < spot.y + spot.height - line.cutter.left
   }

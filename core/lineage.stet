@@ -1,0 +1,47 @@
+// Says why every piece comes from lines whose conditions hold. None of this runs.
+part of expand
+
+// Whether the line is one that a rule may choose at a spot.
+spec fn Call.allows(self, option: Option, grammar: Grammar, wall: Wall) -> Bool {
+  grammar.rules.get(@rule) is some(rule)
+    and rule.options.has(option)
+    and option.is_allowed(@spot, wall)
+}
+
+// Whether each rule in progress was reached through those before it, and is trying a line of its
+// own.
+spec fn Expansion.has_lawful_frames(self) -> Bool {
+  every depth, frame in @frames {
+    is_reached(:rule(frame.call.rule), frame.call.spot, depth, @grammar, @style, @wall)
+      and if frame.attempt is some(line) {
+        frame.call.allows(line.option, @grammar, @wall)
+          and every part in line.cutter.parts { line.option.split.parts.has(part) }
+      }
+  }
+}
+
+// Whether each untried line is allowed for the rule that will take it from the list.
+spec fn Expansion.has_lawful_untried(self) -> Bool {
+  (every frame in @frames { frame.first_untried <= @untried.size })
+    and (every i in 0..@frames.size {
+      every j in i..@frames.size { @frames[i].first_untried <= @frames[j].first_untried }
+    })
+    and every depth, frame in @frames {
+      every at in frame.first_untried..@untried.size {
+        if depth + 1 == @frames.size or at < @frames[depth + 1].first_untried {
+          frame.call.allows(@untried[at].option, @grammar, @wall)
+        }
+      }
+    }
+}
+
+spec fn Expansion.is_lawful(self) -> Bool {
+  @has_lawful_frames()
+    and @has_lawful_untried()
+    and every piece in @pieces { piece.follows_from(@grammar, @style, @wall) }
+}
+
+// Whether the rules in progress lead to a symbol at a spot.
+spec fn Expansion.reaches(self, symbol: Symbol, spot: Rect) -> Bool {
+  is_reached(symbol, spot, @frames.size, @grammar, @style, @wall)
+}
