@@ -98,6 +98,9 @@ data Frame {
 
 fn Frame.note_loop(edit self, depth: Size) { @loops_to = min(depth, @loops_to else depth) }
 
+// Why a wall wasn't covered. `no_fit` holds the last dead end.
+type Stop = no_fit(Call) | endless(Call) | out_of_steps
+
 type Expansion {
   grammar: read Grammar,
   style: Size,
@@ -134,20 +137,27 @@ pub fn expand(grammar: Grammar, style: Size, wall: Wall, seed: u64, max_steps: S
   }
 
   var expansion = Expansion { grammar, style, wall, seed, steps_left: max_steps }
-  expansion.enter(Call { rule: style, spot: wall.whole() }, choice.derive(seed, Int(wall.side)))
-  while not expansion.frames.is_empty() {
-    decreases expansion.steps_left
-    invariant expansion.is_tiling(none)
-    invariant expansion.is_lawful()
-
-    expansion.spend(1)
-    expansion.step()
-  }
-
+  expansion.run() catch stop { fail expansion.explain(stop) }
   expansion.pieces
 }
 
-fn Expansion.step(edit self) fails Problem {
+fn Expansion.run(edit self) fails Stop {
+  require @frames.is_empty() and @untried.is_empty() and @pieces.is_empty()
+
+  claim if succeeds { @frames.is_empty() and @is_tiling(none) and @is_lawful() }
+
+  @enter(Call { rule: @style, spot: @wall.whole() }, choice.derive(@seed, Int(@wall.side)))
+  while not @frames.is_empty() {
+    decreases @steps_left
+    invariant @is_tiling(none)
+    invariant @is_lawful()
+
+    @spend(1)
+    @step()
+  }
+}
+
+fn Expansion.step(edit self) fails Stop {
   claim if succeeds and (old self).is_tiling(none) { @is_tiling(none) }
   claim if succeeds and (old self).is_lawful() { @is_lawful() }
 
@@ -181,7 +191,7 @@ fn Expansion.cut_next_part(edit self) -> (Symbol, Rect, u64) {
   (part.symbol, spot, choice.derive(frame.key, attempt.parts_cut))
 }
 
-fn Expansion.place(edit self, index: Size, spot: Rect) fails Problem {
+fn Expansion.place(edit self, index: Size, spot: Rect) fails Stop {
   claim if succeeds and (old self).is_tiling(spot) { @is_tiling(none) }
   claim if succeeds and (old self).is_lawful() and (old self).reaches(:shape(index), spot) {
     @is_lawful()
@@ -193,7 +203,7 @@ fn Expansion.place(edit self, index: Size, spot: Rect) fails Problem {
   @pieces.push(Piece { label: shape.label, kind: shape.kind, rect: spot })
 }
 
-fn Expansion.descend(edit self, call: Call, key: u64) fails Problem {
+fn Expansion.descend(edit self, call: Call, key: u64) fails Stop {
   claim if succeeds and (old self).is_tiling(call.spot) { @is_tiling(none) }
   claim if succeeds and (old self).is_lawful() and (old self).reaches(:rule(call.rule), call.spot) {
     @is_lawful()
@@ -211,7 +221,7 @@ fn Expansion.descend(edit self, call: Call, key: u64) fails Problem {
   }
 }
 
-fn Expansion.find_in_progress(edit self, call: Call) -> Size? fails Problem {
+fn Expansion.find_in_progress(edit self, call: Call) -> Size? fails Stop {
   // Spots never grow, so the frames at this one are the innermost.
   for depth in reverse 0..@frames.size {
     if @frames[depth].call.spot != call.spot { break }
@@ -222,7 +232,7 @@ fn Expansion.find_in_progress(edit self, call: Call) -> Size? fails Problem {
   none
 }
 
-fn Expansion.enter(edit self, call: Call, key: u64) fails Problem {
+fn Expansion.enter(edit self, call: Call, key: u64) fails Stop {
   claim if succeeds and (old self).is_tiling(call.spot) { @is_tiling(none) }
   claim if succeeds and (old self).is_lawful() and (old self).reaches(:rule(call.rule), call.spot) {
     @is_lawful()
@@ -246,22 +256,22 @@ fn Expansion.enter(edit self, call: Call, key: u64) fails Problem {
   choice.line_up(edit @untried, rule, call.spot, @wall, choice.key_for(rule, @seed, key))
 }
 
-fn Expansion.try_next_line(edit self) fails Problem {
+fn Expansion.try_next_line(edit self) fails Stop {
   require @frames.last() is some(last) and last.attempt is none
 
   claim if succeeds and (old self).is_tiling(none) { @is_tiling(none) }
   claim if succeeds and (old self).is_lawful() { @is_lawful() }
 
-  edit frame = @innermost()
-  if @untried.size <= frame.first_untried { return @give_up() }
+  if @untried.size <= @innermost().first_untried { return @give_up() }
 
   option = (@untried.pop() else never).option
   split = option.split
+  @spend(split.parts.size)
+
+  edit frame = @innermost()
   if split.cutter(frame.call.spot.extent(split.axis)) is some(cutter) {
     frame.attempt = Attempt { option, cutter }
   }
-
-  @spend(split.parts.size)
 }
 
 // The line that's being tried doesn't fit, so its pieces are taken back.
@@ -286,7 +296,7 @@ fn Expansion.finish(edit self) {
 }
 
 // None of the innermost rule's lines fits, so neither does the line that led to it.
-fn Expansion.give_up(edit self) fails Problem {
+fn Expansion.give_up(edit self) fails Stop {
   claim if succeeds and (old self).has_sound_ancestors() { @is_tiling(none) }
   claim if succeeds
       and (old self).is_lawful()
@@ -298,8 +308,8 @@ fn Expansion.give_up(edit self) fails Problem {
 
   // If it led back to itself, and to no rule further out that might still find a way out, then
   // going around forever is all that's left for it.
-  if frame.loops_to == @frames.size { fail @endless(frame.call) }
-  if @frames.is_empty() { fail @no_fit(frame) }
+  if frame.loops_to == @frames.size { fail :endless(frame.call) }
+  if @frames.is_empty() { fail :no_fit(frame.dead_end) }
 
   match frame.loops_to {
     // It might fit if it were reached another way, without that frame in progress.
@@ -311,14 +321,22 @@ fn Expansion.give_up(edit self) fails Problem {
   @drop_line()
 }
 
-fn Expansion.spend(edit self, steps: Size) fails Problem {
-  if steps > @steps_left { fail @too_much_work() }
+fn Expansion.spend(edit self, steps: Size) fails Stop {
+  if steps > @steps_left { fail :out_of_steps }
   @steps_left -= steps
 }
 
-fn Expansion.no_fit(self, outermost: Frame) -> Problem {
-  rule = @grammar.rule(outermost.dead_end.rule)
-  message = "no line of rule {rule.name} fits {@describe(outermost.dead_end.spot)}"
+fn Expansion.explain(self, stop: Stop) -> Problem {
+  match stop {
+    :no_fit(dead_end) => @no_fit(dead_end)
+    :endless(call) => @endless(call)
+    :out_of_steps => @too_much_work()
+  }
+}
+
+fn Expansion.no_fit(self, dead_end: Call) -> Problem {
+  rule = @grammar.rule(dead_end.rule)
+  message = "no line of rule {rule.name} fits {@describe(dead_end.spot)}"
   Problem { kind: :no_fit, message, rule: rule.name, line: rule.line }
 }
 
