@@ -16,6 +16,9 @@ pub type Rules { grammar: Grammar }
 
 // Reads rules. Bytes that aren't UTF-8 are harmless in a comment, and a mistake anywhere else.
 export fn Rules.parse(text: [u8]) -> Rules fails Problem uses nothing {
+  // No text hangs the editor.
+  claim terminates
+
   grammar = notation.parse(text.utf8_lossy())
   endless.check(grammar)
   Rules { grammar }

@@ -39,8 +39,13 @@ fn rules_that_can_end(grammar: Grammar) -> Set<Int> {
 
   var can_end = Set<Int>()
   while ready.pop() is some(rule) {
+    decreases ready.size + lines.sum(each => each.waits_for)
+
     can_end.add(rule)
+    spec work_left = ready.size + lines.sum(each => each.waits_for)
     for index in waiting_lines.swap_remove(rule) else [] {
+      invariant ready.size + lines.sum(each => each.waits_for) <= work_left
+
       edit line = lines.get(index) else panic("it was added above")
       line.waits_for = Size.of(line.waits_for - 1) else panic("each wait ends once")
       if line.waits_for == 0 { ready.push(line.rule) }
