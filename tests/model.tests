@@ -8,15 +8,29 @@ import /facade { Block, Facade, Rules }
 data Area { x: Int, y: Int, width: Int, height: Int }
 data Placed { name: Text, area: Area }
 data Cut { name: Text, size: Int, stretches: Bool, repeats: Bool }
-data Line { head: Text, condition: Text, is_rows: Bool, cuts: List<Cut> }
-data World { rules: Map<Text, List<Line>>, width: Int, height: Int, is_street: Bool, bricks: Area }
 
+// A fact such as "street", or else a comparison such as "width", "<" and 3 millimeters.
+data Condition { is_negated: Bool, word: Text, sign: Text, limit: Int }
+data Line { head: Text, conditions: List<Condition>, is_rows: Bool, cuts: List<Cut> }
+
+// One wall, and the rules that it's covered by.
+data World {
+  rules: Map<Text, List<Line>>,
+  side: Text,
+  width: Int,
+  height: Int,
+  is_street: Bool,
+  bricks: List<Area>,
+}
+
+const sides: List<Text> = ["front", "right", "back", "left"]
 const pieces = "solid wall\nsolid sill 0.001+ x 0.001\nwindow pane 0.002..0.003 x 0.001+\ndoor door 0.001..0.002 x 0.002..0.004\n"
 
 fn touches(world: World, area: Area) -> Bool {
   for x in area.x..area.x + area.width {
     for y in area.y..area.y + area.height {
-      if is_inside(Area { x, y, width: 1, height: 1 }, world.bricks) { return true }
+      point = Area { x, y, width: 1, height: 1 }
+      if world.bricks.any(bricks => is_inside(point, bricks)) { return true }
     }
   }
 
@@ -39,20 +53,33 @@ fn piece_fits(world: World, name: Str, area: Area) -> Bool {
   }
 }
 
-fn holds(world: World, condition: Str, area: Area) -> Bool {
-  match condition {
-    "if street" => world.is_street
-    "if not neighbor" => not touches(world, area)
-    "if ground and not top" => area.y == 0 and area.height < world.height
-    "if width > 0.002" => area.width > 2
-    "if height <= 0.003" => area.height <= 3
-    else => true
+fn holds(world: World, condition: Condition, area: Area) -> Bool {
+  is_so = match condition.word {
+    "street" => world.is_street
+    "neighbor" => touches(world, area)
+    "ground" => area.y == 0
+    "top" => area.y + area.height == world.height
+    "width" => compares(area.width, condition.sign, condition.limit)
+    "height" => compares(area.height, condition.sign, condition.limit)
+    else => world.side == condition.word
+  }
+
+  is_so != condition.is_negated
+}
+
+fn compares(length: Int, sign: Str, limit: Int) -> Bool {
+  match sign {
+    "<" => length < limit
+    "<=" => length <= limit
+    ">" => length > limit
+    else => length >= limit
   }
 }
 
-// Returns where a line puts its parts, or none if its condition or its sizes rule it out.
+// Returns where a line puts its parts, or none if its weight, conditions or sizes rule it out.
 fn parts_of(world: World, line: Line, area: Area) -> List<Placed>? {
-  if not holds(world, line.condition, area) { return none }
+  if line.head == "0" { return none }
+  if not line.conditions.all(condition => holds(world, condition, area)) { return none }
   if line.cuts.size == 1 and line.cuts[0].size == 0 {
     return [Placed { name: line.cuts[0].name, area }]
   }
@@ -116,24 +143,29 @@ fn allows(world: World, goal: Placed, path: [Placed], found: [Placed]) -> Bool {
 
 fn pick(edit rng: Rng, words: [Str]) -> Text { words[rng.below(words.size)] }
 
-fn random_line(edit rng: Rng) -> Line {
+fn random_condition(edit rng: Rng) -> Condition {
+  (is_negated, is_comparison) = (rng.chance(0.4), rng.chance(0.4))
+  if not is_comparison {
+    facts = ["street", "neighbor", "ground", "top", "front", "right", "back", "left"]
+    return Condition { is_negated, word: pick(edit rng, facts), sign: "", limit: 0 }
+  }
+
+  Condition {
+    is_negated,
+    word: pick(edit rng, ["width", "height"]),
+    sign: pick(edit rng, ["<", "<=", ">", ">="]),
+    limit: rng.between(1, 4),
+  }
+}
+
+// A rule needs a line that isn't switched off, so that's its first.
+fn random_line(edit rng: Rng, is_first: Bool) -> Line {
   names = ["wall", "wall", "sill", "pane", "pane", "door", "A", "B", "B", "C", "C"]
   count = rng.below(4)
   repeated = rng.below(4)
   Line {
-    head: pick(edit rng, ["", "3", "else"]),
-    condition: pick(edit rng, [
-      "",
-      "",
-      "",
-      "",
-      "",
-      "if street",
-      "if not neighbor",
-      "if ground and not top",
-      "if width > 0.002",
-      "if height <= 0.003",
-    ]),
+    head: if not is_first and rng.chance(0.05) { "0" } else { pick(edit rng, ["", "3", "else"]) },
+    conditions: List.filled_by([0, 0, 0, 1, 1, 2][rng.below(6)], _ => random_condition(edit rng)),
     is_rows: rng.chance(0.5),
     // A size of 0 stands for a name by itself.
     cuts: List.filled_by(max(count, 1), at => Cut {
@@ -143,6 +175,45 @@ fn random_line(edit rng: Rng) -> Line {
       repeats: at == repeated,
     }),
   }
+}
+
+// Some rules fall back to a blank wall, or few blocks would have four walls that can be covered.
+fn random_lines(edit rng: Rng) -> List<Line> {
+  var lines = List.filled_by(rng.between(2, 4), at => random_line(edit rng, at == 0))
+  if rng.chance(0.4) {
+    blank = Cut { name: "wall", size: 0, stretches: true, repeats: false }
+    lines.push(Line { head: "else", conditions: [], is_rows: false, cuts: [blank] })
+  }
+
+  lines
+}
+
+// Makes a block's four walls, each with surroundings of its own.
+fn random_walls(edit rng: Rng) -> List<World> {
+  rules = Map.of(["A", "B", "C"], name => (Text(name), random_lines(edit rng)))
+  (width, depth, height) = (rng.between(1, 7), rng.between(1, 7), rng.between(1, 5))
+  sides.map(side => World {
+    rules,
+    side,
+    width: if side is "front" | "back" { width } else { depth },
+    height,
+    is_street: rng.chance(0.5),
+    bricks: List.filled_by(rng.below(3), _ => Area {
+      x: rng.between(-1, 5),
+      y: rng.between(-1, 3),
+      width: rng.below(4),
+      height: rng.below(4),
+    }),
+  })
+}
+
+fn written_conditions(conditions: [Condition]) -> Text {
+  clauses = conditions.map(condition => {
+    comparison = if condition.sign == "" { "" } else { " {condition.sign} 0.00{condition.limit}" }
+    "{if condition.is_negated { "not " } else { "" }}{condition.word}{comparison}"
+  })
+
+  if clauses.is_empty() { "" } else { "if {clauses.join(" and ")}" }
 }
 
 fn written(rules: Map<Text, List<Line>>) -> Text {
@@ -156,7 +227,7 @@ fn written(rules: Map<Text, List<Line>>) -> Text {
 
       axis = if line.is_rows { "rows" } else { "columns" }
       body = if line.cuts[0].size == 0 { line.cuts[0].name } else { "{axis} {cuts.join(", ")}" }
-      text.add("{line.head} {line.condition}: {body}\n")
+      text.add("{line.head} {written_conditions(line.conditions)}: {body}\n")
     }
   }
 
@@ -193,53 +264,51 @@ fn is_endless(world: World, goal: Placed) -> Bool {
   is_reached_again and not can_fill(world, goal, [])
 }
 
-// Makes a random world, checks the library's answer for it, and returns what kind of answer it was.
+fn whole(world: World) -> Placed {
+  Placed { name: "A", area: Area { x: 0, y: 0, width: world.width, height: world.height } }
+}
+
+fn generate(rules: Rules, walls: [World], seed: u64) -> List<Facade> {
+  (front, right) = (walls[0], walls[1])
+  rules.generate(
+    "A",
+    Block { width: i32(front.width), depth: i32(right.width), height: i32(front.height) },
+    seed,
+    1_000_000,
+    side => walls[Int(side)].is_street,
+    side => walls[Int(side)].bricks.map(bricks => {
+      Area { x, y, width, height } = bricks
+      Contact { x: i32(x), y: i32(y), width: i32(width), height: i32(height) }
+    }),
+  )
+}
+
+// Makes a random block, checks the library's answer for it, and returns what kind of answer it was.
 fn compare(seed: u64) -> Text {
   var rng = random.new(seed)
-  world = World {
-    rules: Map.of(
-      ["A", "B", "C"],
-      name => (Text(name), List.filled_by(rng.between(2, 4), _ => random_line(edit rng))),
-    ),
-    width: rng.between(1, 7),
-    height: rng.between(1, 5),
-    is_street: rng.chance(0.5),
-    bricks: Area {
-      x: rng.between(-1, 5),
-      y: rng.between(-1, 3),
-      width: rng.below(4),
-      height: rng.below(4),
-    },
-  }
-
-  whole = Placed { name: "A", area: Area { x: 0, y: 0, width: world.width, height: world.height } }
-  rules = Rules.parse(written(world.rules)) catch problem {
+  walls = random_walls(edit rng)
+  rules = Rules.parse(written(walls[0].rules)) catch problem {
     expect problem.kind == :endless_rule
-    expect not can_fill(world, Placed { ..whole, name: problem.rule }, [])
+    for wall in walls {
+      expect not can_fill(wall, Placed { ..whole(wall), name: problem.rule }, [])
+    }
+
     return "refused"
   }
 
-  Area { x, y, width, height } = world.bricks
-  contact = Contact { x: i32(x), y: i32(y), width: i32(width), height: i32(height) }
-  block = Block { width: i32(world.width), depth: i32(world.width), height: i32(world.height) }
-  facades = rules.generate(
-    "A",
-    block,
-    seed,
-    1_000_000,
-    _ => world.is_street,
-    _ => [contact],
-  ) catch problem {
+  facades = generate(rules, walls, seed) catch problem {
+    wall = walls.first_where(each => problem.message.ends_with("the {each.side} wall"))
+      else panic("the message names a wall")
     if problem.kind is :endless_rule {
-      expect areas(world).any(area => is_endless(world, Placed { name: problem.rule, area }))
+      expect areas(wall).any(area => is_endless(wall, Placed { name: problem.rule, area }))
     } else {
-      expect problem.kind == :no_fit and not can_fill(world, whole, [])
+      expect problem.kind == :no_fit and not can_fill(wall, whole(wall), [])
     }
 
     return problem.kind.name
   }
 
-  for facade in facades { expect allows(world, whole, [], placed(facade)) }
+  for at, wall in walls { expect allows(wall, whole(wall), [], placed(facades[at])) }
   if facades[0].pieces.size > 2 { "split" } else { "plain" }
 }
 
@@ -257,10 +326,10 @@ test "a building is one that the rules allow, and an error is deserved" (seed: u
   expect not compare(seed).is_empty()
 }
 
-test "the same holds of 2,000 worlds, which have every kind of answer" {
+test "the same holds of 6,000 blocks, which have every kind of answer" {
   set_time_limit(120s)
-  answers = List.filled_by(2000, seed => compare(u64(seed)))
+  answers = List.filled_by(6000, seed => compare(u64(seed)))
   for kind in ["refused", "endless_rule", "no_fit", "plain", "split"] {
-    expect answers.count(answer => answer == kind) >= 40
+    expect answers.count(answer => answer == kind) >= 120
   }
 }
