@@ -16,6 +16,7 @@ data Line { head: Text, conditions: List<Condition>, is_rows: Bool, cuts: List<C
 // One wall, and the rules that it's covered by.
 data World {
   rules: Map<Text, List<Line>>,
+  per_building: List<Text>,
   side: Text,
   width: Int,
   height: Int,
@@ -141,6 +142,34 @@ fn allows(world: World, goal: Placed, path: [Placed], found: [Placed]) -> Bool {
   })
 }
 
+// Every order of some lines.
+fn orders(lines: [Line]) -> List<List<Line>> {
+  if lines.is_empty() { return [[]] }
+
+  var all = List<List<Line>>()
+  for at, first in lines {
+    for rest in orders(lines[..at] + lines[at + 1..]) { all.push([first] + rest) }
+  }
+
+  all
+}
+
+// Whether the rules allow these pieces on all four walls at once. A rule that's `per building` has
+// one order of its weighted lines for the whole block, and takes the first that fits at each spot.
+// So it's as if they were `else` lines in that order.
+fn allows_block(walls: [World], undecided: [Text], found: [List<Placed>]) -> Bool {
+  name = undecided.first()
+    else return [0, 1, 2, 3].all(at => allows(walls[at], whole(walls[at]), [], found[at]))
+
+  lines = walls[0].rules.get(name) else panic("it's a rule")
+  orders(lines.filter(line => line.head is not "else" | "0")).any(order => {
+    var rules = copy walls[0].rules
+    rules[name] =
+      order.map(line => Line { ..line, head: "else" }) + lines.filter(line => line.head == "else")
+    allows_block(walls.map(wall => World { ..wall, rules }), undecided[1..], found)
+  })
+}
+
 fn pick(edit rng: Rng, words: [Str]) -> Text { words[rng.below(words.size)] }
 
 fn random_condition(edit rng: Rng) -> Condition {
@@ -191,9 +220,11 @@ fn random_lines(edit rng: Rng) -> List<Line> {
 // Makes a block's four walls, each with surroundings of its own.
 fn random_walls(edit rng: Rng) -> List<World> {
   rules = Map.of(["A", "B", "C"], name => (Text(name), random_lines(edit rng)))
+  per_building = rules.keys().filter(_ => rng.chance(0.3))
   (width, depth, height) = (rng.between(1, 7), rng.between(1, 7), rng.between(1, 5))
   sides.map(side => World {
     rules,
+    per_building,
     side,
     width: if side is "front" | "back" { width } else { depth },
     height,
@@ -216,10 +247,10 @@ fn written_conditions(conditions: [Condition]) -> Text {
   if clauses.is_empty() { "" } else { "if {clauses.join(" and ")}" }
 }
 
-fn written(rules: Map<Text, List<Line>>) -> Text {
+fn written(world: World) -> Text {
   var text: Text = pieces
-  for name, lines in rules {
-    text.add("rule {name}\n")
+  for name, lines in world.rules {
+    text.add("rule {name}{if world.per_building.has(name) { " per building" } else { "" }}\n")
     for line in lines {
       cuts = line.cuts.map(cut => {
         "{if cut.repeats { "repeat " } else { "" }}0.00{cut.size}{if cut.stretches { "+" } else { "" }} {cut.name}"
@@ -287,7 +318,7 @@ fn generate(rules: Rules, walls: [World], seed: u64) -> List<Facade> {
 fn compare(seed: u64) -> Text {
   var rng = random.new(seed)
   walls = random_walls(edit rng)
-  rules = Rules.parse(written(walls[0].rules)) catch problem {
+  rules = Rules.parse(written(walls[0])) catch problem {
     expect problem.kind == :endless_rule
     for wall in walls {
       expect not can_fill(wall, Placed { ..whole(wall), name: problem.rule }, [])
@@ -308,7 +339,7 @@ fn compare(seed: u64) -> Text {
     return problem.kind.name
   }
 
-  for at, wall in walls { expect allows(wall, whole(wall), [], placed(facades[at])) }
+  expect allows_block(walls, walls[0].per_building, facades.map(placed))
   if facades[0].pieces.size > 2 { "split" } else { "plain" }
 }
 
