@@ -130,6 +130,14 @@ fn allows(world: World, goal: Placed, path: [Placed], found: [Placed]) -> Bool {
   fitting = lines.filter(line => line_fits(world, line, goal, path))
   weighted = fitting.filter(line => line.head != "else")
   choices = if weighted.is_empty() { copy fitting.first_items(1) } else { weighted }
+
+  // An `else` line comes after these have been tried, and mustn't hide an endless rule in one.
+  if weighted.is_empty() {
+    chosen = lines.find_where(line => line_fits(world, line, goal, path)) else return false
+    tried = lines[..chosen] + lines[chosen..].filter(line => line.head != "else")
+    if tried.any(line => runs_into_endless(world, line, goal, path)) { return false }
+  }
+
   choices.any(line => {
     parts = parts_of(world, line, goal.area) else panic("the line fits")
     groups = parts.map(part => found.filter(piece => is_inside(piece.area, part.area)))
@@ -295,6 +303,25 @@ fn is_endless(world: World, goal: Placed) -> Bool {
   is_reached_again and not can_fill(world, goal, [])
 }
 
+// Whether a line that doesn't fit comes to an endless rule, whatever the seed. Its first part that
+// can't be filled is always reached, and all of that rule's lines are then tried.
+fn runs_into_endless(world: World, line: Line, goal: Placed, path: [Placed]) -> Bool {
+  parts = parts_of(world, line, goal.area) else return false
+  inner_path = path + [goal]
+  stuck = parts.first_where(part => not can_fill(world, part, inner_path)) else return false
+  lines = world.rules.get(stuck.name) else return false
+  if inner_path.has(stuck) { return false }
+  is_endless(world, stuck) or lines.any(inner => runs_into_endless(world, inner, stuck, inner_path))
+}
+
+// Whether a name has a way to end, if sizes and conditions are left out.
+fn can_end(world: World, name: Text, path: [Text]) -> Bool {
+  lines = world.rules.get(name) else return true
+  not path.has(name) and lines.any(line => {
+    line.head != "0" and line.cuts.all(cut => can_end(world, cut.name, path + [name]))
+  })
+}
+
 fn whole(world: World) -> Placed {
   Placed { name: "A", area: Area { x: 0, y: 0, width: world.width, height: world.height } }
 }
@@ -319,13 +346,15 @@ fn compare(seed: u64) -> Text {
   var rng = random.new(seed)
   walls = random_walls(edit rng)
   rules = Rules.parse(written(walls[0])) catch problem {
-    expect problem.kind == :endless_rule
+    expect problem.kind == :endless_rule and not can_end(walls[0], problem.rule, [])
     for wall in walls {
       expect not can_fill(wall, Placed { ..whole(wall), name: problem.rule }, [])
     }
 
     return "refused"
   }
+
+  expect walls[0].rules.all((name, _) => can_end(walls[0], name, []))
 
   facades = generate(rules, walls, seed) catch problem {
     wall = walls.first_where(each => problem.message.ends_with("the {each.side} wall"))
@@ -334,6 +363,12 @@ fn compare(seed: u64) -> Text {
       expect areas(wall).any(area => is_endless(wall, Placed { name: problem.rule, area }))
     } else {
       expect problem.kind == :no_fit and not can_fill(wall, whole(wall), [])
+      expect areas(wall).any(area => not can_fill(wall, Placed { name: problem.rule, area }, []))
+
+      // An endless rule has to be named as that, and not passed off as one that doesn't fit.
+      lines = wall.rules.get("A") else panic("it's a rule")
+      expect not is_endless(wall, whole(wall))
+      expect not lines.any(line => runs_into_endless(wall, line, whole(wall), []))
     }
 
     return problem.kind.name
@@ -363,4 +398,18 @@ test "the same holds of 6,000 blocks, which have every kind of answer" {
   for kind in ["refused", "endless_rule", "no_fit", "plain", "split"] {
     expect answers.count(answer => answer == kind) >= 120
   }
+}
+
+// The pieces of each wall, or none if there's an error.
+fn outcome(text: Str, walls: [World], seed: u64) -> List<List<Placed>>? {
+  rules = Rules.parse(text) catch _ { return none }
+  generate(rules, walls, seed).map(placed) catch _ { return none }
+}
+
+test "moving whole rules changes no building" (seed: u64) {
+  var rng = random.new(seed)
+  walls = random_walls(edit rng)
+  backward = walls[0].rules.map((name, lines) => (name, lines)).reversed()
+  moved = World { ..walls[0], rules: Map.of_pairs(backward) }
+  expect outcome(written(moved), walls, seed) == outcome(written(walls[0]), walls, seed)
 }
