@@ -1,4 +1,6 @@
 // Tests the built library through its C++ interface.
+#include <map>
+#include <random>
 #include <thread>
 
 #include <facade.hpp>
@@ -23,6 +25,7 @@ const char shed[] = R"(
     brick
 )";
 
+const std::vector<Side> sides{Side::front, Side::right, Side::back, Side::left};
 const Block block{6000, 4000, 2000};
 const Surroundings alone{[](Side side) { return side == Side::front; },
                          [](Side) { return std::vector<Rect>(); }};
@@ -52,7 +55,69 @@ void each_wall_is_asked_about_once_and_its_answers_are_used() {
     EXPECT(piece.kind == Kind::solid || piece.side == Side::front);
   }
   EXPECT(openings == 1);
-  EXPECT((asked == std::vector<Side>{Side::front, Side::right, Side::back, Side::left}));
+  EXPECT(asked == sides);
+}
+
+void each_wall_gets_its_own_answer_about_the_street() {
+  const Rules rules("solid show\nsolid plain\nrule Wall\nif street: show\nelse: plain");
+  for (Side on_street : sides) {
+    std::vector<Side> asked;
+    Surroundings lot = alone;
+    lot.faces_street = [&](Side side) {
+      asked.push_back(side);
+      return side == on_street;
+    };
+
+    const std::vector<Piece> pieces = rules.generate("Wall", block, 1, lot);
+    EXPECT(asked == sides && pieces.size() == 4);
+    for (const Piece &piece : pieces) EXPECT((piece.label == "show") == (piece.side == on_street));
+  }
+}
+
+// Every square millimeter is a window unless a neighbor is there, so the pieces are a picture of
+// the contacts that the library was given.
+void each_contact_arrives_where_it_was_put() {
+  const Rules rules(R"(
+    solid brick
+    window pane 0.001 x 0.001
+    rule Wall
+      rows repeat 0.001 Row
+    rule Row
+      columns repeat 0.001 Cell
+    rule Cell
+      pane
+      else: brick
+  )");
+
+  std::minstd_rand random(1);
+  const auto below = [&](int limit) { return int32_t(random() % limit); };
+  for (int round = 0; round < 200; round++) {
+    std::map<Side, std::vector<Rect>> contacts;
+    for (int i = 0; i < 8; i++) {
+      contacts[sides[below(4)]].push_back({below(12) - 3, below(8) - 3, below(6), below(6)});
+    }
+
+    const Surroundings lot{alone.faces_street, [&](Side side) { return contacts[side]; }};
+    const std::vector<Piece> pieces = rules.generate("Wall", {9, 7, 5}, round, lot);
+    EXPECT(pieces.size() == 2 * (9 + 7) * 5);
+    for (const Piece &piece : pieces) {
+      bool is_covered = false;
+      for (const auto &[x, y, width, height] : contacts[piece.side]) {
+        const Rect cell = piece.rect;
+        is_covered |= x <= cell.x && cell.x < x + width && y <= cell.y && cell.y < y + height;
+      }
+      EXPECT(piece.kind == (is_covered ? Kind::solid : Kind::window));
+    }
+  }
+}
+
+void every_bit_of_a_seed_counts() {
+  const Rules rules(shed);
+  const Block terrace{40000, 40000, 2000};
+  const std::vector<Piece> first = rules.generate("Shed", terrace, 0, alone);
+  for (int bit = 0; bit < 64; bit++) {
+    EXPECT(rules.generate("Shed", terrace, uint64_t(1) << bit, alone) != first);
+  }
 }
 
 void order_and_threads_make_no_difference() {
@@ -116,13 +181,31 @@ void a_callback_may_throw_or_call_the_library() {
   EXPECT(rules.generate("Shed", block, 1, nosy) == expected);
 }
 
+void nothing_more_is_asked_once_a_callback_has_thrown() {
+  const Rules rules(shed);
+  for (int fatal = 1; fatal <= 8; fatal++) {
+    int calls = 0;
+    const auto call = [&] {
+      if (++calls == fatal) throw std::out_of_range("no such lot");
+    };
+    const Surroundings lot{[&](Side) { return call(), true; },
+                           [&](Side) { return call(), std::vector<Rect>(); }};
+    thrown_by<std::out_of_range>([&] { rules.generate("Shed", block, 1, lot); });
+    EXPECT(calls == fatal);
+  }
+}
+
 }  // namespace
 
 int main() {
   a_seed_gives_the_building_that_it_always_has();
   each_wall_is_asked_about_once_and_its_answers_are_used();
+  each_wall_gets_its_own_answer_about_the_street();
+  each_contact_arrives_where_it_was_put();
+  every_bit_of_a_seed_counts();
   order_and_threads_make_no_difference();
   mistakes_are_thrown_with_their_rule_and_line();
   an_endless_rule_is_named();
   a_callback_may_throw_or_call_the_library();
+  nothing_more_is_asked_once_a_callback_has_thrown();
 }
