@@ -236,15 +236,28 @@ fn count_rows(windows: [Rect]) -> Int {
   rows
 }
 
-fn expect_stories(style: Style, block: Block, first_seed: u64) {
+// Between them, these have each wall on the street and off it.
+const street_plans: List<List<Side>> = [[:front, :right], [:back, :left]]
+
+fn expect_stories(style: Style, block: Block, streets: [Side], first_seed: u64) {
   rules = Rules.parse(town)
   is_two_story = block.height >= if style is :row_house { 6000 } else { 6500 }
 
   // A bay on a back or a side may be blank, so it takes several seeds to see all of their stories.
   var seen = List.filled(4, List<Rect>())
   for offset in 0..16 {
-    facades = on_corner(rules, style, block, first_seed +% u64(offset))
-    for facade in facades[..2] {
+    seed = first_seed +% u64(offset)
+    facades = rules.generate(
+      name_of(style),
+      block,
+      seed,
+      default_max_steps,
+      side => streets.has(side),
+      _ => [],
+    )
+    for facade in facades {
+      if not streets.has(facade.wall.side) { continue }
+
       expect has_low_window(facade) and has_slim_trim(facade)
       expect has_upstairs(facade) or not is_two_story
     }
@@ -264,15 +277,18 @@ test "a house or a shop has the stories that it's tall enough for, on every wall
   height: Height,
   seed: u64,
 ) {
-  expect_stories(each(:row_house, :corner_shop), Block { width, depth, height }, seed)
+  block = Block { width, depth, height }
+  expect_stories(each(:row_house, :corner_shop), block, each(street_plans), seed)
 }
 
 // A style changes its line at a round height, and the millimeter below is the most stretched.
 test "no story is lost at any tenth of a meter in height, or just under one" {
   style: Style = each(:row_house, :corner_shop)
+  streets = each(street_plans)
   for height in 4500..11_000 by 100 {
     for extra in [0, 99] {
-      expect_stories(style, Block { width: 6000, depth: 4000, height: i32(height + extra) }, 1)
+      block = Block { width: 6000, depth: 4000, height: i32(height + extra) }
+      expect_stories(style, block, streets, 1)
     }
   }
 }
