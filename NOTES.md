@@ -39,7 +39,8 @@
 - Only the first mistake is reported, and one in a declaration comes before one in a rule's line.
 - Adding or moving whole rules changes no building. Reordering a rule's lines may, and so may renaming
   a rule that's `per building`.
-- Names are ASCII letters, digits and underscores, and their case matters. None is reserved.
+- Names are ASCII letters, digits and underscores, and don't begin with a digit. Their case matters,
+  and none is reserved.
 - Lengths and weights go up to 2,147,483.647, since the caller's millimeters have 32 bits.
 - A RowHouse or a CornerShop that's too low for an upstairs has blank brick above its one story. An
   upstairs that's less than 2.9 m high has small windows.

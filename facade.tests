@@ -93,6 +93,28 @@ test "over many seeds, buildings follow the weights of the lines that fit" {
   expect (fronts.count(front => front == "a") - 1000).abs() < 100
 }
 
+test "a choice doesn't sway one inside it or beside it, so their chances multiply" {
+  scope = each("", "per building")
+  rules = Rules.parse("""
+    solid a
+    solid b
+    rule Wall {scope}
+      1: columns 1+ Left, 1+ Right
+      1: a
+    rule Left {scope}
+      1: a
+      3: b
+    rule Right {scope}
+      1: a
+      3: b
+    """)
+  fronts = List.filled_by(3200, seed => labels(alone(rules, "Wall", seed: u64(seed))[0]))
+  for (pieces, wanted) in [("a", 1600), ("a a", 100), ("a b", 300), ("b a", 300), ("b b", 900)] {
+    // This is three standard deviations or more.
+    expect (fronts.count(front => front == pieces) - wanted).abs() < 3 * wanted.isqrt()
+  }
+}
+
 test "adding rules that a building doesn't use leaves it as it was" (seed: u64) {
   text = shed.replace("rule Bay", each("rule Bay", "rule Bay per building"))
   (before, after) = (Rules.parse(text), Rules.parse("solid tin\nrule Hut\ntin\n{text}"))

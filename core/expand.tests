@@ -87,6 +87,22 @@ test "if nothing fits, the error names the rule where the trail ended" {
   }
 }
 
+test "a dead end that's reached again, and remembered, is still the last one" {
+  rules = """
+    rule Wall
+      else: First
+      else: Second
+      else: First
+    rule First
+      Bay
+    rule Second
+      door
+    rule Bay
+      wide
+    """
+  expect layout(rules, wall_of(5000)) fails Problem { kind: :no_fit, rule: "Bay", .. }
+}
+
 test "a rule may recurse far deeper than a stack would allow" {
   grammar = notation.parse("solid a\nrule Courses\nrows 0.001 a, 0.001+ Courses\nelse: a")
   wall = wall_of(1000, 100_000)

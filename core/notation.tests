@@ -116,3 +116,26 @@ test "a mistake in a rule names the rule, and quotes what was found" {
     line: 3,
   }
 }
+
+test "no word of the notation is reserved, as a piece's name or a rule's" {
+  words = "solid window door rule per building rows columns repeat else if and not street width x"
+  name = each(words.words().list())
+  lines = "rule A\n{name}\nelse: {name}\nrows 1 {name}, repeat 1+ {name}"
+  for (declaration, symbol) in [("solid {name}", Symbol.shape(1)), ("rule {name}\na", :rule(1))] {
+    options = parse("solid a\n{lines}\n{declaration}").rules[0].options
+    expect options.flat_map(option => option.split.parts.map(part => part.symbol))
+      == List.filled(4, symbol)
+  }
+}
+
+expect complaint("solid A\nrule a_1\nA") == "accepted"
+
+test "a weight goes up to 2,147,483.647" {
+  expect parse("solid a\nrule A\n2147483.647: a").rules[0].options[0].weight == some(2_147_483_647)
+  expect complaint("rule A\n2147483.648: a") == "line 3: expected a weight from 0 to 2147483"
+}
+
+test "the first mistake is reported, and one in a declaration comes before one in a rule's line" {
+  expect complaint("rule A\nb\nc") == "line 3: no piece or rule is named `b`"
+  expect complaint("rule A\nb\nsolid a\nwindow w") == "line 4: `a` is declared twice"
+}

@@ -406,7 +406,8 @@ fn outcome(text: Str, walls: [World], seed: u64) -> List<List<Placed>>? {
   generate(rules, walls, seed).map(placed) catch _ { return none }
 }
 
-test "moving whole rules changes no building" (seed: u64) {
+test "moving whole rules changes no building" {
+  seed = u64(each(0..2000))
   var rng = random.new(seed)
   walls = random_walls(edit rng)
   backward = walls[0].rules.map((name, lines) => (name, lines)).reversed()
