@@ -127,19 +127,37 @@ Proved, for any rules that have been read and any wall, whenever pieces come bac
 - They cover the wall exactly, with no gap, no overlap and nothing over its edge.
 - Each has a label, a kind and a size that one of the declared pieces allows.
 - No door or window shares any area with a contact that was given for its wall.
+- The wall has the block's size, and the street and the contacts that the callbacks gave for it. That
+  assumes a callback which would give the same answer if it were asked again.
+- Each piece can be traced back to the style, through lines whose conditions all hold at their spots.
+  At each line, it's in a column or a row of a size that its part may have. The order of a line's
+  parts, and their shares of what's left over, are only tested.
 
-It's also proved that work on a wall always ends, and that no index or sum in the library's own code
-can go out of range. A few lookups by an index that it stored itself are checked as it runs, and would
-throw `std::logic_error`. The compiler checks that the library uses no clock, file or random source,
-and that generating can't change the rules.
+Proved, whether or not pieces come back:
+- A rule's lines are put up for choice at a spot exactly when their conditions hold there.
+- Reading rules always ends, and so does work on a wall.
+- The work on a wall is at most a fixed multiple of `max_steps`, however many contacts it has and
+  however long the rules or their names are. That's by Stet's model of work, which assumes that hash
+  lookups are quick. It leaves out taking in the contacts, wording an error, and the copy of the
+  pieces in C++. The multiple is generous, so the 0.2 s and the 200 MB are only measured.
+- No index or sum in the library's own code can go out of range. A few lookups by an index that it
+  stored itself are checked as it runs, and would throw `std::logic_error`.
+
+The compiler checks that the library uses no clock, file or random source, and that generating can't
+change the rules.
 
 Only tested:
-- Reading the notation.
+- Reading the notation. The proofs begin with the rules as they were read, so it's only tested that
+  `width < 2`, say, is read as that.
+- That a building is found whenever one fits, that `else` and `per building` are honored, and that an
+  endless rule is named. These, and the reading, are compared with a plain model, on random rules
+  that have every kind of condition.
+- That lines are chosen as often as their weights say.
+- That a seed gives the same building in any order, on several threads at once.
 - The starter styles: that they cover any box, that a shop of an ordinary size has display windows on
   every street wall, and that a house from 6 m, or a shop from 6.5 m, has an upstairs.
-- That a seed gives the same building in any order, on several threads at once.
-- That weights, conditions and `else` are honored, that a building is found whenever one fits, and
-  that an endless rule is named. All but the weights are compared with a plain model on random rules.
 - The C++ interface, including how it passes on the callbacks' answers, and the demo.
 
-`sh test/hosts.sh` runs the C++ tests, and times the largest jobs. A house takes about 30 µs.
+`sh test/hosts.sh` runs the C++ tests, and fails if one of the largest jobs takes 2 s. A house takes
+about 30 µs. The slowest runaway that's been measured took 1 s, among 100,000 scattered contacts. Each
+wall has `max_steps` of its own, so four that all come close to the default take about 900 MB.
