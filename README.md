@@ -134,7 +134,6 @@ Proved, for any rules that have been read and any wall, whenever pieces come bac
   parts, and their shares of what's left over, are only tested.
 
 Proved, whether or not pieces come back:
-- A rule's lines are put up for choice at a spot exactly when their conditions hold there.
 - Reading rules always ends, and so does work on a wall.
 - The work on a wall is at most a fixed multiple of `max_steps`, however many contacts it has and
   however long the rules or their names are. That's by Stet's model of work, which assumes that hash

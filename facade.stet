@@ -93,6 +93,9 @@ export fn Rules.generate(
     }
   }
 
+  // Each wall gets the caller's limit.
+  claim before expand.expand(_, _, _, _, limit) { limit == max_steps }
+
   rule = @find_style(style.utf8_lossy())
   (width, depth, height) = (dimension(block.width), dimension(block.depth), dimension(block.height))
 

@@ -137,6 +137,9 @@ pub fn expand(grammar: Grammar, style: Size, wall: Wall, seed: u64, max_steps: S
     every piece in result { piece.follows_from(grammar, style, wall) }
   }
 
+  // `run` limits the work by the steps that it's given.
+  claim before Expansion.run(started) { started.steps_left == max_steps }
+
   var expansion = Expansion { grammar, style, wall, seed, steps_left: max_steps }
   expansion.run() catch stop { fail expansion.explain(stop) }
   expansion.pieces
@@ -260,6 +263,8 @@ fn Expansion.enter(edit self, call: Call, key: u64) fails Stop {
   })
 
   @spend(effort.to_enter(rule))
+
+  // What's been spent pays for these loops, and for the work that `line_up` is about to do.
   spec key_work = if rule.is_per_building { rule.name.size } else { 0 }
   for at, option in rule.options {
     invariant cost.steps() + key_work + choice.work_to_order(rule.options[..at], @wall)

@@ -73,6 +73,7 @@ pub fn Split.cutter(self, length: Length) -> Cutter? {
 
   var slack: Offset = length, stretchy: Offset = 0
   for at, part in @parts {
+    // The stretching parts so far are among those whose sizes have been taken from the length.
     invariant stretchy == @parts[..at].sum(stretchy_size) and stretchy <= length - slack
 
     if part.size > slack { return none }
