@@ -135,10 +135,8 @@ Proved, for any rules that have been read and any wall, whenever pieces come bac
 
 Proved, whether or not pieces come back:
 - Reading rules always ends, and so does work on a wall.
-- The work on a wall is at most a fixed multiple of `max_steps`, however many contacts it has and
-  however long the rules or their names are. That's by Stet's model of work, which assumes that hash
-  lookups are quick. It leaves out taking in the contacts, wording an error, and the copy of the
-  pieces in C++. The multiple is generous, so the 0.2 s and the 200 MB are only measured.
+- A wall starts with `max_steps` steps, and never gets one back. Trying a door, a window or a `neighbor`
+  condition takes at least one for every 64 contacts. That no other work goes uncounted isn't proved.
 - No index or sum in the library's own code can go out of range. A few lookups by an index that it
   stored itself are checked as it runs, and would throw `std::logic_error`.
 
@@ -151,6 +149,8 @@ Only tested:
 - That a building is found whenever one fits, that `else` and `per building` are honored, and that an
   endless rule is named. These, and the reading, are compared with a plain model, on random rules
   that have every kind of condition.
+- That a runaway rule is stopped quickly, even with many contacts, many lines or long names. The
+  200 MB is only measured by hand.
 - That lines are chosen as often as their weights say.
 - That a seed gives the same building in any order, on several threads at once.
 - The starter styles: that they cover any box, that a shop of an ordinary size has display windows on

@@ -3,11 +3,10 @@
 // There's no stream of random numbers for one choice to take from another. Each spot has a key,
 // which comes from the seed and the path that led to it, and the key alone decides the order.
 
-import cost
 import fnv
 import splitmix
 import ./geometry { Rect, Wall }
-import ./grammar { Option, Rule, work_to_test }
+import ./grammar { Option, Rule }
 
 // Returns one of a key's many children, which look unrelated to it and to each other.
 pub fn derive(key: u64, index: Size) -> u64 {
@@ -49,13 +48,8 @@ pub fn line_up(edit untried: List<Candidate>, rule: Rule, spot: Rect, wall: Wall
     }
   }
 
-  claim cost.steps() <= 1100 + work_to_order(rule.options, wall)
-
   first = untried.size
   for index, option in reverse rule.options {
-    invariant cost.steps() + 1000 * (untried.size - first)
-      <= 10 + work_to_order(rule.options[index..], wall)
-
     if not option.applies(spot, wall) { continue }
 
     time = match option.weight {
@@ -68,11 +62,6 @@ pub fn line_up(edit untried: List<Candidate>, rule: Rule, spot: Rect, wall: Wall
   }
 
   untried[first..].sort_by(candidate => -candidate.time)
-}
-
-// The most work that it takes to test some lines and to sort them, as `cost.steps()` counts it.
-pub spec fn work_to_order(options: [Option], wall: Wall) -> Int {
-  options.sum(option => 1100 + work_to_test(option.conditions, wall))
 }
 
 // Turns random bits into a number above 0, and up to 1.

@@ -23,7 +23,3 @@ pub fn to_test(condition: Condition, wall: Wall) -> Size {
 pub fn to_place(shape: Shape, wall: Wall) -> Size {
   to_scan(shape.label.size) + if shape.kind is :solid { 0 } else { to_scan(wall.contacts.size) }
 }
-
-// The most work that some steps may take, as `cost.steps()` counts it. Most of this is the prover's
-// allowance for sorting, which is 1,000 for each line.
-pub spec fn pays_for(steps: Int) -> Int { 2000 * steps }

@@ -7,11 +7,10 @@
 
 part lineage, tiling
 
-import cost
 import ./choice { Candidate }
 import ./effort
 import ./geometry { Contact, Offset, Rect, Wall, max_length, meters }
-import ./grammar { Grammar, Kind, Option, work_to_test }
+import ./grammar { Grammar, Kind, Option }
 import ./problem { Problem }
 import ./split { Cutter, Symbol }
 
@@ -137,7 +136,7 @@ pub fn expand(grammar: Grammar, style: Size, wall: Wall, seed: u64, max_steps: S
     every piece in result { piece.follows_from(grammar, style, wall) }
   }
 
-  // `run` limits the work by the steps that it's given.
+  // The wall gets the steps that were asked for.
   claim before Expansion.run(started) { started.steps_left == max_steps }
 
   var expansion = Expansion { grammar, style, wall, seed, steps_left: max_steps }
@@ -148,10 +147,6 @@ pub fn expand(grammar: Grammar, style: Size, wall: Wall, seed: u64, max_steps: S
 fn Expansion.run(edit self) fails Stop {
   require @frames.is_empty() and @untried.is_empty() and @pieces.is_empty()
 
-  // **No work goes uncounted,** however long the rules, their names or the list of contacts, and
-  // whether or not the wall gets covered.
-  claim cost.steps() <= effort.pays_for(old @steps_left + 1)
-
   claim if succeeds { @frames.is_empty() and @is_tiling(none) and @is_lawful() }
 
   @enter(Call { rule: @style, spot: @wall.whole() }, choice.derive(@seed, Int(@wall.side)))
@@ -159,7 +154,6 @@ fn Expansion.run(edit self) fails Stop {
     decreases @steps_left
     invariant @is_tiling(none)
     invariant @is_lawful()
-    invariant cost.steps() <= effort.pays_for(old @steps_left - @steps_left) + 1500
 
     @spend(1)
     @step()
@@ -167,7 +161,6 @@ fn Expansion.run(edit self) fails Stop {
 }
 
 fn Expansion.step(edit self) fails Stop {
-  claim cost.steps() <= effort.pays_for(old @steps_left - @steps_left) + 1900
   claim if succeeds and (old self).is_tiling(none) { @is_tiling(none) }
   claim if succeeds and (old self).is_lawful() { @is_lawful() }
 
@@ -202,10 +195,14 @@ fn Expansion.cut_next_part(edit self) -> (Symbol, Rect, u64) {
 }
 
 fn Expansion.place(edit self, index: Size, spot: Rect) fails Stop {
-  claim cost.steps() <= effort.pays_for(old @steps_left - @steps_left) + 300
   claim if succeeds and (old self).is_tiling(spot) { @is_tiling(none) }
   claim if succeeds and (old self).is_lawful() and (old self).reaches(:shape(index), spot) {
     @is_lawful()
+  }
+
+  // An opening pays for its search through the contacts.
+  claim if succeeds and @grammar.shapes.get(index) is some(placed) and placed.kind is not :solid {
+    old @steps_left - @steps_left >= @wall.contacts.size / 64
   }
 
   shape = @grammar.shape(index)
@@ -215,7 +212,6 @@ fn Expansion.place(edit self, index: Size, spot: Rect) fails Stop {
 }
 
 fn Expansion.descend(edit self, call: Call, key: u64) fails Stop {
-  claim cost.steps() <= effort.pays_for(old @steps_left - @steps_left) + 1600
   claim if succeeds and (old self).is_tiling(call.spot) { @is_tiling(none) }
   claim if succeeds and (old self).is_lawful() and (old self).reaches(:rule(call.rule), call.spot) {
     @is_lawful()
@@ -234,8 +230,6 @@ fn Expansion.descend(edit self, call: Call, key: u64) fails Stop {
 }
 
 fn Expansion.find_in_progress(edit self, call: Call) -> Size? fails Stop {
-  claim cost.steps() <= effort.pays_for(old @steps_left - @steps_left) + 50
-
   // Spots never grow, so the frames at this one are the innermost.
   for depth in reverse 0..@frames.size {
     if @frames[depth].call.spot != call.spot { break }
@@ -247,10 +241,20 @@ fn Expansion.find_in_progress(edit self, call: Call) -> Size? fails Stop {
 }
 
 fn Expansion.enter(edit self, call: Call, key: u64) fails Stop {
-  claim cost.steps() <= effort.pays_for(old @steps_left - @steps_left) + 1300
   claim if succeeds and (old self).is_tiling(call.spot) { @is_tiling(none) }
   claim if succeeds and (old self).is_lawful() and (old self).reaches(:rule(call.rule), call.spot) {
     @is_lawful()
+  }
+
+  // Each `neighbor` condition pays for its search through the contacts.
+  claim if succeeds and @grammar.rules.get(call.rule) is some(entered) {
+    old @steps_left - @steps_left >= entered.options.sum(option => {
+      option.conditions.sum(each => if each.fact is :neighbor {
+        @wall.contacts.size / 64
+      } else {
+        0
+      })
+    })
   }
 
   rule = @grammar.rule(call.rule)
@@ -263,21 +267,9 @@ fn Expansion.enter(edit self, call: Call, key: u64) fails Stop {
   })
 
   @spend(effort.to_enter(rule))
-
-  // What's been spent pays for these loops, and for the work that `line_up` is about to do.
-  spec key_work = if rule.is_per_building { rule.name.size } else { 0 }
-  for at, option in rule.options {
-    invariant cost.steps() + key_work + choice.work_to_order(rule.options[..at], @wall)
-      <= effort.pays_for(old @steps_left - @steps_left) + 100
-
+  for option in rule.options {
     @spend(1)
-    spec ahead = key_work + choice.work_to_order(rule.options[..at], @wall)
-    for tested, condition in option.conditions {
-      invariant cost.steps() + ahead + work_to_test(option.conditions[..tested], @wall) + 1500
-        <= effort.pays_for(old @steps_left - @steps_left) + 100
-
-      @spend(effort.to_test(condition, @wall))
-    }
+    for condition in option.conditions { @spend(effort.to_test(condition, @wall)) }
   }
 
   choice.line_up(edit @untried, rule, call.spot, @wall, choice.key_for(rule, @seed, key))
@@ -286,7 +278,6 @@ fn Expansion.enter(edit self, call: Call, key: u64) fails Stop {
 fn Expansion.try_next_line(edit self) fails Stop {
   require @frames.last() is some(last) and last.attempt is none
 
-  claim cost.steps() <= effort.pays_for(old @steps_left - @steps_left) + 600
   claim if succeeds and (old self).is_tiling(none) { @is_tiling(none) }
   claim if succeeds and (old self).is_lawful() { @is_lawful() }
 

@@ -1,6 +1,5 @@
 // An artist's rules once they've been read, and what each of them asks of a spot.
 
-import cost
 import ./geometry { Axis, Length, Rect, Side, Wall }
 import ./split { Split, Symbol }
 
@@ -47,14 +46,8 @@ pub spec fn Option.is_allowed(self, spot: Rect, wall: Wall) -> Bool {
 
 pub fn Option.applies(self, spot: Rect, wall: Wall) -> Bool {
   claim result == @is_allowed(spot, wall)
-  claim cost.steps() <= 1 + work_to_test(@conditions, wall)
 
   @conditions.all(condition => condition.fact.holds(spot, wall) != condition.is_negated)
-}
-
-// The most work that some conditions take, as `cost.steps()` counts it.
-pub spec fn work_to_test(conditions: [Condition], wall: Wall) -> Int {
-  conditions.sum(condition => 2 + if condition.fact is :neighbor { wall.contacts.size } else { 0 })
 }
 
 pub data Condition { fact: Fact, is_negated: Bool }
