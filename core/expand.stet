@@ -152,8 +152,9 @@ fn Expansion.run(edit self) fails Stop {
   @enter(Call { rule: @style, spot: @wall.whole() }, choice.derive(@seed, Int(@wall.side)))
   while not @frames.is_empty() {
     decreases @steps_left
-    invariant @is_tiling(none)
-    invariant @is_lawful()
+
+    // tiling.stet and lineage.stet say what these two mean.
+    invariant @is_tiling(none) and @is_lawful()
 
     @spend(1)
     @step()
