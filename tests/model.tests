@@ -1,6 +1,7 @@
 // Compares the library with a slow, plain model of README.md, on random rules and tiny walls. The
 // model calls none of the library's code, and knows nothing of how a seed chooses.
 
+import fnv
 import random { Rng }
 import /core/geometry { Contact }
 import /facade { Block, Facade, Rules }
@@ -413,4 +414,16 @@ test "moving whole rules changes no building" {
   backward = walls[0].rules.map((name, lines) => (name, lines)).reversed()
   moved = World { ..walls[0], rules: Map.of_pairs(backward) }
   expect outcome(written(moved), walls, seed) == outcome(written(walls[0]), walls, seed)
+}
+
+// If this fails, a city that was saved as its seeds has changed.
+test "random rules give the buildings that they always have" {
+  var text = ""
+  for seed in 0..3000 {
+    var rng = random.new(u64(seed))
+    walls = random_walls(edit rng)
+    text.add("{outcome(written(walls[0]), walls, u64(seed)) else []}\n")
+  }
+
+  expect fnv.hash_64(text) == 10737613504411372484
 }
