@@ -123,6 +123,17 @@ test "a tower whose roof never fits falls back, without trying every mix of floo
   expect layout(rules, wall_of(9000, 300_000)) == "brick@0,0"
 }
 
+test "a tower that's too narrow for balconies doesn't build its lower floors over and over" {
+  rules = """
+    rule Floors
+      rows 1+ Floors, 3 wide
+      {each("1", "else")}: rows 1+ Floors, 3 slim
+      else: brick
+    """
+  floors = List.filled_by(40, floor => "slim@0,{1 + 3 * floor}").join(" ")
+  expect layout(rules, wall_of(1000, 121_000)) == "brick@0,0 {floors}"
+}
+
 test "a rule that only failed because of a loop can still fit that spot later" {
   rules = """
     rule Wall
