@@ -1,0 +1,69 @@
+// A search that does the same work over again can take twice as long for each story or rule that's
+// added. The model's blocks are too small to show that, so these draw larger ones.
+
+import random { Rng }
+import /facade { Block, Facade, Rules, default_max_steps }
+
+// No wall is large enough for `huge`.
+const preamble = """
+  solid brick
+  solid stone
+  window huge 900 x 900
+  rule Bay
+    brick
+    stone
+  rule Never
+    rows 0.5 Bay, 0.5+ huge
+
+  """
+
+fn generate(rules: Rules, block: Block, seed: u64) -> List<Facade> {
+  rules.generate("R0", block, seed, default_max_steps, _ => false, _ => [])
+}
+
+// A line without its conditions. One that's doomed has a part that never fits.
+data Line { head: Text, body: Text, is_doomed: Bool }
+
+// The recursion and the doomed part may each come anywhere in the line.
+fn random_line(edit rng: Rng, axis: Str, rule_count: Size) -> Line {
+  is_doomed = rng.chance(0.5)
+  var parts = List.filled_by(rng.between(1, 2), _ => "{rng.between(1, 2)} Bay")
+  parts.push("1+ R{rng.below(rule_count)}")
+  if is_doomed { parts.push(["1 huge", "1 Never"][rng.below(2)]) }
+  rng.shuffle(edit parts)
+  Line { head: ["1", "5", "else"][rng.below(3)], body: "{axis} {parts.join(", ")}", is_doomed }
+}
+
+fn written(rules: [List<Line>], doomed_condition: Str) -> Text {
+  var text: Text = preamble
+  for index, lines in rules {
+    text.add("rule R{index}\n")
+    for line in lines {
+      text.add("{line.head} {if line.is_doomed { doomed_condition } else { "" }}: {line.body}\n")
+    }
+
+    text.add("else: Bay\n")
+  }
+
+  text
+}
+
+test "lines that can't fit neither change a large building nor keep it from being built" {
+  set_time_limit(120s)
+  seed = u64(each(0..100))
+  var rng = random.new(seed)
+  (axis, block) = if rng.chance(0.5) {
+    ("rows", Block { width: 1000, depth: 1000, height: 80_000 })
+  } else {
+    ("columns", Block { width: 80_000, depth: 5000, height: 1000 })
+  }
+
+  count = rng.between(1, 3)
+  rules = List.filled_by(count, _ => {
+    List.filled_by(rng.between(2, 4), _ => random_line(edit rng, axis, count))
+  })
+
+  // No wall is on a street, so the doomed lines of the second aren't even tried.
+  (tried, skipped) = (Rules.parse(written(rules, "")), Rules.parse(written(rules, "if street")))
+  expect generate(tried, block, seed) == generate(skipped, block, seed)
+}
