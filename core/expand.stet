@@ -1,9 +1,12 @@
 // Covers a wall with pieces, by expanding a rule until only pieces are left.
 //
 // A line fits a spot only if all that it leads to fits too, which is found out by trying it, and
-// taking its pieces back if it doesn't. Parts don't depend on each other, so one that has been
-// filled is never tried again. The rules in progress are kept in a list and not on the stack, which
-// belongs to the caller and may be small.
+// taking its parts back if it doesn't. Whether a rule fits a spot is only found out once. If
+// another line brings it to the same spot, then either that line fails at once, or the rule is put
+// off until no line around it can be taken back.
+//
+// The rules in progress are kept in a list and not on the stack, which belongs to the caller and
+// may be small.
 
 part lineage, tiling
 
@@ -48,11 +51,14 @@ pub spec fn tiles(pieces: [Piece], area: Rect) -> Bool {
 // Whether the style leads to this piece, only through lines whose conditions hold at their spots.
 pub spec fn Piece.follows_from(self, grammar: Grammar, style: Size, wall: Wall) -> Bool {
   any index, shape in grammar.shapes {
-    shape.label == @label and any depth: Size {
-      is_reached(:shape(index), @rect, depth, grammar, style, wall)
+    shape.label == @label and any depth: Depth {
+      is_reached(:shape(index), @rect, depth.lines, grammar, style, wall)
     }
   }
 }
+
+// A number of lines that has no limit, as an Int in an `any` would.
+spec data Depth { lines: Int }
 
 // Whether `depth` lines lead from the style, on the whole wall, to a symbol at a spot.
 spec fn is_reached(
@@ -78,6 +84,14 @@ spec fn is_reached(
 // A rule at a spot.
 data Call { rule: Size, spot: Rect }
 
+// Whether a rule fits a spot, which doesn't depend on its key. If it doesn't, this has its dead
+// end.
+type Verdict = fits | misfit(Call)
+
+// A part of a line, once it has been cut: what goes in it, and the key that a rule there chooses
+// by.
+data Slot { symbol: Symbol, spot: Rect, key: u64 }
+
 // A line that's being tried.
 data Attempt { option: read Option, cutter: Cutter, parts_cut: Offset = 0 }
   where parts_cut + cutter.left <= max_length
@@ -86,8 +100,10 @@ data Attempt { option: read Option, cutter: Cutter, parts_cut: Offset = 0 }
 data Frame {
   call: Call,
   key: u64,
-  // Where this rule's entries begin in the lists of pieces and of untried lines.
-  first_piece: Size,
+  // Where this rule's entries begin in the draft, and in the lists of filled calls and untried
+  // lines.
+  first_slot: Size,
+  first_filled: Size,
   first_untried: Size,
   attempt: Attempt? = none,
   // The innermost rule that had nothing to offer, in the last line that got as far as a rule.
@@ -109,11 +125,21 @@ type Expansion {
   steps_left: Size,
   frames: List<Frame> = [],
   untried: List<Candidate> = [],
+  // Slots that are known to fit, in order. Each has a piece, or a rule that has been put off.
+  draft: List<Slot> = [],
+  // The pieces that are final, from the wall's last one backward.
   pieces: List<Piece> = [],
-  // Calls that are known not to fit, whatever their key, with their dead ends. Without this, a
-  // recursive rule could try every mix of floors before it found that no roof fits on any of them.
-  misfits: Map<Call, Call> = Map(),
+  // Without these, a recursive rule's work could double with each floor. It could try every mix of
+  // floors under a roof that never fits, or build them all again for each line of the floor above.
+  verdicts: Map<Call, Verdict> = Map(),
+  // Calls that have fit. One can only come up again once it's taken back, so most need no verdict.
+  filled: List<Call> = [],
 }
+  claim every slot in @draft {
+    if slot.symbol is :shape(index) {
+      @grammar.shapes.get(index) is some(shape) and shape.fits(slot.spot, @wall)
+    }
+  }
   claim every piece in @pieces {
     piece.is_declared(@grammar) and not piece.is_blocked(@wall.contacts)
   }
@@ -141,20 +167,48 @@ pub fn expand(grammar: Grammar, style: Size, wall: Wall, seed: u64, max_steps: S
 
   var expansion = Expansion { grammar, style, wall, seed, steps_left: max_steps }
   expansion.run() catch stop { fail expansion.explain(stop) }
+  expansion.pieces.reverse()
   expansion.pieces
 }
 
 fn Expansion.run(edit self) fails Stop {
-  require @frames.is_empty() and @untried.is_empty() and @pieces.is_empty()
+  require @frames.is_empty() and @untried.is_empty() and @draft.is_empty() and @pieces.is_empty()
 
-  claim if succeeds { @frames.is_empty() and @is_tiling(none) and @is_lawful() }
+  claim if succeeds {
+    @frames.is_empty() and @draft.is_empty() and @is_tiling(none) and @is_lawful()
+  }
 
-  @enter(Call { rule: @style, spot: @wall.whole() }, choice.derive(@seed, Int(@wall.side)))
-  while not @frames.is_empty() {
-    decreases @steps_left
+  key = choice.derive(@seed, Int(@wall.side))
+  @draft.push(Slot { symbol: :rule(@style), spot: @wall.whole(), key })
+
+  // No rule is in progress here, so nothing in the draft can be taken back.
+  while @draft.pop() is some(slot) {
+    decreases (@steps_left, @draft.size)
 
     // tiling.stet and lineage.stet say what these two mean.
-    invariant @is_tiling(none) and @is_lawful()
+    invariant @frames.is_empty() and @is_tiling(none) and @is_lawful()
+
+    match slot.symbol {
+      :rule(rule) => @fill(Call { rule, spot: slot.spot }, slot.key)
+      :shape(index) => {
+        shape = @grammar.shape(index)
+        @pieces.push(Piece { label: shape.label, kind: shape.kind, rect: slot.spot })
+      }
+    }
+  }
+}
+
+// Adds slots to the draft that cover the call's spot.
+fn Expansion.fill(edit self, call: Call, key: u64) fails Stop {
+  claim if succeeds { @frames.is_empty() and @steps_left < old @steps_left }
+  claim if succeeds and (old self).is_tiling(call.spot) { @is_tiling(none) }
+  claim if succeeds and (old self).is_lawful() and (old self).reaches(:rule(call.rule), call.spot) {
+    @is_lawful()
+  }
+
+  @enter(call, key)
+  while not @frames.is_empty() {
+    decreases @steps_left
 
     @spend(1)
     @step()
@@ -168,21 +222,21 @@ fn Expansion.step(edit self) fails Stop {
   attempt = @innermost().attempt else return @try_next_line()
   if attempt.cutter.left == 0 { return @finish() }
 
-  (symbol, spot, key) = @cut_next_part()
-  match symbol {
-    :rule(rule) => @descend(Call { rule, spot }, key)
-    :shape(index) => @place(index, spot)
+  slot = @cut_next_part()
+  match slot.symbol {
+    :rule(rule) => @descend(Call { rule, spot: slot.spot }, slot.key)
+    :shape(index) => @place(index, slot.spot, slot.key)
   }
 }
 
 fn Expansion.innermost(self) -> edit Frame { @frames.last() else panic("a rule is in progress") }
 
-// Returns what goes in the next part of the line that's being tried, with its spot and its key.
-fn Expansion.cut_next_part(edit self) -> (Symbol, Rect, u64) {
+// Returns the next part of the line that's being tried.
+fn Expansion.cut_next_part(edit self) -> Slot {
   require @frames.last() is some(last) and last.attempt is some(line) and line.cutter.left > 0
 
-  claim if (old self).is_tiling(none) { @is_tiling(result.1) }
-  claim if (old self).is_lawful() { @is_lawful() and @reaches(result.0, result.1) }
+  claim if (old self).is_tiling(none) { @is_tiling(result.spot) }
+  claim if (old self).is_lawful() { @is_lawful() and @reaches(result.symbol, result.spot) }
   claim @frames.size > 0
 
   edit frame = @innermost()
@@ -192,10 +246,14 @@ fn Expansion.cut_next_part(edit self) -> (Symbol, Rect, u64) {
   (part, size) = attempt.cutter.cut()
   attempt.parts_cut += 1
   spot = frame.call.spot.strip(axis, start, size)
-  (part.symbol, spot, choice.derive(frame.key, attempt.parts_cut))
+  prove if (old self).is_lawful() { @reaches(part.symbol, spot) } by {
+    reach_part(frame.call, attempt.option, part.symbol, spot, @grammar, @style, @wall)
+  }
+
+  Slot { symbol: part.symbol, spot, key: choice.derive(frame.key, attempt.parts_cut) }
 }
 
-fn Expansion.place(edit self, index: Size, spot: Rect) fails Stop {
+fn Expansion.place(edit self, index: Size, spot: Rect, key: u64) fails Stop {
   claim if succeeds and (old self).is_tiling(spot) { @is_tiling(none) }
   claim if succeeds and (old self).is_lawful() and (old self).reaches(:shape(index), spot) {
     @is_lawful()
@@ -209,7 +267,7 @@ fn Expansion.place(edit self, index: Size, spot: Rect) fails Stop {
   shape = @grammar.shape(index)
   @spend(effort.to_place(shape, @wall))
   if not shape.fits(spot, @wall) { return @drop_line() }
-  @pieces.push(Piece { label: shape.label, kind: shape.kind, rect: spot })
+  @draft.push(Slot { symbol: :shape(index), spot, key })
 }
 
 fn Expansion.descend(edit self, call: Call, key: u64) fails Stop {
@@ -221,12 +279,20 @@ fn Expansion.descend(edit self, call: Call, key: u64) fails Stop {
   if @find_in_progress(call) is some(depth) {
     // The line has come back to a rule at the same spot, and so has got nowhere.
     @innermost().note_loop(depth)
-    @drop_line()
-  } else if @misfits.get(call) is some(dead_end) {
-    @innermost().dead_end = dead_end
-    @drop_line()
-  } else {
-    @enter(call, key)
+    return @drop_line()
+  }
+
+  match @verdicts.get(call) {
+    some(:misfit(dead_end)) => {
+      @innermost().dead_end = dead_end
+      @drop_line()
+    }
+    // One that gets the whole spot can't be put off, since it may only have fit by way of a rule
+    // that's now in progress there.
+    some(:fits) if call.spot != @innermost().call.spot => {
+      @draft.push(Slot { symbol: :rule(call.rule), spot: call.spot, key })
+    }
+    else => @enter(call, key)
   }
 }
 
@@ -262,7 +328,8 @@ fn Expansion.enter(edit self, call: Call, key: u64) fails Stop {
   @frames.push(Frame {
     call,
     key,
-    first_piece: @pieces.size,
+    first_slot: @draft.size,
+    first_filled: @filled.size,
     first_untried: @untried.size,
     dead_end: call,
   })
@@ -294,14 +361,16 @@ fn Expansion.try_next_line(edit self) fails Stop {
   }
 }
 
-// The line that's being tried doesn't fit, so its pieces are taken back.
+// The line that's being tried doesn't fit, so its slots are taken back.
 fn Expansion.drop_line(edit self) {
   claim if (old self).has_sound_ancestors() { @is_tiling(none) }
   claim if (old self).is_lawful() { @is_lawful() }
 
   edit frame = @innermost()
   frame.attempt = none
-  @pieces.truncate(frame.first_piece)
+  @draft.truncate(frame.first_slot)
+  for at in frame.first_filled..@filled.size { @verdicts[@filled[at]] = :fits }
+  @filled.truncate(frame.first_filled)
 }
 
 // The innermost rule has filled its spot.
@@ -313,6 +382,7 @@ fn Expansion.finish(edit self) {
 
   frame = @frames.pop() else never
   @untried.truncate(frame.first_untried)
+  @filled.push(frame.call)
 }
 
 // None of the innermost rule's lines fits, so neither does the line that led to it.
@@ -334,7 +404,7 @@ fn Expansion.give_up(edit self) fails Stop {
   match frame.loops_to {
     // It might fit if it were reached another way, without that frame in progress.
     some(depth) => @innermost().note_loop(depth)
-    none => @misfits[frame.call] = frame.dead_end
+    none => @verdicts[frame.call] = :misfit(frame.dead_end)
   }
 
   @innermost().dead_end = frame.dead_end

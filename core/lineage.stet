@@ -8,11 +8,10 @@ spec fn Call.allows(self, option: Option, grammar: Grammar, wall: Wall) -> Bool 
     and option.is_allowed(@spot, wall)
 }
 
-// Whether each rule in progress was reached through those before it, and is trying a line of its
-// own.
+// Whether the style leads to each rule in progress, and that's trying a line of its own.
 spec fn Expansion.has_lawful_frames(self) -> Bool {
-  every depth, frame in @frames {
-    is_reached(:rule(frame.call.rule), frame.call.spot, depth, @grammar, @style, @wall)
+  every frame in @frames {
+    @reaches(:rule(frame.call.rule), frame.call.spot)
       and if frame.attempt is some(line) {
         frame.call.allows(line.option, @grammar, @wall)
           and every part in line.cutter.parts { line.option.split.parts.has(part) }
@@ -38,10 +37,41 @@ spec fn Expansion.has_lawful_untried(self) -> Bool {
 spec fn Expansion.is_lawful(self) -> Bool {
   @has_lawful_frames()
     and @has_lawful_untried()
+    and (every slot in @draft { @reaches(slot.symbol, slot.spot) })
     and every piece in @pieces { piece.follows_from(@grammar, @style, @wall) }
 }
 
-// Whether the rules in progress lead to a symbol at a spot.
+// Whether the style leads to a symbol at a spot.
 spec fn Expansion.reaches(self, symbol: Symbol, spot: Rect) -> Bool {
-  is_reached(symbol, spot, @frames.size, @grammar, @style, @wall)
+  any depth: Depth {
+    is_reached(symbol, spot, depth.lines, @grammar, @style, @wall)
+  }
+}
+
+// What's reached through one more line is reached at a depth that's one greater.
+proof fn reach_part(
+  outer: Call,
+  option: Option,
+  symbol: Symbol,
+  spot: Rect,
+  grammar: Grammar,
+  style: Size,
+  wall: Wall,
+) {
+  require any depth: Depth {
+    is_reached(:rule(outer.rule), outer.spot, depth.lines, grammar, style, wall)
+  }
+
+  require outer.allows(option, grammar, wall) and option.split.may_lay(symbol, spot, outer.spot)
+
+  claim any depth: Depth { is_reached(symbol, spot, depth.lines, grammar, style, wall) }
+
+  prove every depth: Depth {
+    if is_reached(:rule(outer.rule), outer.spot, depth.lines, grammar, style, wall) {
+      any deeper: Depth { is_reached(symbol, spot, deeper.lines, grammar, style, wall) }
+    }
+  } by {
+    spec next = Depth { lines: max(depth.lines, 0) + 1 }
+    prove is_reached(symbol, spot, next.lines, grammar, style, wall)
+  }
 }

@@ -1,9 +1,7 @@
 // Says why an expansion leaves no gap and no overlap. None of this runs.
 part of expand
 
-spec fn layers(pieces: [Piece], x: Int, y: Int) -> Int {
-  pieces.count(piece => piece.rect.has(x, y))
-}
+spec fn layers(slots: [Slot], x: Int, y: Int) -> Int { slots.count(slot => slot.spot.has(x, y)) }
 
 // Whether a point is in the parts that the rule's current line has cut so far.
 spec fn Frame.has_cut(self, x: Int, y: Int) -> Bool {
@@ -15,37 +13,45 @@ spec fn Frame.has_cut(self, x: Int, y: Int) -> Bool {
   }
 }
 
-// Whether the pieces, with the part that's still open, cover exactly what the frame has cut.
-spec fn Frame.is_filled_by(self, pieces: [Piece], open: Rect?) -> Bool {
-  @first_piece <= pieces.size and every x: Int {
+// Whether the slots, with the part that's still open, cover exactly what the frame has cut.
+spec fn Frame.is_filled_by(self, slots: [Slot], open: Rect?) -> Bool {
+  @first_slot <= slots.size and every x: Int {
     every y: Int {
-      layers(pieces, x, y) + Int(open is some(spot) and spot.has(x, y))
-        == layers(pieces[..@first_piece], x, y) + Int(@has_cut(x, y))
+      layers(slots, x, y) + Int(open is some(spot) and spot.has(x, y))
+        == layers(slots[..@first_slot], x, y) + Int(@has_cut(x, y))
     }
   }
 }
 
-// Whether each frame but the innermost is filled up to the spot of the next.
+// Whether the final pieces, with these slots and the spot that's still open, cover the wall
+// exactly.
+spec fn Expansion.is_filled_by(self, slots: [Slot], open: Rect?) -> Bool {
+  every x: Int {
+    every y: Int {
+      @pieces.count(piece => piece.rect.has(x, y))
+          + layers(slots, x, y)
+          + Int(open is some(spot) and spot.has(x, y))
+        == Int(@wall.whole().has(x, y))
+    }
+  }
+}
+
+// Whether the wall, and each frame but the innermost, is filled up to the spot of the next frame.
 spec fn Expansion.has_sound_ancestors(self) -> Bool {
-  (every frame in @frames { frame.first_piece <= @pieces.size })
+  (every frame in @frames { frame.first_slot <= @draft.size })
     and (every i in 0..@frames.size {
-      every j in i..@frames.size { @frames[i].first_piece <= @frames[j].first_piece }
+      every j in i..@frames.size { @frames[i].first_slot <= @frames[j].first_slot }
     })
-    and (@frames.size == 0
-      or (@frames[0].first_piece == 0 and @frames[0].call.spot == @wall.whole()))
+    and (@frames.size == 0 or @is_filled_by(@draft[..@frames[0].first_slot], @frames[0].call.spot))
     and every i in 1..@frames.size {
-      @frames[i - 1].is_filled_by(@pieces[..@frames[i].first_piece], @frames[i].call.spot)
+      @frames[i - 1].is_filled_by(@draft[..@frames[i].first_slot], @frames[i].call.spot)
     }
 }
 
 // Holds between steps with no part open, and within a step of the part that has just been cut.
 spec fn Expansion.is_tiling(self, open: Rect?) -> Bool {
   @has_sound_ancestors() and match @frames.last() {
-    some(frame) => frame.is_filled_by(@pieces, open)
-    none => if open is some(spot) {
-      @pieces.size == 0 and spot == @wall.whole()
-    } else {
-      tiles(@pieces, @wall.whole())
-    }
+    some(frame) => frame.is_filled_by(@draft, open)
+    none => @is_filled_by(@draft, open)
   }
 }

@@ -70,6 +70,17 @@ void *run(void *town_text) {
     EXPECT(area(town.generate("CornerShop", {100000, 100000, 800000}, 1, crowded(5000))) == 320000000000);
   });
 
+  timed("the same tower, by a rule whose first line fails after the floors below it", [&] {
+    const Rules rules(*static_cast<std::string *>(town_text) + R"(
+      rule Tower
+        rows 3+ Tower, 3 display
+        else: rows 3+ Tower, 3 Floor
+        else: brick
+    )");
+    const std::vector<Piece> pieces = rules.generate("Tower", {100000, 100000, 800000}, 1, crowded(0));
+    EXPECT(area(pieces) == 320000000000 && pieces.size() > 100000);
+  });
+
   timed("a rule that recurses 100,000 deep", [] {
     const Rules rules("solid brick\nrule Wall\nrows 0.001 brick, 0.001+ Wall\nelse: brick");
     EXPECT(rules.generate("Wall", {1, 1, 100000}, 1, terrace).size() == 400000);
