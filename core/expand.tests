@@ -180,6 +180,26 @@ test "a loop that has a way out always takes it" {
   expect layouts("rule A\nB\nelse: slim\nrule B\nA\nB\nwide", wall_of(1000)) == ["slim@0,0"]
 }
 
+// Ten kinds of bay, each of which may hand its spot to any of the others.
+fn bays_that_hand_over(fallback: Str) -> Text {
+  names = List.filled_by(10, index => "Bay{index}")
+  names
+    .map(name => {
+      others = names.filter(other => other != name).join("\n")
+      "rule {name}\nwide\n{others}\n{if name == "Bay0" { fallback } else { "" }}"
+    })
+    .join("\n")
+}
+
+test "ten rules that lead to each other find their one way out, or are named as endless" {
+  expect layout(bays_that_hand_over("else: brick"), wall_of(1000)) == "brick@0,0"
+  expect layout(bays_that_hand_over(""), wall_of(1000)) fails Problem {
+    kind: :endless_rule,
+    rule: "Bay0",
+    ..,
+  }
+}
+
 test "a rule that would split a wall into dust is stopped, and named" {
   rules = """
     rule Wall
