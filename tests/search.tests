@@ -2,6 +2,7 @@
 // added. The model's blocks are too small to show that, so these draw larger ones.
 
 import random { Rng }
+import /core/problem { Problem }
 import /facade { Block, Facade, Rules, default_max_steps }
 
 // No wall is large enough for `huge`.
@@ -66,4 +67,35 @@ test "lines that can't fit neither change a large building nor keep it from bein
   // No wall is on a street, so the doomed lines of the second aren't even tried.
   (tried, skipped) = (Rules.parse(written(rules, "")), Rules.parse(written(rules, "if street")))
   expect generate(tried, block, seed) == generate(skipped, block, seed)
+}
+
+// Each rule leads to the next, the last to the first, and all of them to others at random. On a
+// wall of 1 x 1 m, each of these lines hands over the whole spot.
+fn random_tangle(edit rng: Rng) -> List<List<Text>> {
+  count = rng.between(2, 40)
+  List.filled_by(count, index => {
+    targets = [(index + 1) % count] + List.filled_by(rng.below(8), _ => rng.below(count))
+    targets.map(target => {
+      split = ["", "rows 0.5+", "columns repeat 0.6+"][rng.below(3)]
+      "{["1", "5", "else"][rng.below(3)]}: {split} R{target}"
+    }) + ["Never"]
+  })
+}
+
+test "a tangle of rules at one spot finds its way out, and is endless only if it has none" {
+  seed = u64(each(0..200))
+  var rng = random.new(seed)
+  var rules = random_tangle(edit rng)
+  has_way_out = rng.chance(0.5)
+  if has_way_out { rules[rng.below(rules.size)].push("else: stone") }
+
+  var text: Text = preamble
+  for index, lines in rules { text.add("rule R{index}\n{lines.join("\n")}\n") }
+
+  (tangle, block) = (Rules.parse(text), Block { width: 1000, depth: 1000, height: 1000 })
+  if has_way_out {
+    expect generate(tangle, block, seed).all(facade => facade.pieces[0].label == "stone")
+  } else {
+    expect generate(tangle, block, seed) fails Problem { kind: :endless_rule, rule: "R0", .. }
+  }
 }
