@@ -108,11 +108,13 @@ data Frame {
   attempt: Attempt? = none,
   // The innermost rule that had nothing to offer, in the last line that got as far as a rule.
   dead_end: Call,
-  // The position of the outermost frame that one of this rule's lines has come back around to.
+  // This call's position among the open ones, and that of the first that its lines have come back
+  // to.
+  position: Size,
   loops_to: Size? = none,
 } where attempt is not some(line) or line.cutter.left <= call.spot.extent(line.option.split.axis)
 
-fn Frame.note_loop(edit self, depth: Size) { @loops_to = min(depth, @loops_to else depth) }
+fn Frame.note_loop(edit self, position: Size) { @loops_to = min(position, @loops_to else position) }
 
 // Why a wall wasn't covered. `no_fit` holds the last dead end.
 type Stop = no_fit(Call) | endless(Call) | out_of_steps
@@ -124,6 +126,9 @@ type Expansion {
   seed: u64,
   steps_left: Size,
   frames: List<Frame> = [],
+  // The calls in progress, and those that got no further than coming back to one. None of these is
+  // entered again, or rules that lead to each other at one spot would be tried in every order.
+  open: List<Call> = [],
   untried: List<Candidate> = [],
   // Slots that are known to fit, in order. Each has a piece, or a rule that has been put off.
   draft: List<Slot> = [],
@@ -276,9 +281,9 @@ fn Expansion.descend(edit self, call: Call, key: u64) fails Stop {
     @is_lawful()
   }
 
-  if @find_in_progress(call) is some(depth) {
+  if @find_open(call) is some(position) {
     // The line has come back to a rule at the same spot, and so has got nowhere.
-    @innermost().note_loop(depth)
+    @innermost().note_loop(position)
     return @drop_line()
   }
 
@@ -296,11 +301,11 @@ fn Expansion.descend(edit self, call: Call, key: u64) fails Stop {
   }
 }
 
-fn Expansion.find_in_progress(edit self, call: Call) -> Size? fails Stop {
-  // Spots never grow, so the frames at this one are the innermost.
-  for depth in reverse 0..@frames.size {
-    if @frames[depth].call.spot != call.spot { break }
-    if @frames[depth].call.rule == call.rule { return depth }
+fn Expansion.find_open(edit self, call: Call) -> Size? fails Stop {
+  // Spots never grow, so the calls at this one are the last.
+  for position in reverse 0..@open.size {
+    if @open[position].spot != call.spot { break }
+    if @open[position].rule == call.rule { return position }
     @spend(1)
   }
 
@@ -332,7 +337,10 @@ fn Expansion.enter(edit self, call: Call, key: u64) fails Stop {
     first_filled: @filled.size,
     first_untried: @untried.size,
     dead_end: call,
+    position: @open.size,
   })
+
+  @open.push(call)
 
   @spend(effort.to_enter(rule))
   for option in rule.options {
@@ -382,6 +390,7 @@ fn Expansion.finish(edit self) {
 
   frame = @frames.pop() else never
   @untried.truncate(frame.first_untried)
+  @open.truncate(frame.position)
   @filled.push(frame.call)
 }
 
@@ -398,13 +407,17 @@ fn Expansion.give_up(edit self) fails Stop {
 
   // If it led back to itself, and to no rule further out that might still find a way out, then
   // going around forever is all that's left for it.
-  if frame.loops_to == @frames.size { fail :endless(frame.call) }
+  if frame.loops_to == frame.position { fail :endless(frame.call) }
   if @frames.is_empty() { fail :no_fit(frame.dead_end) }
 
   match frame.loops_to {
-    // It might fit if it were reached another way, without that frame in progress.
-    some(depth) => @innermost().note_loop(depth)
-    none => @verdicts[frame.call] = :misfit(frame.dead_end)
+    // It stays open. It might fit another time, when the rule that it came back to isn't in
+    // progress.
+    some(position) => @innermost().note_loop(position)
+    none => {
+      @open.truncate(frame.position)
+      @verdicts[frame.call] = :misfit(frame.dead_end)
+    }
   }
 
   @innermost().dead_end = frame.dead_end
