@@ -148,6 +148,20 @@ test "a rule that only failed because of a loop can still fit that spot later" {
   expect layout(rules, wall_of(2000)) == "slim@0,0 brick@1,0"
 }
 
+test "two rules that have fit by way of each other don't put each other off forever" {
+  rules = """
+    rule Wall
+      columns 1 B, 1 wide
+      else: columns 1 A, 1 brick
+    rule A
+      B
+      else: slim
+    rule B
+      A
+    """
+  expect layout(rules, wall_of(2000)) == "slim@0,0 brick@1,0"
+}
+
 test "a rule that comes back to its spot with no way out is named, and no fallback hides it" {
   rules = """
     rule Wall

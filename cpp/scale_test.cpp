@@ -86,6 +86,18 @@ void *run(void *town_text) {
     EXPECT(rules.generate("Wall", {1, 1, 100000}, 1, terrace).size() == 400000);
   });
 
+  timed("a recursion 50,000 deep that's taken back at every level", [] {
+    const Rules rules(R"(
+      solid brick
+      window huge 9 x 9
+      rule Wall
+        rows 0.001+ Wall, 0.001 huge
+        else: rows 0.001+ Wall, 0.001 brick
+        else: brick
+    )");
+    EXPECT(rules.generate("Wall", {1, 1, 50000}, 1, terrace).size() == 200000);
+  });
+
   timed("runaway recursion, down", [] {
     expect_stopped("Up\nrule Up\nrows 0.001+ Up, 0.001 brick\nelse: brick", "Up");
   });
