@@ -239,6 +239,23 @@ test "so is one that repeats a billion times" {
   ) fails Problem { kind: :too_much_work, rule: "Row", .. }
 }
 
+test "a runaway roof is named, and not the forty floors that lead up to it" {
+  rules = """
+    rule Floors
+      rows 3 brick, 1+ Floors
+      else: Roof
+    rule Roof
+      columns 0.001+ Roof, 0.001+ Roof
+      rows 0.001+ Roof, 0.001+ Roof
+      else: brick
+    """
+  expect layout(rules, wall_of(10_000, 123_000)) fails Problem {
+    kind: :too_much_work,
+    rule: "Roof",
+    ..,
+  }
+}
+
 // Contacts below the wall. They touch nothing, so a search has to look at every one.
 fn cellars(count: Size) -> List<Contact> {
   List.filled(count, Contact { x: 0, y: -10, width: 5, height: 5 })
