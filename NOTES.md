@@ -34,8 +34,9 @@
 - Each door, window and `neighbor` condition that's tried takes an extra step for every 64 contacts on
   its wall. So a wall with thousands of both contacts and windows may need a larger `max_steps`.
 - A piece, or a rule that's `per building`, takes an extra step for every 64 letters of its name.
-- `too_much_work` names the rule that's in progress the most times, or else the innermost. `no_fit`
-  names the innermost rule of the last dead end.
+- `too_much_work` looks from the innermost rule that took most of the steps inward, and names the rule
+  that's in progress the most times there, or else the innermost.
+- `no_fit` names the innermost rule of the last dead end.
 - Only the first mistake is reported, and one in a declaration comes before one in a rule's line.
 - Adding or moving whole rules changes no building. Reordering a rule's lines may, and so may renaming
   a rule that's `per building`.

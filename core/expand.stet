@@ -100,6 +100,7 @@ data Attempt { option: read Option, cutter: Cutter, parts_cut: Offset = 0 }
 data Frame {
   call: Call,
   key: u64,
+  steps_left_at_start: Size,
   // Where this rule's entries begin in the draft, and in the lists of filled calls and untried
   // lines.
   first_slot: Size,
@@ -333,6 +334,7 @@ fn Expansion.enter(edit self, call: Call, key: u64) fails Stop {
   @frames.push(Frame {
     call,
     key,
+    steps_left_at_start: @steps_left,
     first_slot: @draft.size,
     first_filled: @filled.size,
     first_untried: @untried.size,
@@ -450,15 +452,30 @@ fn Expansion.endless(self, call: Call) -> Problem {
 }
 
 // Blames the rule that's in progress the most times, since that's the one that recurses. If none
-// does, that's the innermost.
+// does, that's the innermost. Rules that only led up to the long job aren't counted.
 fn Expansion.too_much_work(self) -> Problem {
   var counts = Map<Size, Int>()
-  for frame in reverse @frames { counts.increment(frame.call.rule) }
+  for frame in reverse @long_job() { counts.increment(frame.call.rule) }
   busiest = counts.entry_list().max_by(entry => entry.value) else panic("a rule is in progress")
 
   rule = @grammar.rule(busiest.key)
   message = "rule {rule.name} was still going on the {@wall.side.name} wall after max_steps steps"
   Problem { kind: :too_much_work, message, rule: rule.name, line: rule.line }
+}
+
+// Returns the frames of the innermost rule that has been in progress for most of the steps, and of
+// all that it has led to.
+fn Expansion.long_job(self) -> [Frame] {
+  outermost = @frames.first() else panic("a rule is in progress")
+  halfway = (outermost.steps_left_at_start + @steps_left) / 2
+
+  var seen = Set<Size>(), first: Size = 0
+  for depth, frame in @frames {
+    if frame.steps_left_at_start < halfway { break }
+    if seen.add(frame.call.rule) { first = depth }
+  }
+
+  @frames[first..]
 }
 
 fn Expansion.describe(self, spot: Rect) -> Text {
