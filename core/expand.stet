@@ -1,9 +1,9 @@
 // Covers a wall with pieces, by expanding a rule until only pieces are left.
 //
 // A line fits a spot only if all that it leads to fits too, which is found out by trying it, and
-// taking its parts back if it doesn't. Whether a rule fits a spot is only found out once. If
-// another line brings it to the same spot, then either that line fails at once, or the rule is put
-// off until no line around it can be taken back.
+// taking its parts back if it doesn't. What was learned isn't taken back. If another line brings a
+// rule to the same spot, then either that line fails at once, or the rule is known to fit, and is
+// put off until no line around it can be taken back.
 //
 // The rules in progress are kept in a list and not on the stack, which belongs to the caller and
 // may be small.
@@ -84,12 +84,10 @@ spec fn is_reached(
 // A rule at a spot.
 data Call { rule: Size, spot: Rect }
 
-// Whether a rule fits a spot, which doesn't depend on its key. If it doesn't, this has its dead
-// end.
+// Whether a rule fits a spot, whatever its key. `misfit` holds the dead end.
 type Verdict = fits | misfit(Call)
 
-// A part of a line, once it has been cut: what goes in it, and the key that a rule there chooses
-// by.
+// A part that has been cut, with what goes in it and the key that a rule there chooses by.
 data Slot { symbol: Symbol, spot: Rect, key: u64 }
 
 // A line that's being tried.
@@ -101,16 +99,14 @@ data Frame {
   call: Call,
   key: u64,
   steps_left_at_start: Size,
-  // Where this rule's entries begin in the draft, and in the lists of filled calls and untried
-  // lines.
+  // Where this rule's entries begin in `draft`, `filled` and `untried`.
   first_slot: Size,
   first_filled: Size,
   first_untried: Size,
   attempt: Attempt? = none,
   // The innermost rule that had nothing to offer, in the last line that got as far as a rule.
   dead_end: Call,
-  // This call's position among the open ones, and that of the first that its lines have come back
-  // to.
+  // Where this call is in `unsettled`, and where the first is that its lines have come back to.
   position: Size,
   loops_to: Size? = none,
 } where attempt is not some(line) or line.cutter.left <= call.spot.extent(line.option.split.axis)
@@ -129,7 +125,7 @@ type Expansion {
   frames: List<Frame> = [],
   // The calls in progress, and those that got no further than coming back to one. None of these is
   // entered again, or rules that lead to each other at one spot would be tried in every order.
-  open: List<Call> = [],
+  unsettled: List<Call> = [],
   untried: List<Candidate> = [],
   // Slots that are known to fit, in order. Each has a piece, or a rule that has been put off.
   draft: List<Slot> = [],
@@ -282,7 +278,7 @@ fn Expansion.descend(edit self, call: Call, key: u64) fails Stop {
     @is_lawful()
   }
 
-  if @find_open(call) is some(position) {
+  if @find_unsettled(call) is some(position) {
     // The line has come back to a rule at the same spot, and so has got nowhere.
     @innermost().note_loop(position)
     return @drop_line()
@@ -302,11 +298,11 @@ fn Expansion.descend(edit self, call: Call, key: u64) fails Stop {
   }
 }
 
-fn Expansion.find_open(edit self, call: Call) -> Size? fails Stop {
+fn Expansion.find_unsettled(edit self, call: Call) -> Size? fails Stop {
   // Spots never grow, so the calls at this one are the last.
-  for position in reverse 0..@open.size {
-    if @open[position].spot != call.spot { break }
-    if @open[position].rule == call.rule { return position }
+  for position in reverse 0..@unsettled.size {
+    if @unsettled[position].spot != call.spot { break }
+    if @unsettled[position].rule == call.rule { return position }
     @spend(1)
   }
 
@@ -339,10 +335,10 @@ fn Expansion.enter(edit self, call: Call, key: u64) fails Stop {
     first_filled: @filled.size,
     first_untried: @untried.size,
     dead_end: call,
-    position: @open.size,
+    position: @unsettled.size,
   })
 
-  @open.push(call)
+  @unsettled.push(call)
 
   @spend(effort.to_enter(rule))
   for option in rule.options {
@@ -392,7 +388,7 @@ fn Expansion.finish(edit self) {
 
   frame = @frames.pop() else never
   @untried.truncate(frame.first_untried)
-  @open.truncate(frame.position)
+  @unsettled.truncate(frame.position)
   @filled.push(frame.call)
 }
 
@@ -413,11 +409,10 @@ fn Expansion.give_up(edit self) fails Stop {
   if @frames.is_empty() { fail :no_fit(frame.dead_end) }
 
   match frame.loops_to {
-    // It stays open. It might fit another time, when the rule that it came back to isn't in
-    // progress.
+    // It gets no verdict, since it might fit when the rule that it came back to isn't in progress.
     some(position) => @innermost().note_loop(position)
     none => {
-      @open.truncate(frame.position)
+      @unsettled.truncate(frame.position)
       @verdicts[frame.call] = :misfit(frame.dead_end)
     }
   }

@@ -23,8 +23,7 @@ spec fn Frame.is_filled_by(self, slots: [Slot], open: Rect?) -> Bool {
   }
 }
 
-// Whether the final pieces, with these slots and the spot that's still open, cover the wall
-// exactly.
+// Whether the final pieces, these slots and the spot that's still open cover the wall exactly.
 spec fn Expansion.is_filled_by(self, slots: [Slot], open: Rect?) -> Bool {
   every x: Int {
     every y: Int {
