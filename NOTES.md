@@ -4,6 +4,16 @@
 - **Does every story of a back or a side need a window?** I took it that it doesn't. A bay there is
   sometimes blank, so on a short wall a whole story may be, though it's at the same height as the
   front's. Ruling that out would change row houses of 7.4 m or more, which have to stay as they are.
+  A back that's 4 m wide has a blank upstairs for one seed in 5, and one of 6 m for one in 25.
+- **Should an endless rule be an error where another line would fit?** I took it that it should, so
+  that the artist hears of it, though it's an exception to rule 5. With a Wall of `Bays` or `brick`,
+  some seeds then give a building and others an error. The alternative is to treat the loop as a line
+  that doesn't fit, and to name it only if nothing else does.
+- **Should a repeat try fewer copies?** It doesn't, so `repeat 1+ pane` is `no_fit` on a 5 m wall if a
+  pane is 2.4 to 2.6 m wide, though two would fit. Trying fewer would change some seeds' buildings.
+- **Does every starter building need a door on its street?** I took it that only a front does. A shop
+  or a warehouse whose only street is at its side has none there, and a warehouse under 5.1 m high is
+  blank brick all around.
 
 ## Rules that must always hold
 1. The same rules, box, surroundings and seed give me the same building, in whatever order and on
@@ -33,6 +43,9 @@
 - A rule that could never end is refused even if no style uses it.
 - Each door, window and `neighbor` condition that's tried takes an extra step for every 64 contacts on
   its wall. So a wall with thousands of both contacts and windows may need a larger `max_steps`.
+- Each different spot that a rule is tried at takes steps, even if it leads nowhere. So three floor
+  heights such as 2.871, 3.143 and 3.529 m, under a roof that never fits, need a larger `max_steps`
+  on a wall of 400 m before they fall back.
 - A piece, or a rule that's `per building`, takes an extra step for every 64 letters of its name.
 - `too_much_work` looks from the innermost rule that took most of the steps inward, and names the rule
   that's in progress the most times there, or else the innermost.

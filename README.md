@@ -80,7 +80,7 @@ int main() {
 | `bad_rules` | The text has a mistake. |
 | `endless_rule` | A rule has no way out at all, which is found as the text is read, or it comes back to the same spot and no way out fits there. |
 | `no_fit` | Nothing that the style offers covers a wall. |
-| `too_much_work` | A wall took more than `max_steps`, an optional last argument. The default of 2,000,000 stops a runaway rule within about 0.2 s and 200 MB, and is ample for an 800 m tower, even with 5,000 contacts on each wall. |
+| `too_much_work` | A wall took more than `max_steps`, an optional last argument. The default of 2,000,000 stops a runaway rule within about 0.2 s and 200 MB, and is ample for an 800 m tower in a starter style, even with 5,000 contacts on each wall. |
 | `unknown_style` | No rule has that name. |
 | `bad_geometry` | A block's size isn't positive, or a contact's is negative. |
 
@@ -130,8 +130,8 @@ Proved, for any rules that have been read and any wall, whenever pieces come bac
 - The wall has the block's size, and the street and the contacts that the callbacks gave for it. That
   assumes a callback which would give the same answer if it were asked again.
 - Each piece can be traced back to the style, through lines whose conditions all hold at their spots.
-  At each line, it's in a column or a row of a size that its part may have. The order of a line's
-  parts, and their shares of what's left over, are only tested.
+  At each line, it's in a column or a row of a size that its part may have. That a line lays all of
+  its parts in order, how often one repeats, and their shares of what's left over, are only tested.
 
 Proved, whether or not pieces come back:
 - Reading rules always ends, and so does work on a wall.
@@ -149,14 +149,17 @@ Only tested:
 - That a building is found whenever one fits, that `else` and `per building` are honored, and that an
   endless rule is named. These, and the reading, are compared with a plain model, on random rules
   that have every kind of condition.
-- That a runaway rule is stopped quickly, even with many contacts, many lines or long names. The
-  200 MB is only measured by hand.
+- That lines which don't fit, and rules that lead to each other, don't make the work multiply with
+  each floor or rule.
+- That a runaway rule is stopped quickly, even with many contacts, many lines or long names, and that
+  it's the one that's named. The 200 MB is only measured by hand.
 - That lines are chosen as often as their weights say.
 - That a seed gives the same building in any order, on several threads at once.
-- The starter styles: that they cover any box, that a shop of an ordinary size has display windows on
-  every street wall, and that a house from 6 m, or a shop from 6.5 m, has an upstairs.
+- The starter styles: that they cover any box up to 60 m, that a shop of an ordinary size has display
+  windows on every street wall, and that a house from 6 m, or a shop from 6.5 m, has an upstairs.
 - The C++ interface, including how it passes on the callbacks' answers, and the demo.
 
 `sh test/hosts.sh` runs the C++ tests, and fails if one of the largest jobs takes 2 s. A house takes
-about 30 µs. The slowest runaway that's been measured took 1 s, among 100,000 scattered contacts. Each
-wall has `max_steps` of its own, so four that all come close to the default take about 900 MB.
+about 40 µs. The slowest runaway that's been measured took 1 s, among 100,000 scattered contacts. Each
+wall has `max_steps` of its own, so four that all come close to the default take about 900 MB, or
+1.5 GB if the labels have 60 letters.
