@@ -4,12 +4,13 @@ import fnv
 import /core/geometry { Contact, Rect, Side }
 import /facade { Block, Facade, Rules, default_max_steps }
 
-const town: [u8] = embed "../styles/town.rules"
+pub const town: [u8] = embed "../styles/town.rules"
+pub const earlier_town: [u8] = embed "earlier_town.rules"
 
-type Style = row_house | corner_shop | warehouse
+pub type Style = row_house | corner_shop | warehouse
 type Across = i32 where 1 <= it <= 60_000
 
-table name_of(style: Style) -> Str {
+pub table name_of(style: Style) -> Str {
   :row_house   => "RowHouse"
   :corner_shop => "CornerShop"
   :warehouse   => "Warehouse"
@@ -66,8 +67,7 @@ test "a front of any usual size has a door of its own style, and windows" {
 }
 
 // A hash of a style's buildings, on boxes from tiny to large, with and without neighbors.
-fn fingerprint(style: Style, heights: [i32]) -> u64 {
-  rules = Rules.parse(town)
+fn fingerprint(rules: Rules, style: Style, heights: [i32]) -> u64 {
   neighbors: List<List<Contact>> = [
     [],
     [Contact { x: 0, y: 0, width: 30_000, height: 3500 }],
@@ -97,10 +97,14 @@ fn fingerprint(style: Style, heights: [i32]) -> u64 {
   fnv.hash_64(text)
 }
 
-// If this fails, a city that was saved as its seeds has changed.
-test "warehouses, and row houses from 7.4 m up, are what they always have been" {
-  expect fingerprint(:warehouse, [3000, 5100, 6500, 7400, 9300, 13_000]) == 6501674771243806963
-  expect fingerprint(:row_house, [7400, 7401, 9000, 10_299, 10_300, 16_300]) == 16234645667544925555
+// If this fails, a city that was saved as its seeds has changed. seeds.tests carries these
+// buildings over to today's styles.
+test "the earlier styles give the warehouses, and the row houses from 7.4 m up, that they always have" {
+  rules = Rules.parse(earlier_town)
+  expect fingerprint(rules, :warehouse, [3000, 5100, 6500, 7400, 9300, 13_000])
+    == 6501674771243806963
+  expect fingerprint(rules, :row_house, [7400, 7401, 9000, 10_299, 10_300, 16_300])
+    == 16234645667544925555
 }
 
 // The four walls of a building whose front and right are on the street, with no neighbor.

@@ -1,0 +1,89 @@
+// Compares the starter styles with earlier ones, by which cities have been saved as their seeds.
+
+import /core/geometry { Contact, Side }
+import /facade { Block, Facade, Rules, default_max_steps }
+import ./styles { Style, earlier_town, name_of, town }
+
+// Returns the height from which a wall has to keep the pieces that the earlier styles gave it.
+fn kept_from(style: Style, earlier: Facade) -> Int {
+  if style is :warehouse and earlier.wall.height < 5100 { return earlier.wall.height }
+  if not earlier.wall.faces_street or earlier.pieces.any(piece => piece.kind is :door) { return 0 }
+
+  match style {
+    :row_house => 0
+    :corner_shop => 3900
+    :warehouse => 4600
+  }
+}
+
+data Towns { earlier: Rules, current: Rules }
+
+fn Towns.new() -> Towns {
+  Towns { earlier: Rules.parse(earlier_town), current: Rules.parse(town) }
+}
+
+// Every wall has the same contacts.
+data Lot { style: Style, block: Block, streets: List<Side>, contacts: List<Contact>, seed: u64 }
+
+fn Lot.dress(self, rules: Rules) -> List<Facade> {
+  from rules
+
+  rules.generate(
+    name_of(@style),
+    @block,
+    @seed,
+    default_max_steps,
+    side => @streets.has(side),
+    _ => @contacts,
+  )
+}
+
+fn Towns.expect_kept(self, lot: Lot) {
+  current = lot.dress(@current)
+  for at, earlier in lot.dress(@earlier) {
+    bottom = kept_from(lot.style, earlier)
+    expect current[at].pieces.filter(piece => piece.rect.y >= bottom)
+      == earlier.pieces.filter(piece => piece.rect.y >= bottom)
+  }
+}
+
+type Across = i32 where 1 <= it <= 20_000
+
+test "a seed keeps its building, apart from a low warehouse or a street story that had no door" (
+  style: Style,
+  size: (Across, Across, Across),
+  streets: List<Side>,
+  touched: List<(Across, Across, Across, Across)>,
+  seed: u64,
+) {
+  block = Block { width: size.0, depth: size.1, height: size.2 }
+  contacts = touched.map(((x, y, width, height)) => Contact { x, y, width, height })
+  Towns().expect_kept(Lot { style, block, streets, contacts, seed })
+}
+
+// A neighbor that blocks one kind of door, or one place for it, sends a wall to its later lines.
+const neighbors: List<List<Contact>> = [
+  [],
+  [Contact { x: 0, y: 0, width: 30_000, height: 3000 }],
+  [Contact { x: 0, y: 0, width: 30_000, height: 200 }],
+  [Contact { x: 0, y: 2600, width: 30_000, height: 400 }],
+  [Contact { x: 0, y: 3400, width: 30_000, height: 400 }],
+  [Contact { x: 0, y: 0, width: 1000, height: 9000 }],
+  [Contact { x: 1500, y: 2000, width: 2500, height: 2500 }],
+]
+
+test "seeds keep their buildings at the sizes where a style changes its line" {
+  towns = Towns()
+  style = each(Style.all)
+  streets: List<Side> = each([:front, :right], [:back, :left])
+  var seed: u64 = 0
+  for height in [2849, 3000, 4000, 4099, 4100, 4700, 5100, 6000, 6500, 7400, 9300] {
+    for width in [1399, 1400, 2499, 2500, 3399, 3400, 4499, 4500, 4900, 8499, 8500, 17_500] {
+      block = Block { width: i32(width), depth: i32(width), height: i32(height) }
+      for contacts in neighbors {
+        seed += 1
+        towns.expect_kept(Lot { style, block, streets, contacts, seed })
+      }
+    }
+  }
+}
