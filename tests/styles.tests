@@ -296,3 +296,15 @@ test "no story is lost at any tenth of a meter in height, or just under one" {
     }
   }
 }
+
+// The four walls of a building with no neighbor.
+fn alone(rules: Rules, style: Style, block: Block, streets: [Side], seed: u64) -> List<Facade> {
+  rules.generate(name_of(style), block, seed, default_max_steps, side => streets.has(side), _ => [])
+}
+
+test "a warehouse 5 m high has a loading door on its street, and windows elsewhere" (seed: u64) {
+  block = Block { width: 20_000, depth: 12_000, height: 5000 }
+  facades = alone(Rules.parse(town), :warehouse, block, [:front], each(1, seed))
+  expect count(facades[0], "loading_door") >= 1
+  expect facades[1..].all(has_low_window)
+}
