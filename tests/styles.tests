@@ -308,3 +308,42 @@ test "a warehouse 5 m high has a loading door on its street, and windows elsewhe
   expect count(facades[0], "loading_door") >= 1
   expect facades[1..].all(has_low_window)
 }
+
+fn expect_dressed_warehouse(facades: [Facade]) {
+  for facade in facades {
+    expect if facade.wall.faces_street {
+      count(facade, "loading_door") >= 1
+    } else {
+      has_low_window(facade)
+    }
+
+    expect rects(facade, "pilaster").count(rect => rect.y == 0) >= 2
+    expect rects(facade, "cornice").any(rect => rect.y + rect.height == facade.wall.height)
+    expect has_slim_trim(facade)
+  }
+}
+
+type WarehouseWidth = i32 where 4500 <= it <= 60_000
+type WarehouseHeight = i32 where 4000 <= it <= 20_000
+
+test "each wall of a warehouse has a loading door or a window, with pilasters and a cornice" (
+  width: WarehouseWidth,
+  depth: WarehouseWidth,
+  height: WarehouseHeight,
+  seed: u64,
+) {
+  block = Block { width, depth, height }
+  expect_dressed_warehouse(alone(Rules.parse(town), :warehouse, block, [:front], seed))
+}
+
+test "no warehouse is bare at any tenth of a meter in height, or just under one" (seed: u64) {
+  rules = Rules.parse(town)
+  for height in 4000..10_000 by 100 {
+    for extra in [0, 99] {
+      for (width, depth) in [(4500, 8499), (8499, 8500), (8500, 4500)] {
+        block = Block { width: i32(width), depth: i32(depth), height: i32(height + extra) }
+        expect_dressed_warehouse(alone(rules, :warehouse, block, [:front], seed))
+      }
+    }
+  }
+}
