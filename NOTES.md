@@ -12,8 +12,7 @@
 - **Should a repeat try fewer copies?** It doesn't, so `repeat 1+ pane` is `no_fit` on a 5 m wall if a
   pane is 2.4 to 2.6 m wide, though two would fit. Trying fewer would change some seeds' buildings.
 - **Does every starter building need a door on its street?** I took it that only a front does. A shop
-  or a warehouse whose only street is at its side has none there, and a warehouse under 5.1 m high is
-  blank brick all around.
+  or a warehouse whose only street is at its side has none there.
 
 ## Rules that must always hold
 1. The same rules, box, surroundings and seed give me the same building, in whatever order and on
@@ -58,5 +57,7 @@
 - Lengths and weights go up to 2,147,483.647, since the caller's millimeters have 32 bits.
 - A RowHouse or a CornerShop that's too low for an upstairs has blank brick above its one story. An
   upstairs that's less than 2.9 m high has small windows.
+- A Warehouse from 3 to 5.1 m high is a tall one's ground story, under a cornice. Below 4.55 m its
+  loading doors are 2.8 m high and not 3.2, and below 3.67 m it has no windows. Below 3 m it's blank.
 - A shop's door comes at the left, at the right or in the middle, by the seed. The middle needs a
   front that's 4.9 m wide.

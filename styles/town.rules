@@ -135,9 +135,11 @@ rule Fascia
 
 # ---- Warehouses ----
 
+# From 9.3 m, a warehouse has lofts. From 5.1 m it has a parapet, and from 3 m just its ground story.
 rule Warehouse
   rows 4.6 Docks, 0.3 stone, repeat 3.4+ Loft, 0.6 brick, 0.4 cornice
   else: rows 4.6 Docks, 0.2+ brick, 0.3 cornice
+  else: rows 2.7+ Docks, 0.3 cornice
   else: brick
 
 # A front has at least one loading door if there's room for it.
@@ -150,8 +152,10 @@ rule Docks
 rule LoadingBay
   columns 0.2+ brick, 3 LoadingDoor, 0.2+ brick, 0.5 pilaster
 
+# The lower door is only for a low story, and not for fitting under a neighbor.
 rule LoadingDoor
   rows 0.5 stone, 3.2 loading_door, 0.35 lintel, 0.2+ brick
+  else if height < 4.25: rows 0.5 stone, 2.8 loading_door, 0.25 lintel, 0.15+ brick
 
 rule DockBay
   2: LoadingBay

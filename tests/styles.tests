@@ -302,19 +302,24 @@ fn alone(rules: Rules, style: Style, block: Block, streets: [Side], seed: u64) -
   rules.generate(name_of(style), block, seed, default_max_steps, side => streets.has(side), _ => [])
 }
 
+// Whether a warehouse has a window in its ground story.
+fn has_dock_window(facade: Facade) -> Bool {
+  windows(facade).any(window => window.y + window.height <= 4600)
+}
+
 test "a warehouse 5 m high has a loading door on its street, and windows elsewhere" (seed: u64) {
   block = Block { width: 20_000, depth: 12_000, height: 5000 }
   facades = alone(Rules.parse(town), :warehouse, block, [:front], each(1, seed))
   expect count(facades[0], "loading_door") >= 1
-  expect facades[1..].all(has_low_window)
+  expect facades[1..].all(has_dock_window)
 }
 
 fn expect_dressed_warehouse(facades: [Facade]) {
   for facade in facades {
-    expect if facade.wall.faces_street {
-      count(facade, "loading_door") >= 1
+    if facade.wall.faces_street {
+      expect count(facade, "loading_door") >= 1
     } else {
-      has_low_window(facade)
+      expect has_dock_window(facade)
     }
 
     expect rects(facade, "pilaster").count(rect => rect.y == 0) >= 2
