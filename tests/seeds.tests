@@ -87,3 +87,35 @@ test "seeds keep their buildings at the sizes where a style changes its line" {
     }
   }
 }
+
+test "a wall that gains a door keeps its upstairs, and the other walls keep everything" (
+  seed: u64,
+) {
+  towns = Towns()
+  (wide, narrow) = (
+    Block { width: 20_000, depth: 12_000, height: 10_000 },
+    Block { width: 4200, depth: 12_000, height: 7000 },
+  )
+  towns.expect_kept(Lot { style: :warehouse, block: wide, streets: [:right], contacts: [], seed })
+  towns.expect_kept(Lot { style: :warehouse, block: narrow, streets: [:front], contacts: [], seed })
+
+  block = Block { width: 8000, depth: 4000, height: 9000 }
+  towns.expect_kept(Lot {
+    style: :corner_shop,
+    block,
+    streets: [:front, :right],
+    contacts: [],
+    seed,
+  })
+}
+
+test "a shop's side street that a neighbor covers up to 3 m has no door, and keeps its upstairs" (
+  seed: u64,
+) {
+  towns = Towns()
+  block = Block { width: 10_000, depth: 12_000, height: 9000 }
+  neighbor = Contact { x: 0, y: 0, width: 12_000, height: 3000 }
+  lot = Lot { style: :corner_shop, block, streets: [:right], contacts: [neighbor], seed }
+  expect lot.dress(towns.current)[1].pieces.all(piece => piece.kind is not :door)
+  towns.expect_kept(lot)
+}

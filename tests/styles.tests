@@ -352,3 +352,42 @@ test "no warehouse is bare at any tenth of a meter in height, or just under one"
     }
   }
 }
+
+fn doors(facade: Facade) -> List<Rect> {
+  facade.pieces.filter(piece => piece.kind is :door).map(piece => piece.rect)
+}
+
+fn has_way_in(facade: Facade) -> Bool { doors(facade).any(door => door.y <= 500) }
+
+test "the smallest warehouse with a loading door has it on a side street" (seed: u64) {
+  block = Block { width: 4500, depth: 4500, height: 4000 }
+  expect_dressed_warehouse(alone(Rules.parse(town), :warehouse, block, [:left], seed))
+}
+
+test "a warehouse whose street is at its right has a loading door there" (seed: u64) {
+  block = Block { width: 20_000, depth: 12_000, height: 10_000 }
+  right = alone(Rules.parse(town), :warehouse, block, [:right], each(1, seed))[1]
+  expect count(right, "loading_door") >= 1
+}
+
+test "a warehouse that's too narrow for a loading bay has a door" (seed: u64) {
+  block = Block { width: 4200, depth: 12_000, height: 7000 }
+  expect has_way_in(alone(Rules.parse(town), :warehouse, block, [:front], each(1, seed))[0])
+}
+
+test "a shop whose street is at its back has its door and its glass there" (seed: u64) {
+  block = Block { width: 10_000, depth: 12_000, height: 9000 }
+  back = alone(Rules.parse(town), :corner_shop, block, [:back], each(1, seed))[2]
+  expect count(back, "shop_door") == 1 and display_width(back) >= 5000
+}
+
+test "a shop on a corner has a door and glass on its short side" (seed: u64) {
+  block = Block { width: 8000, depth: 4000, height: 9000 }
+  right = on_corner(Rules.parse(town), :corner_shop, block, seed)[1]
+  expect count(right, "shop_door") == 1 and display_width(right) >= 2000
+}
+
+test "a box of 3 x 3 x 3 m has a door on each of four streets" (seed: u64) {
+  block = Block { width: 3000, depth: 3000, height: 3000 }
+  expect alone(Rules.parse(town), each(Style.all), block, Side.all, seed).all(has_way_in)
+}
