@@ -158,7 +158,7 @@ test "half of every street wall of a shop is display windows" (
   for facade in Rules.parse(town)
       .generate("CornerShop", block, seed, default_max_steps, _ => true, _ => []) {
     expect 2 * display_width(facade) >= facade.wall.width
-    expect count(facade, "shop_door") == Int(facade.wall.side is :front)
+    expect count(facade, "shop_door") == 1
   }
 }
 
@@ -338,16 +338,17 @@ test "each wall of a warehouse has a loading door or a window, with pilasters an
   seed: u64,
 ) {
   block = Block { width, depth, height }
-  expect_dressed_warehouse(alone(Rules.parse(town), :warehouse, block, [:front], seed))
+  expect_dressed_warehouse(alone(Rules.parse(town), :warehouse, block, each(street_plans), seed))
 }
 
 test "no warehouse is bare at any tenth of a meter in height, or just under one" (seed: u64) {
   rules = Rules.parse(town)
+  streets = each(street_plans)
   for height in 4000..10_000 by 100 {
     for extra in [0, 99] {
       for (width, depth) in [(4500, 8499), (8499, 8500), (8500, 4500)] {
         block = Block { width: i32(width), depth: i32(depth), height: i32(height + extra) }
-        expect_dressed_warehouse(alone(rules, :warehouse, block, [:front], seed))
+        expect_dressed_warehouse(alone(rules, :warehouse, block, streets, seed))
       }
     }
   }
@@ -390,4 +391,39 @@ test "a shop on a corner has a door and glass on its short side" (seed: u64) {
 test "a box of 3 x 3 x 3 m has a door on each of four streets" (seed: u64) {
   block = Block { width: 3000, depth: 3000, height: 3000 }
   expect alone(Rules.parse(town), each(Style.all), block, Side.all, seed).all(has_way_in)
+}
+
+fn expect_street_doors(rules: Rules, style: Style, block: Block, seed: u64) {
+  for facade in alone(rules, style, block, Side.all, seed) {
+    expect has_way_in(facade)
+    if style is :corner_shop and block.height >= 4500 {
+      expect doors(facade).size == 1 and count(facade, "shop_door") == 1
+    }
+  }
+}
+
+type RoomForDoor = i32 where 3000 <= it <= 60_000
+
+test "every free street wall from 3 x 3 m has a door, in every style" (
+  width: RoomForDoor,
+  depth: RoomForDoor,
+  height: RoomForDoor,
+  seed: u64,
+) {
+  expect_street_doors(Rules.parse(town), each(Style.all), Block { width, depth, height }, seed)
+}
+
+test "no door is lost at any tenth of a meter in width and height, or just under one" {
+  rules = Rules.parse(town)
+  style = each(Style.all)
+  var seed: u64 = 0
+  for height in 3000..10_000 by 100 {
+    for extra in [0, 99] {
+      for width in 3000..9000 by 100 {
+        seed += 1
+        block = Block { width: i32(width), depth: i32(width + 99), height: i32(height + extra) }
+        expect_street_doors(rules, style, block, seed)
+      }
+    }
+  }
 }
