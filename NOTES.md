@@ -11,8 +11,6 @@
   that doesn't fit, and to name it only if nothing else does.
 - **Should a repeat try fewer copies?** It doesn't, so `repeat 1+ pane` is `no_fit` on a 5 m wall if a
   pane is 2.4 to 2.6 m wide, though two would fit. Trying fewer would change some seeds' buildings.
-- **Does every starter building need a door on its street?** I took it that only a front does. A shop
-  or a warehouse whose only street is at its side has none there.
 
 ## Rules that must always hold
 1. The same rules, box, surroundings and seed give me the same building, in whatever order and on
@@ -30,6 +28,14 @@
    CornerShop from 6.5 m. From 4.5 m up, a street wall that's 4 to 30 m wide and free of neighbors has
    a window that begins at 1.6 m or lower, and no cornice or lintel taller than 0.8 m. The other
    walls have as many stories as the front.
+9. Every starter building has a door on each street wall that's free of neighbors and 3 x 3 m or
+   more, on any of its four sides. It begins at 0.5 m or lower. From 4.5 m high, such a wall of a
+   CornerShop has exactly one door, a shop door.
+10. A Warehouse's wall that's free of neighbors, at least 4.5 m wide and at least 4 m high has a
+    loading door if it faces the street, and a window if it doesn't. It has pilasters and a cornice.
+11. My seeds keep their buildings. My own rules give what they gave, and the starter styles give what
+    tests/earlier_town.rules does, piece for piece. The exceptions are a Warehouse under 5.1 m high,
+    and the ground story of a CornerShop's or a Warehouse's street wall that has no door by those.
 
 ## Other rules that a user would notice
 - Leftover millimeters that can't be shared evenly go to the later parts.
@@ -59,5 +65,8 @@
   upstairs that's less than 2.9 m high has small windows.
 - A Warehouse from 3 to 5.1 m high is a tall one's ground story, under a cornice. Below 4.55 m its
   loading doors are 2.8 m high and not 3.2, and below 3.67 m it has no windows. Below 3 m it's blank.
+- A Warehouse's street wall under 4.5 m wide has one service door. A wider one under 4 m high has
+  service doors where its loading doors would be.
 - A shop's door comes at the left, at the right or in the middle, by the seed. The middle needs a
-  front that's 4.9 m wide.
+  wall that's 4.9 m wide. A wall under 3.4 m wide has the door and no display window.
+- A street wall that a neighbor touches gets a door only if one of its usual places is clear.

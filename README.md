@@ -157,6 +157,9 @@ Only tested:
 - That a seed gives the same building in any order, on several threads at once.
 - The starter styles: that they cover any box up to 60 m, that a shop of an ordinary size has display
   windows on every street wall, and that a house from 6 m, or a shop from 6.5 m, has an upstairs.
+- That where no neighbor touches it, a starter style's street wall of 3 x 3 m or more has a door, and
+  a warehouse's wall from 4.5 m wide and 4 m high has a loading door on the street, or a window off it.
+- That seeds keep the buildings that the earlier starter styles gave them, as far as NOTES.md says.
 - The C++ interface, including how it passes on the callbacks' answers, and the demo.
 
 `sh test/hosts.sh` runs the C++ tests, and fails if one of the largest jobs takes 2 s. A house takes

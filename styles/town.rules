@@ -109,12 +109,13 @@ rule CornerShop
   else if street: rows 3.1 ShopFront, 0.8 Fascia, 0.2+ cornice
   else: Rear
 
+# A seed picks a weighted line by its position, so moving the first `else` down would change shops.
 rule ShopFront
-  if not front: columns 0.35 pilaster, repeat 1.8+ Display, 0.35 pilaster
-  if front: columns 0.35 pilaster, repeat 1.5+ Display, 1.2 ShopEntry, 0.35 pilaster
-  if front: columns 0.35 pilaster, 1.2 ShopEntry, repeat 1.5+ Display, 0.35 pilaster
-  2 if front: columns 0.35 pilaster, 1.5+ Display, 1.2 ShopEntry, 1.5+ Display, 0.35 pilaster
   else: columns 0.1+ pilaster, 1.2 ShopEntry, 0.1+ pilaster
+  columns 0.35 pilaster, repeat 1.5+ Display, 1.2 ShopEntry, 0.35 pilaster
+  columns 0.35 pilaster, 1.2 ShopEntry, repeat 1.5+ Display, 0.35 pilaster
+  2: columns 0.35 pilaster, 1.5+ Display, 1.2 ShopEntry, 1.5+ Display, 0.35 pilaster
+  else if not front: columns 0.35 pilaster, repeat 1.8+ Display, 0.35 pilaster
 
 # A display window is 3 m wide at most, so a wider spot gets several.
 rule Display
@@ -142,15 +143,17 @@ rule Warehouse
   else: rows 2.7+ Docks, 0.3 cornice
   else: brick
 
-# A front has at least one loading door if there's room for it.
+# A street wall has at least one loading door, or a service door if it's too narrow or too low.
 rule Docks
-  if street and front: columns 0.5 pilaster, 4+ LoadingBay, repeat 4+ DockBay
-  if street and front: columns 0.5 pilaster, repeat 4+ DockBay, 4+ LoadingBay
-  else if street and front: columns 0.5 pilaster, 4+ LoadingBay
+  if street: columns 0.5 pilaster, 4+ LoadingBay, repeat 4+ DockBay
+  if street: columns 0.5 pilaster, repeat 4+ DockBay, 4+ LoadingBay
+  else if street: columns 0.5 pilaster, 4+ LoadingBay
+  else if street and width < 4.5: columns 0.5 pilaster, 1.4+ RearEntry, 0.5 pilaster
   else: Loft
 
 rule LoadingBay
   columns 0.2+ brick, 3 LoadingDoor, 0.2+ brick, 0.5 pilaster
+  else if height < 3.7: columns 1.4+ RearEntry, 0.5 pilaster
 
 # The lower door is only for a low story, and not for fitting under a neighbor.
 rule LoadingDoor
