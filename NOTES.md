@@ -1,16 +1,7 @@
 # Notes
 
 ## Open questions about the spec
-- **Does every story of a back or a side need a window?** I took it that it doesn't. A bay there is
-  sometimes blank, so on a short wall a whole story may be, though it's at the same height as the
-  front's. Ruling that out would change row houses of 7.4 m or more, which have to stay as they are.
-  A back that's 4 m wide has a blank upstairs for one seed in 5, and one of 6 m for one in 25.
-- **Should an endless rule be an error where another line would fit?** I took it that it should, so
-  that the artist hears of it, though it's an exception to rule 5. With a Wall of `Bays` or `brick`,
-  some seeds then give a building and others an error. The alternative is to treat the loop as a line
-  that doesn't fit, and to name it only if nothing else does.
-- **Should a repeat try fewer copies?** It doesn't, so `repeat 1+ pane` is `no_fit` on a 5 m wall if a
-  pane is 2.4 to 2.6 m wide, though two would fit. Trying fewer would change some seeds' buildings.
+None.
 
 ## Rules that must always hold
 1. The same rules, box, surroundings and seed give me the same building, in whatever order and on
@@ -19,9 +10,9 @@
 3. No door or window opens into the neighbor's bricks.
 4. Every wall is covered exactly, with no gap, no overlap and nothing hanging over its edge.
 5. Only rules that fit the spot are chosen, as often as my weights say, and if some rule fits I get
-   a building.
-6. A rule that recurses forever comes back as an error that names it. Nothing that I type hangs or
-   crashes my editor.
+   a building, unless rule 6 applies.
+6. A rule that recurses forever comes back as an error that names it, even where a line further
+   out would fit, since I need to hear of it. Nothing that I type hangs or crashes my editor.
 7. A shop of an ordinary size has shop windows on every street wall. On a CornerShop's wall that's 4
    to 30 m wide, at least 4.5 m high and free of neighbors, they take up half of the width or more.
 8. A house or a shop that's tall enough for two stories gets both: a RowHouse from 6 m, and a
@@ -39,11 +30,9 @@
 
 ## Other rules that a user would notice
 - Leftover millimeters that can't be shared evenly go to the later parts.
-- A repeat is laid as many times as its size allows. If those don't fit, fewer aren't tried.
 - A door may be on any floor, as a loft's is. `if ground` keeps one down.
 - A door or a window may touch the edge of a contact.
-- A rule that goes around forever at a spot is an error even if a rule further out has another line
-  that would fit. But it's only found by a seed that reaches it.
+- A rule that goes around forever at a spot is only found by a seed that reaches it.
 - A recursion that shrinks its spot until nothing fits has ended, so it's a line that doesn't fit.
 - A rule that could never end is refused even if no style uses it.
 - Each door, window and `neighbor` condition that's tried takes an extra step for every 64 contacts on
@@ -63,6 +52,7 @@
 - Lengths and weights go up to 2,147,483.647, since the caller's millimeters have 32 bits.
 - A RowHouse or a CornerShop that's too low for an upstairs has blank brick above its one story. An
   upstairs that's less than 2.9 m high has small windows.
+- A story of a back or a side that's off the street may be blank, unless rule 10 needs its window.
 - A Warehouse from 3 to 5.1 m high is a tall one's ground story, under a cornice. Below 4.55 m its
   loading doors are 2.8 m high and not 3.2, and below 3.67 m it has no windows. Below 3 m it's blank.
 - A Warehouse's street wall under 4.5 m wide has one service door. A wider one under 4 m high has

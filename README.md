@@ -103,6 +103,9 @@ wall as its spot. A line names a piece or a rule, or splits the spot into `colum
 | `0.3+ brick` | at least 0.3 m. What's left over is shared among the `+` parts, in proportion to their sizes |
 | `repeat 2+ Bay` | as many as there's room for, and at least one. One part of a line may repeat |
 
+A repeat doesn't try fewer copies, so give it a size that its piece can have. If a pane is 2.4 to
+2.6 m wide, `repeat 2.4+ pane` puts two on a 5 m wall, but `repeat 1+ pane` tries five, and doesn't fit.
+
 Before a colon, a line can have a weight or `else`, and then conditions:
 
 | Write | To |

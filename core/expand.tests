@@ -51,6 +51,14 @@ test "a narrow wall gets a window that fits, or none" {
   expect layouts(rules, wall_of(499)) == ["brick@0,0"]
 }
 
+test "a repeat doesn't try fewer copies, so it needs a size that its piece can have" {
+  expect layout("rule Wall\ncolumns repeat 2+ wide", wall_of(5000)) == "wide@0,0 wide@2.5,0"
+  expect layout("rule Wall\ncolumns repeat 1+ wide", wall_of(5000)) fails Problem {
+    kind: :no_fit,
+    ..,
+  }
+}
+
 test "a line is dropped, with its pieces, when something far below it doesn't fit" {
   rules = """
     rule Wall
