@@ -55,8 +55,8 @@ None.
 - A story of a back or a side that's off the street may be blank, unless rule 10 needs its window.
 - A Warehouse from 3 to 5.1 m high is a tall one's ground story, under a cornice. Below 4.55 m its
   loading doors are 2.8 m high and not 3.2, and below 3.67 m it has no windows. Below 3 m it's blank.
-- A Warehouse's street wall under 4.5 m wide has one service door. A wider one under 4 m high has
-  service doors where its loading doors would be.
+- A Warehouse's street wall that's from 2.4 m to under 4.5 m wide has one service door. A wider one
+  under 4 m high has service doors where its loading doors would be.
 - A shop's door comes at the left, at the right or in the middle, by the seed. The middle needs a
   wall that's 4.9 m wide. A wall under 3.4 m wide has the door and no display window.
 - A street wall that a neighbor touches gets a door only if one of its usual places is clear.
