@@ -27,6 +27,15 @@ None.
 11. My seeds keep their buildings. My own rules give what they gave, and the starter styles give what
     tests/earlier_town.rules does, piece for piece. The exceptions are a Warehouse under 5.1 m high,
     and the ground story of a CornerShop's or a Warehouse's street wall that has no door by those.
+    Adding `is floor` or `is bay` changes no piece, unless a rule is `per floor` or `per column`.
+12. A piece lies wholly inside the floor and the bay that it's said to be in, and each floor and bay
+    is covered exactly by its own pieces.
+13. A choice that a floor or a column shares holds wherever it fits. Two spots that share one never
+    differ if each one's line would have fit the other.
+14. In a starter style, every door and window is in a floor and a bay, and the ground story is floor 0.
+15. Upstairs, on a wall of Apartments that's free of neighbors, each column has the same kind of bay
+    all the way up. On the street that's a balcony or a sash, if the wall is 1.1 m wide or more. The
+    sashes of a floor are all plain or all arched.
 
 ## Other rules that a user would notice
 - Leftover millimeters that can't be shared evenly go to the later parts.
@@ -40,13 +49,16 @@ None.
 - Each different spot that a rule is tried at takes steps, even if it leads nowhere. So three floor
   heights such as 2.871, 3.143 and 3.529 m, under a roof that never fits, need a larger `max_steps`
   on a wall of 400 m before they fall back.
-- A piece, or a rule that's `per building`, takes an extra step for every 64 letters of its name.
+- A piece, or a rule that has a `per`, takes an extra step for every 64 letters of its name. A mark
+  takes none.
 - `too_much_work` looks from the innermost rule that took most of the steps inward, and names the rule
   that's in progress the most times there, or else the innermost.
 - `no_fit` names the innermost rule of the last dead end.
 - Only the first mistake is reported, and one in a declaration comes before one in a rule's line.
 - Adding or moving whole rules changes no building. Reordering a rule's lines may, and so may renaming
-  a rule that's `per building`.
+  a rule that has a `per`.
+- What's inside what goes by which rule led to which. So a bay that hands its whole spot to a floor is
+  inside no floor, though the two have the same rectangle.
 - Names are ASCII letters, digits and underscores, and don't begin with a digit. Their case matters,
   and none is reserved.
 - Lengths and weights go up to 2,147,483.647, since the caller's millimeters have 32 bits.
@@ -60,3 +72,7 @@ None.
 - A shop's door comes at the left, at the right or in the middle, by the seed. The middle needs a
   wall that's 4.9 m wide. A wall under 3.4 m wide has the door and no display window.
 - A street wall that a neighbor touches gets a door only if one of its usual places is clear.
+- In the starter styles, cornices, parapets, a shop's sign and the bands between stories are in no
+  floor. Each display window is a bay of its own. A wall that's too low for a story has no floor.
+- Apartments has a RowHouse's ground story, and under 6 m it's a RowHouse. An upstairs that's too low
+  for a balcony has only sashes. Off the street, a column has sashes, small windows or blank brick.
