@@ -107,6 +107,15 @@ test "the earlier styles give the warehouses, and the row houses from 7.4 m up, 
     == 16234645667544925555
 }
 
+// These include the doors and the low warehouses that the earlier styles don't have.
+test "the first three styles give the buildings that they gave before they had floors and bays" {
+  rules = Rules.parse(town)
+  heights: List<i32> = [2850, 3000, 3700, 4000, 4500, 5100, 6000, 6500, 7400, 9300, 13_400]
+  expect fingerprint(rules, :row_house, heights) == 12179951633408884951
+  expect fingerprint(rules, :corner_shop, heights) == 9319612339285171369
+  expect fingerprint(rules, :warehouse, heights) == 13105198756392909666
+}
+
 // The four walls of a building whose front and right are on the street, with no neighbor.
 fn on_corner(rules: Rules, style: Style, block: Block, seed: u64) -> List<Facade> {
   rules.generate(
