@@ -10,6 +10,7 @@ import ./core/geometry { Contact, Length, Side, Wall }
 import ./core/grammar { Grammar }
 import ./core/notation
 import ./core/problem { Problem }
+import ./core/regions { Region }
 
 // An artist's rules. They never change, so any number of threads may generate from them at once.
 pub type Rules { grammar: Grammar }
@@ -27,8 +28,9 @@ export fn Rules.parse(text: [u8]) -> Rules fails Problem uses nothing {
 // A plain box, in millimeters. The front and the back are `width` wide, and the others `depth`.
 pub data Block { width: i32, depth: i32, height: i32 }
 
-// A wall and the pieces that cover it. Their labels last as long as the Rules do.
-pub data Facade { wall: Wall, pieces: List<Piece> }
+// A wall, the pieces that cover it, and its floors and bays. Labels and the names of rules last as
+// long as the Rules do.
+pub data Facade { wall: Wall, pieces: List<Piece>, regions: List<Region> }
 
 // Enough for a wall with tens of thousands of windows.
 export const default_max_steps: u32 = 2_000_000
@@ -110,8 +112,8 @@ export fn Rules.generate(
     }
 
     check_contacts(wall)
-    pieces = expand.expand(@grammar, rule, wall, seed, max_steps)
-    facades.push(Facade { wall, pieces })
+    (pieces, regions) = expand.expand(@grammar, rule, wall, seed, max_steps)
+    facades.push(Facade { wall, pieces, regions })
   }
 
   facades

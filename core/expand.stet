@@ -15,10 +15,11 @@ import ./effort
 import ./geometry { Contact, Offset, Rect, Wall, max_length, meters }
 import ./grammar { Grammar, Kind, Option }
 import ./problem { Problem }
+import ./regions { Region, Within }
 import ./split { Cutter, Symbol }
 
 // A labeled piece of a wall. The label is borrowed from the rules.
-pub data Piece { label: Str, kind: Kind, rect: Rect }
+pub data Piece { label: Str, kind: Kind, rect: Rect, within: Within = Within {} }
 
 // Whether the rules declare this piece, and allow it the size that it has.
 pub spec fn Piece.is_declared(self, grammar: Grammar) -> Bool {
@@ -88,7 +89,7 @@ data Call { rule: Size, spot: Rect }
 type Verdict = fits | misfit(Call)
 
 // A part that has been cut, with what goes in it and the key that a rule there chooses by.
-data Slot { symbol: Symbol, spot: Rect, key: u64 }
+data Slot { symbol: Symbol, spot: Rect, key: u64, within: Within }
 
 // A line that's being tried.
 data Attempt { option: read Option, cutter: Cutter, parts_cut: Offset = 0 }
@@ -98,9 +99,12 @@ data Attempt { option: read Option, cutter: Cutter, parts_cut: Offset = 0 }
 data Frame {
   call: Call,
   key: u64,
+  // A marked rule is inside its own floor or bay.
+  within: Within,
   steps_left_at_start: Size,
-  // Where this rule's entries begin in `draft`, `filled` and `untried`.
+  // Where the entries for this rule's lines begin in `draft`, `regions`, `filled` and `untried`.
   first_slot: Size,
+  first_region: Size,
   first_filled: Size,
   first_untried: Size,
   attempt: Attempt? = none,
@@ -131,6 +135,9 @@ type Expansion {
   draft: List<Slot> = [],
   // The pieces that are final, from the wall's last one backward.
   pieces: List<Piece> = [],
+  // The floors and bays so far. One is added as its rule is entered, and taken back with the line
+  // that led to it.
+  regions: List<Region> = [],
   // Without these, a recursive rule's work could double with each floor. It could try every mix of
   // floors under a roof that never fits, or build them all again for each line of the floor above.
   verdicts: Map<Call, Verdict> = Map(),
@@ -148,20 +155,26 @@ type Expansion {
   // This is why `expand` ends.
   claim every method except [innermost] { @steps_left <= old @steps_left }
 
-pub fn expand(grammar: Grammar, style: Size, wall: Wall, seed: u64, max_steps: Size) -> List<Piece>
-    fails Problem {
+// Returns the wall's pieces, and the floors and bays that they're in.
+pub fn expand(
+  grammar: Grammar,
+  style: Size,
+  wall: Wall,
+  seed: u64,
+  max_steps: Size,
+) -> (List<Piece>, List<Region>) fails Problem {
   from grammar
 
   claim terminates
-  claim if succeeds { tiles(result, wall.whole()) }
+  claim if succeeds { tiles(result.0, wall.whole()) }
   claim if succeeds {
-    every piece in result {
+    every piece in result.0 {
       piece.is_declared(grammar) and not piece.is_blocked(wall.contacts)
     }
   }
 
   claim if succeeds {
-    every piece in result { piece.follows_from(grammar, style, wall) }
+    every piece in result.0 { piece.follows_from(grammar, style, wall) }
   }
 
   // The wall gets the steps that were asked for.
@@ -170,7 +183,7 @@ pub fn expand(grammar: Grammar, style: Size, wall: Wall, seed: u64, max_steps: S
   var expansion = Expansion { grammar, style, wall, seed, steps_left: max_steps }
   expansion.run() catch stop { fail expansion.explain(stop) }
   expansion.pieces.reverse()
-  expansion.pieces
+  (expansion.pieces, expansion.regions)
 }
 
 fn Expansion.run(edit self) fails Stop {
@@ -181,7 +194,7 @@ fn Expansion.run(edit self) fails Stop {
   }
 
   key = choice.derive(@seed, Int(@wall.side))
-  @draft.push(Slot { symbol: :rule(@style), spot: @wall.whole(), key })
+  @draft.push(Slot { symbol: :rule(@style), spot: @wall.whole(), key, within: Within {} })
 
   // No rule is in progress here, so nothing in the draft can be taken back.
   while @draft.pop() is some(slot) {
@@ -191,24 +204,29 @@ fn Expansion.run(edit self) fails Stop {
     invariant @frames.is_empty() and @is_tiling(none) and @is_lawful()
 
     match slot.symbol {
-      :rule(rule) => @fill(Call { rule, spot: slot.spot }, slot.key)
+      :rule(rule) => @fill(Call { rule, spot: slot.spot }, slot.key, slot.within)
       :shape(index) => {
         shape = @grammar.shape(index)
-        @pieces.push(Piece { label: shape.label, kind: shape.kind, rect: slot.spot })
+        @pieces.push(Piece {
+          label: shape.label,
+          kind: shape.kind,
+          rect: slot.spot,
+          within: slot.within,
+        })
       }
     }
   }
 }
 
 // Adds slots to the draft that cover the call's spot.
-fn Expansion.fill(edit self, call: Call, key: u64) fails Stop {
+fn Expansion.fill(edit self, call: Call, key: u64, within: Within) fails Stop {
   claim if succeeds { @frames.is_empty() and @steps_left < old @steps_left }
   claim if succeeds and (old self).is_tiling(call.spot) { @is_tiling(none) }
   claim if succeeds and (old self).is_lawful() and (old self).reaches(:rule(call.rule), call.spot) {
     @is_lawful()
   }
 
-  @enter(call, key)
+  @enter(call, key, within)
   while not @frames.is_empty() {
     decreases @steps_left
 
@@ -226,8 +244,8 @@ fn Expansion.step(edit self) fails Stop {
 
   slot = @cut_next_part()
   match slot.symbol {
-    :rule(rule) => @descend(Call { rule, spot: slot.spot }, slot.key)
-    :shape(index) => @place(index, slot.spot, slot.key)
+    :rule(rule) => @descend(Call { rule, spot: slot.spot }, slot.key, slot.within)
+    :shape(index) => @place(index, slot.spot, slot.key, slot.within)
   }
 }
 
@@ -252,10 +270,15 @@ fn Expansion.cut_next_part(edit self) -> Slot {
     reach_part(frame.call, attempt.option, part.symbol, spot, @grammar, @style, @wall)
   }
 
-  Slot { symbol: part.symbol, spot, key: choice.derive(frame.key, attempt.parts_cut) }
+  Slot {
+    symbol: part.symbol,
+    spot,
+    key: choice.derive(frame.key, attempt.parts_cut),
+    within: frame.within,
+  }
 }
 
-fn Expansion.place(edit self, index: Size, spot: Rect, key: u64) fails Stop {
+fn Expansion.place(edit self, index: Size, spot: Rect, key: u64, within: Within) fails Stop {
   claim if succeeds and (old self).is_tiling(spot) { @is_tiling(none) }
   claim if succeeds and (old self).is_lawful() and (old self).reaches(:shape(index), spot) {
     @is_lawful()
@@ -269,10 +292,10 @@ fn Expansion.place(edit self, index: Size, spot: Rect, key: u64) fails Stop {
   shape = @grammar.shape(index)
   @spend(effort.to_place(shape, @wall))
   if not shape.fits(spot, @wall) { return @drop_line() }
-  @draft.push(Slot { symbol: :shape(index), spot, key })
+  @draft.push(Slot { symbol: :shape(index), spot, key, within })
 }
 
-fn Expansion.descend(edit self, call: Call, key: u64) fails Stop {
+fn Expansion.descend(edit self, call: Call, key: u64, within: Within) fails Stop {
   claim if succeeds and (old self).is_tiling(call.spot) { @is_tiling(none) }
   claim if succeeds and (old self).is_lawful() and (old self).reaches(:rule(call.rule), call.spot) {
     @is_lawful()
@@ -292,9 +315,9 @@ fn Expansion.descend(edit self, call: Call, key: u64) fails Stop {
     // One that gets the whole spot can't be put off, since it may only have fit by way of a rule
     // that's now in progress there.
     some(:fits) if call.spot != @innermost().call.spot => {
-      @draft.push(Slot { symbol: :rule(call.rule), spot: call.spot, key })
+      @draft.push(Slot { symbol: :rule(call.rule), spot: call.spot, key, within })
     }
-    else => @enter(call, key)
+    else => @enter(call, key, within)
   }
 }
 
@@ -309,7 +332,7 @@ fn Expansion.find_unsettled(edit self, call: Call) -> Size? fails Stop {
   none
 }
 
-fn Expansion.enter(edit self, call: Call, key: u64) fails Stop {
+fn Expansion.enter(edit self, call: Call, key: u64, outer: Within) fails Stop {
   claim if succeeds and (old self).is_tiling(call.spot) { @is_tiling(none) }
   claim if succeeds and (old self).is_lawful() and (old self).reaches(:rule(call.rule), call.spot) {
     @is_lawful()
@@ -327,11 +350,21 @@ fn Expansion.enter(edit self, call: Call, key: u64) fails Stop {
   }
 
   rule = @grammar.rule(call.rule)
+  var within = outer
+
+  // A floor inside a floor doesn't count, and nor does a bay inside a bay.
+  if rule.mark is some(mark) and outer.get(mark) is none {
+    within = outer.entering(mark, @regions.size)
+    @regions.push(Region { mark, rule: rule.name, rect: call.spot })
+  }
+
   @frames.push(Frame {
     call,
     key,
+    within,
     steps_left_at_start: @steps_left,
     first_slot: @draft.size,
+    first_region: @regions.size,
     first_filled: @filled.size,
     first_untried: @untried.size,
     dead_end: call,
@@ -367,7 +400,7 @@ fn Expansion.try_next_line(edit self) fails Stop {
   }
 }
 
-// The line that's being tried doesn't fit, so its slots are taken back.
+// The line that's being tried doesn't fit, so its slots, floors and bays are taken back.
 fn Expansion.drop_line(edit self) {
   claim if (old self).has_sound_ancestors() { @is_tiling(none) }
   claim if (old self).is_lawful() { @is_lawful() }
@@ -375,6 +408,7 @@ fn Expansion.drop_line(edit self) {
   edit frame = @innermost()
   frame.attempt = none
   @draft.truncate(frame.first_slot)
+  @regions.truncate(frame.first_region)
   for at in frame.first_filled..@filled.size { @verdicts[@filled[at]] = :fits }
   @filled.truncate(frame.first_filled)
 }

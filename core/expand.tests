@@ -22,7 +22,7 @@ fn layout(rules: Str, wall: Wall, seed: u8 = 0, max_steps: Size = 100_000) -> Te
     fail Problem { kind: :unknown_style, message: "no first rule" }
   }
 
-  expand(grammar, 0, wall, seed, max_steps)
+  expand(grammar, 0, wall, seed, max_steps).0
     .map(piece => "{piece.label}@{meters(piece.rect.x)},{meters(piece.rect.y)}")
     .join(" ")
 }
@@ -114,7 +114,7 @@ test "a dead end that's reached again, and remembered, is still the last one" {
 test "a rule may recurse far deeper than a stack would allow" {
   grammar = notation.parse("solid a\nrule Courses\nrows 0.001 a, 0.001+ Courses\nelse: a")
   wall = wall_of(1000, 100_000)
-  expect expand(grammar, 0, wall, 0, 10_000_000).size == 100_000
+  expect expand(grammar, 0, wall, 0, 10_000_000).0.size == 100_000
 }
 
 test "a tower whose roof never fits falls back, without trying every mix of floors" {
@@ -313,4 +313,11 @@ test steps_for_name {
   "window NAME 1 x 2", 640             => 30
   "rule NAME\nbrick", 640              => 0
   "rule NAME per building\nbrick", 640 => 30
+}
+
+test "a mark takes no steps, so it can't put a wall over its limit" {
+  name = "n".repeat(640)
+  rules = "rule Wall\ncolumns repeat 1 {name}\nrule {name} MARK\nbrick"
+  expect steps_taken(rules.replace("MARK", each("is floor", "is bay")), wall_of(3000))
+    == steps_taken(rules.replace("MARK", ""), wall_of(3000))
 }

@@ -194,7 +194,7 @@ class Rules {
       const facade_Facade &facade = facades.data[i];
       for (size_t j = 0; j < facade.pieces.size; j++) {
         // A piece lies inside its wall, so its numbers fit in 32 bits too.
-        const auto &[label, kind, rect] = facade.pieces.data[j];
+        const auto &[label, kind, rect, within] = facade.pieces.data[j];
         pieces.push_back({std::string(label.data, label.size), Kind(kind), Side(facade.wall.side),
                           {int32_t(rect.x), int32_t(rect.y), int32_t(rect.width), int32_t(rect.height)}});
       }

@@ -1,0 +1,140 @@
+// Tries floors and bays on a small house.
+
+import /core/geometry { Contact, Rect, meters }
+import /core/grammar { Mark }
+import /core/regions { Region }
+import /facade { Block, Facade, Rules, default_max_steps }
+
+pub const house = """
+  solid brick
+  solid band
+  window plain 0.5+ x 0.5+
+  window arched 0.5+ x 0.5+
+  rule House
+    rows repeat 3+ Story, 0.5 band
+  rule Story is floor
+    columns 0.5 brick, repeat 2+ Slot
+  rule Slot is bay
+    Glass
+  rule Glass
+    3: plain
+    1: arched
+    else: brick
+
+  """
+
+pub const box = Block { width: 6500, depth: 4500, height: 9500 }
+
+const house_line = "rows repeat 3+ Story, 0.5 band"
+
+// The house with its floors inside its bays.
+pub const upright = house
+  .replace(house_line, "columns repeat 2+ Slot")
+  .replace("is bay\n  Glass", "is bay\n  rows repeat 3+ Story")
+  .replace("columns 0.5 brick, repeat 2+ Slot", "Glass")
+
+pub const upright_box = Block { width: 6000, depth: 4000, height: 9000 }
+
+// The house with a line that never fits, and with floors inside a floor.
+pub const tall = house.replace(
+  house_line,
+  "rows 3 Story, 3 Story, 5.9+ band, 0.1 plain\nelse: rows 3 band, 3 Story, 3+ Tall",
+) + "rule Tall is floor\nrows repeat 3+ Story"
+
+pub const tall_box = Block { ..box, height: 12_000 }
+
+// The street and any contacts are at the front.
+pub fn dress(rules: Rules, block: Block, seed: u64, contacts: [Contact] = []) -> List<Facade> {
+  from rules
+
+  rules.generate(
+    "House",
+    block,
+    seed,
+    default_max_steps,
+    side => side is :front,
+    side => {
+      if side is :front { copy contacts } else { [] }
+    },
+  )
+}
+
+// The pieces of each wall, without their floors and bays.
+pub fn bare_pieces(facade: Facade) -> List<(Text, Rect)> {
+  facade.pieces.map(piece => (Text(piece.label), piece.rect))
+}
+
+pub fn marked(facade: Facade, mark: Mark) -> List<Region> {
+  facade.regions
+    .filter(region => region.mark == mark)
+    .sorted_by(region => (region.rect.y, region.rect.x))
+}
+
+fn describe(region: Region) -> Text {
+  Rect { x, y, width, height } = region.rect
+  "{region.rule} {meters(width)}x{meters(height)} at {meters(x)},{meters(y)}"
+}
+
+// Describes the floor and the bay of the piece whose corner is at (x, y).
+pub fn home_of(facade: Facade, x: Int, y: Int) -> List<Text> {
+  piece = facade.pieces.first_where(each => each.rect.x == x and each.rect.y == y)
+    else panic("a piece begins there")
+  Mark.all.map(mark => piece.within.get(mark).map(at => describe(facade.regions[at])) else "none")
+}
+
+test "a house has its floors and bays, and each piece knows which it's in" (seed: u64) {
+  rules = Rules.parse(house)
+  facades = dress(rules, box, seed)
+  expect facades.sum(facade => marked(facade, :floor).size) == 12
+  expect facades.sum(facade => marked(facade, :bay).size) == 30
+
+  front = facades[0]
+  expect marked(front, :floor).map(describe)
+    == ["Story 6.5x3 at 0,0", "Story 6.5x3 at 0,3", "Story 6.5x3 at 0,6"]
+  expect marked(front, :bay).map(describe)
+    == [0, 3, 6].flat_map(y => { List.filled_by(3, bay => "Slot 2x3 at {2 * bay}.5,{y}") })
+
+  expect home_of(front, 2500, 6000) == ["Story 6.5x3 at 0,6", "Slot 2x3 at 2.5,6"]
+  expect home_of(front, 0, 3000) == ["Story 6.5x3 at 0,3", "none"]
+  expect home_of(front, 0, 9000) == ["none", "none"]
+}
+
+test "without its marks, it has the same pieces and no floors or bays" (seed: u64) {
+  unmarked = Rules.parse(house.replace(" is floor", "").replace(" is bay", ""))
+  facades = dress(unmarked, box, seed)
+  expect facades.map(bare_pieces) == dress(Rules.parse(house), box, seed).map(bare_pieces)
+  expect facades.all(facade => facade.regions.is_empty())
+}
+
+test "floors may be inside bays" (seed: u64) {
+  rules = Rules.parse(upright)
+  front = dress(rules, upright_box, seed)[0]
+  expect marked(front, :bay).map(describe)
+    == ["Slot 2x9 at 0,0", "Slot 2x9 at 2,0", "Slot 2x9 at 4,0"]
+  expect marked(front, :floor).map(describe)
+    == [0, 3, 6].flat_map(y => { List.filled_by(3, bay => "Story 2x3 at {2 * bay},{y}") })
+
+  expect home_of(front, 2000, 6000) == ["Story 2x3 at 2,6", "Slot 2x9 at 2,0"]
+}
+
+test "a line that didn't fit leaves no floor, and a floor inside a floor doesn't count" (
+  seed: u64,
+) {
+  rules = Rules.parse(tall)
+  front = dress(rules, tall_box, seed)[0]
+  expect marked(front, :floor).map(describe) == ["Story 6.5x3 at 0,3", "Tall 6.5x6 at 0,6"]
+  expect marked(front, :bay).size == 9
+  expect home_of(front, 4500, 6000) == ["Tall 6.5x6 at 0,6", "Slot 2x3 at 4.5,6"]
+  expect home_of(front, 4500, 9000) == ["Tall 6.5x6 at 0,6", "Slot 2x3 at 4.5,9"]
+}
+
+test "a rule may be called `floor` or `is`" (seed: u64) {
+  (rules, renamed) =
+    (Rules.parse(house), Rules.parse(house.replace("Story", "floor").replace("Slot", "is")))
+  expect dress(renamed, box, seed) == dress(rules, box, seed).map(facade => Facade {
+    ..facade,
+    regions: facade.regions.map(region => {
+      Region { ..region, rule: if region.rule == "Story" { "floor" } else { "is" } }
+    }),
+  })
+}
