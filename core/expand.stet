@@ -183,6 +183,7 @@ pub fn expand(
   var expansion = Expansion { grammar, style, wall, seed, steps_left: max_steps }
   expansion.run() catch stop { fail expansion.explain(stop) }
   expansion.pieces.reverse()
+  regions.number(edit expansion.regions)
   (expansion.pieces, expansion.regions)
 }
 
@@ -355,7 +356,7 @@ fn Expansion.enter(edit self, call: Call, key: u64, outer: Within) fails Stop {
   // A floor inside a floor doesn't count, and nor does a bay inside a bay.
   if rule.mark is some(mark) and outer.get(mark) is none {
     within = outer.entering(mark, @regions.size)
-    @regions.push(Region { mark, rule: rule.name, rect: call.spot })
+    @regions.push(Region { mark, rule: rule.name, rect: call.spot, floor: outer.floor })
   }
 
   @frames.push(Frame {

@@ -1,10 +1,17 @@
-// A wall's floors and bays.
+// A wall's floors and bays, and their numbers.
 
 import ./geometry { Rect }
 import ./grammar { Mark }
 
 // A floor or a bay. The name of the rule that fills it is borrowed from the rules.
-pub data Region { mark: Mark, rule: Str, rect: Rect }
+pub data Region {
+  mark: Mark,
+  rule: Str,
+  rect: Rect,
+  // The floor that a bay is inside, by its position among the wall's regions.
+  floor: Size?,
+  number: Size = 0,
+}
 
 // The floor and the bay that something is in, by their positions among its wall's regions.
 pub data Within { floor: Size? = none, bay: Size? = none }
@@ -20,5 +27,43 @@ pub fn Within.entering(self, mark: Mark, index: Size) -> Within {
   match mark {
     :floor => Within { ..self, floor: index }
     :bay => Within { ..self, bay: index }
+  }
+}
+
+pub fn rect_of(regions: [Region], index: Size) -> Rect {
+  (regions.get(index) else panic("a region outlasts what's in it")).rect
+}
+
+// Floors are numbered in one series, upward. Bays are numbered from the left, in one series for
+// each height at which a floor begins, and in another if they're in no floor.
+data Rank { series: Int, position: Int, index: Size }
+
+const floors = -2
+const floorless_bays = -1
+
+fn rank(regions: [Region], region: Region, index: Size) -> Rank {
+  if region.mark is :floor {
+    return Rank { series: floors, position: region.rect.y, index }
+  }
+
+  series = if region.floor is some(floor) { rect_of(regions, floor).y } else { floorless_bays }
+  Rank { series, position: region.rect.x, index }
+}
+
+// Gives all of a wall's floors and bays their numbers.
+pub fn number(edit regions: [Region]) {
+  var ranks = List<Rank>()
+  for index, region in regions { ranks.push(rank(regions, region, index)) }
+  ranks.sort_by(each => (each.series, each.position))
+
+  var count: Size = 0
+  for at, next in ranks {
+    if at == 0 or ranks[at - 1].series != next.series {
+      count = 0
+    } else if ranks[at - 1].position != next.position {
+      count += 1
+    }
+
+    regions[next.index].number = count
   }
 }

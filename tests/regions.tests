@@ -72,7 +72,7 @@ pub fn marked(facade: Facade, mark: Mark) -> List<Region> {
 
 fn describe(region: Region) -> Text {
   Rect { x, y, width, height } = region.rect
-  "{region.rule} {meters(width)}x{meters(height)} at {meters(x)},{meters(y)}"
+  "{region.rule} {region.number}: {meters(width)}x{meters(height)} at {meters(x)},{meters(y)}"
 }
 
 // Describes the floor and the bay of the piece whose corner is at (x, y).
@@ -90,12 +90,13 @@ test "a house has its floors and bays, and each piece knows which it's in" (seed
 
   front = facades[0]
   expect marked(front, :floor).map(describe)
-    == ["Story 6.5x3 at 0,0", "Story 6.5x3 at 0,3", "Story 6.5x3 at 0,6"]
-  expect marked(front, :bay).map(describe)
-    == [0, 3, 6].flat_map(y => { List.filled_by(3, bay => "Slot 2x3 at {2 * bay}.5,{y}") })
+    == ["Story 0: 6.5x3 at 0,0", "Story 1: 6.5x3 at 0,3", "Story 2: 6.5x3 at 0,6"]
+  expect marked(front, :bay).map(describe) == [0, 3, 6].flat_map(y => {
+    List.filled_by(3, bay => "Slot {bay}: 2x3 at {2 * bay}.5,{y}")
+  })
 
-  expect home_of(front, 2500, 6000) == ["Story 6.5x3 at 0,6", "Slot 2x3 at 2.5,6"]
-  expect home_of(front, 0, 3000) == ["Story 6.5x3 at 0,3", "none"]
+  expect home_of(front, 2500, 6000) == ["Story 2: 6.5x3 at 0,6", "Slot 1: 2x3 at 2.5,6"]
+  expect home_of(front, 0, 3000) == ["Story 1: 6.5x3 at 0,3", "none"]
   expect home_of(front, 0, 9000) == ["none", "none"]
 }
 
@@ -110,11 +111,12 @@ test "floors may be inside bays" (seed: u64) {
   rules = Rules.parse(upright)
   front = dress(rules, upright_box, seed)[0]
   expect marked(front, :bay).map(describe)
-    == ["Slot 2x9 at 0,0", "Slot 2x9 at 2,0", "Slot 2x9 at 4,0"]
-  expect marked(front, :floor).map(describe)
-    == [0, 3, 6].flat_map(y => { List.filled_by(3, bay => "Story 2x3 at {2 * bay},{y}") })
+    == ["Slot 0: 2x9 at 0,0", "Slot 1: 2x9 at 2,0", "Slot 2: 2x9 at 4,0"]
+  expect marked(front, :floor).map(describe) == [0, 3, 6].flat_map(y => {
+    List.filled_by(3, bay => "Story {y / 3}: 2x3 at {2 * bay},{y}")
+  })
 
-  expect home_of(front, 2000, 6000) == ["Story 2x3 at 2,6", "Slot 2x9 at 2,0"]
+  expect home_of(front, 2000, 6000) == ["Story 2: 2x3 at 2,6", "Slot 1: 2x9 at 2,0"]
 }
 
 test "a line that didn't fit leaves no floor, and a floor inside a floor doesn't count" (
@@ -122,10 +124,45 @@ test "a line that didn't fit leaves no floor, and a floor inside a floor doesn't
 ) {
   rules = Rules.parse(tall)
   front = dress(rules, tall_box, seed)[0]
-  expect marked(front, :floor).map(describe) == ["Story 6.5x3 at 0,3", "Tall 6.5x6 at 0,6"]
+  expect marked(front, :floor).map(describe) == ["Story 0: 6.5x3 at 0,3", "Tall 1: 6.5x6 at 0,6"]
   expect marked(front, :bay).size == 9
-  expect home_of(front, 4500, 6000) == ["Tall 6.5x6 at 0,6", "Slot 2x3 at 4.5,6"]
-  expect home_of(front, 4500, 9000) == ["Tall 6.5x6 at 0,6", "Slot 2x3 at 4.5,9"]
+  expect home_of(front, 4500, 6000) == ["Tall 1: 6.5x6 at 0,6", "Slot 2: 2x3 at 4.5,6"]
+  expect home_of(front, 4500, 9000) == ["Tall 1: 6.5x6 at 0,6", "Slot 2: 2x3 at 4.5,9"]
+}
+
+test "floors share a number if they begin at one height, and their bays are counted together" (
+  seed: u64,
+) {
+  rules = Rules.parse(house.replace(house_line, """
+    columns 2.5 Low, 2.5+ High
+    rule Low
+      rows repeat 3+ Story
+    rule High
+      rows repeat 4+ Story
+    """))
+  front = dress(rules, Block { width: 5000, depth: 5000, height: 12_000 }, seed)[0]
+  floors = marked(front, :floor)
+  expect floors.filter(floor => floor.rect.x == 0).map(floor => floor.number) == [0, 1, 3, 5]
+  expect floors.filter(floor => floor.rect.x > 0).map(floor => floor.number) == [0, 2, 4]
+  expect home_of(front, 3000, 0)[1] == "Slot 1: 2x4 at 3,0"
+  expect home_of(front, 3000, 4000)[1] == "Slot 0: 2x4 at 3,4"
+}
+
+test "a bay that hands its whole spot to a floor is numbered among those in no floor" {
+  rules = Rules.parse("""
+    solid brick
+    rule House
+      columns 1 Outer, 1 Story, 1 Outer
+    rule Outer is bay
+      Story
+    rule Story is floor
+      Slot
+    rule Slot is bay
+      brick
+    """)
+  front = dress(rules, Block { width: 3000, depth: 3000, height: 3000 }, 1)[0]
+  expect marked(front, :bay).map(describe)
+    == ["Outer 0: 1x3 at 0,0", "Slot 0: 1x3 at 1,0", "Outer 1: 1x3 at 2,0"]
 }
 
 test "a rule may be called `floor` or `is`" (seed: u64) {
