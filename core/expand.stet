@@ -15,7 +15,7 @@ import ./effort
 import ./geometry { Contact, Offset, Rect, Wall, max_length, meters }
 import ./grammar { Grammar, Kind, Option }
 import ./problem { Problem }
-import ./regions { Region, Within }
+import ./regions { Index, Region, Within }
 import ./split { Cutter, Symbol }
 
 // A labeled piece of a wall. The label is borrowed from the rules.
@@ -355,7 +355,8 @@ fn Expansion.enter(edit self, call: Call, key: u64, outer: Within) fails Stop {
 
   // A floor inside a floor doesn't count, and nor does a bay inside a bay.
   if rule.mark is some(mark) and outer.get(mark) is none {
-    within = outer.entering(mark, @regions.size)
+    index = Index.of(@regions.size) else panic("each region takes a step, and steps have 32 bits")
+    within = outer.entering(mark, index)
     @regions.push(Region { mark, rule: rule.name, rect: call.spot, floor: outer.floor })
   }
 

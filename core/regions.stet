@@ -3,34 +3,38 @@
 import ./geometry { Rect }
 import ./grammar { Mark }
 
+// A position among a wall's regions. Every part and piece holds two, so a wider type would show in
+// the time and the memory that a wall takes.
+pub type Index = u32
+
 // A floor or a bay. The name of the rule that fills it is borrowed from the rules.
 pub data Region {
   mark: Mark,
   rule: Str,
   rect: Rect,
-  // The floor that a bay is inside, by its position among the wall's regions.
-  floor: Size?,
+  // The floor that a bay is inside.
+  floor: Index?,
   number: Size = 0,
 }
 
-// The floor and the bay that something is in, by their positions among its wall's regions.
-pub data Within { floor: Size? = none, bay: Size? = none }
+// The floor and the bay that something is in.
+pub data Within { floor: Index? = none, bay: Index? = none }
 
-pub fn Within.get(self, mark: Mark) -> Size? {
+pub fn Within.get(self, mark: Mark) -> Index? {
   match mark {
     :floor => @floor
     :bay => @bay
   }
 }
 
-pub fn Within.entering(self, mark: Mark, index: Size) -> Within {
+pub fn Within.entering(self, mark: Mark, index: Index) -> Within {
   match mark {
     :floor => Within { ..self, floor: index }
     :bay => Within { ..self, bay: index }
   }
 }
 
-pub fn rect_of(regions: [Region], index: Size) -> Rect {
+pub fn rect_of(regions: [Region], index: Index) -> Rect {
   (regions.get(index) else panic("a region outlasts what's in it")).rect
 }
 
