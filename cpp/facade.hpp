@@ -6,6 +6,7 @@
 #include <functional>
 #include <memory>
 #include <new>
+#include <optional>
 #include <stdexcept>
 #include <string>
 #include <string_view>
@@ -55,8 +56,29 @@ inline bool operator==(const Piece &a, const Piece &b) {
   return a.label == b.label && a.kind == b.kind && a.side == b.side && a.rect == b.rect;
 }
 
+// A building's pieces, with its floors and bays. Those are in the order of their first pieces.
+struct Layout {
+  // A floor or a bay.
+  struct Region {
+    Side side;
+    std::string_view rule;
+    Rect rect;
+    int32_t number;
+    // Keeps `rule` alive. A copy of the name in each of a wall's bays could fill the memory.
+    std::shared_ptr<const void> owner;
+  };
+
+  struct Piece : facade::Piece {
+    // Positions in `floors` and `bays`, and not their numbers. Each is empty if it's in none.
+    std::optional<size_t> floor, bay;
+  };
+
+  std::vector<Piece> pieces;
+  std::vector<Region> floors, bays;
+};
+
 // What the generator knows about a block's place in the city. Each is asked about a wall once at
-// most, on the calling thread. An exception from one comes out of Rules::generate.
+// most, on the calling thread. An exception from one comes out of the call that asked.
 struct Surroundings {
   std::function<bool(Side)> faces_street;
   // The parts of the wall that neighbors touch. They may overlap, and reach past its edges.
@@ -140,6 +162,46 @@ struct Answers {
   }
 };
 
+// All that's copied lies inside its wall, so its numbers fit in 32 bits too.
+inline Rect copy_rect(const facade_Rect &rect) {
+  return {int32_t(rect.x), int32_t(rect.y), int32_t(rect.width), int32_t(rect.height)};
+}
+
+inline Piece copy_piece(const facade_Piece &piece, Side side) {
+  return {std::string(piece.label.data, piece.label.size), Kind(piece.kind), side, copy_rect(piece.rect)};
+}
+
+inline size_t count_pieces(const facade_FacadeList &facades) {
+  size_t count = 0;
+  for (size_t i = 0; i < facades.size; i++) count += facades.data[i].pieces.size;
+  return count;
+}
+
+inline void add_wall(Layout &layout, const facade_Facade &facade, const std::shared_ptr<const void> &owner) {
+  const Side side = Side(facade.wall.side);
+
+  // Each region is copied when its first piece is. This has where they went.
+  std::vector<std::optional<size_t>> positions(facade.regions.size);
+  const auto position_in = [&](std::vector<Layout::Region> &copies, auto index) -> std::optional<size_t> {
+    if (!index.is_some) return std::nullopt;
+
+    std::optional<size_t> &position = positions[index.value];
+    if (!position) {
+      const facade_Region &region = facade.regions.data[index.value];
+      position = copies.size();
+      copies.push_back(
+          {side, {region.rule.data, region.rule.size}, copy_rect(region.rect), int32_t(region.number), owner});
+    }
+    return position;
+  };
+
+  for (size_t i = 0; i < facade.pieces.size; i++) {
+    const facade_Piece &piece = facade.pieces.data[i];
+    layout.pieces.push_back({copy_piece(piece, side), position_in(layout.floors, piece.within.floor),
+                             position_in(layout.bays, piece.within.bay)});
+  }
+}
+
 }  // namespace detail
 
 // An artist's rules. They never change, so copies are cheap and threads may share them.
@@ -164,43 +226,56 @@ class Rules {
                               const Surroundings &surroundings,
                               uint32_t max_steps = facade_default_max_steps) const {
     const std::shared_ptr<const Parsed> parsed = parsed_;  // A callback may assign to *this.
-    const facade_Block box{block.width, block.depth, block.height};
     detail::Heap heap;
-    detail::Answers answers{surroundings};
-    facade_FacadeListOrProblem result;
-    const facade_TryStatus status = facade_try_Rules_generate(
-        &heap.raw, &parsed->result.ok, detail::bytes(style), &box, seed, max_steps,
-        detail::Answers::faces_street, &answers, detail::Answers::contacts, &answers, &result);
+    const facade_FacadeList facades = parsed->generate(heap, style, block, seed, surroundings, max_steps);
 
-    if (answers.exception) std::rethrow_exception(answers.exception);
-    detail::throw_if_stopped(status);
-    if (result.kind == facade_FacadeListOrProblem_failed) throw Error(result.failed);
-    return copy_pieces(result.ok);
+    std::vector<Piece> pieces;
+    pieces.reserve(detail::count_pieces(facades));
+    for (size_t i = 0; i < facades.size; i++) {
+      const facade_Facade &facade = facades.data[i];
+      for (size_t j = 0; j < facade.pieces.size; j++) {
+        pieces.push_back(detail::copy_piece(facade.pieces.data[j], Side(facade.wall.side)));
+      }
+    }
+    return pieces;
+  }
+
+  // Gives the same pieces as generate, with the floors and the bays that they're in.
+  Layout lay_out(std::string_view style, Block block, uint64_t seed, const Surroundings &surroundings,
+                 uint32_t max_steps = facade_default_max_steps) const {
+    const std::shared_ptr<const Parsed> parsed = parsed_;  // A callback may assign to *this.
+    detail::Heap heap;
+    const facade_FacadeList facades = parsed->generate(heap, style, block, seed, surroundings, max_steps);
+
+    // Each layout counts its own regions' references, so that threads don't fight over one count.
+    const std::shared_ptr<const void> owner = std::make_shared<std::shared_ptr<const Parsed>>(parsed);
+    Layout layout;
+    layout.pieces.reserve(detail::count_pieces(facades));
+    for (size_t i = 0; i < facades.size; i++) detail::add_wall(layout, facades.data[i], owner);
+    return layout;
   }
 
  private:
   struct Parsed {
     detail::Heap heap;
     facade_RulesOrProblem result;
-  };
 
-  static std::vector<Piece> copy_pieces(const facade_FacadeList &facades) {
-    size_t count = 0;
-    for (size_t i = 0; i < facades.size; i++) count += facades.data[i].pieces.size;
+    // The walls last as long as `walls_heap` does.
+    facade_FacadeList generate(detail::Heap &walls_heap, std::string_view style, Block block, uint64_t seed,
+                               const Surroundings &surroundings, uint32_t max_steps) const {
+      const facade_Block box{block.width, block.depth, block.height};
+      detail::Answers answers{surroundings};
+      facade_FacadeListOrProblem walls;
+      const facade_TryStatus status = facade_try_Rules_generate(
+          &walls_heap.raw, &result.ok, detail::bytes(style), &box, seed, max_steps,
+          detail::Answers::faces_street, &answers, detail::Answers::contacts, &answers, &walls);
 
-    std::vector<Piece> pieces;
-    pieces.reserve(count);
-    for (size_t i = 0; i < facades.size; i++) {
-      const facade_Facade &facade = facades.data[i];
-      for (size_t j = 0; j < facade.pieces.size; j++) {
-        // A piece lies inside its wall, so its numbers fit in 32 bits too.
-        const auto &[label, kind, rect, within] = facade.pieces.data[j];
-        pieces.push_back({std::string(label.data, label.size), Kind(kind), Side(facade.wall.side),
-                          {int32_t(rect.x), int32_t(rect.y), int32_t(rect.width), int32_t(rect.height)}});
-      }
+      if (answers.exception) std::rethrow_exception(answers.exception);
+      detail::throw_if_stopped(status);
+      if (walls.kind == facade_FacadeListOrProblem_failed) throw Error(walls.failed);
+      return walls.ok;
     }
-    return pieces;
-  }
+  };
 
   std::shared_ptr<const Parsed> parsed_;
 };

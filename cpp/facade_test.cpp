@@ -1,4 +1,5 @@
 // Tests the built library through its C++ interface.
+#include <algorithm>
 #include <map>
 #include <random>
 #include <thread>
@@ -25,6 +26,25 @@ const char shed[] = R"(
     brick
 )";
 
+const char house[] = R"(
+  solid brick
+  solid band
+  window plain 0.5+ x 0.5+
+  window arched 0.5+ x 0.5+
+
+  rule House
+    rows repeat 3+ Story, 0.5 band
+  rule Story is floor
+    columns 0.5 brick, repeat 2+ Slot
+  rule Slot is bay
+    Glass
+  rule Glass
+    3: plain
+    1: arched
+    else: brick
+)";
+
+const Block house_block{6500, 4500, 9500};
 const std::vector<Side> sides{Side::front, Side::right, Side::back, Side::left};
 const Block block{6000, 4000, 2000};
 const Surroundings alone{[](Side side) { return side == Side::front; },
@@ -195,6 +215,54 @@ void nothing_more_is_asked_once_a_callback_has_thrown() {
   }
 }
 
+bool is(const Layout::Region &region, Side side, std::string_view rule, Rect rect, int number) {
+  return region.side == side && region.rule == rule && region.rect == rect && region.number == number;
+}
+
+void a_layout_has_the_floors_and_bays_of_every_wall() {
+  // The names are read after the Rules have gone.
+  const Layout layout = Rules(house).lay_out("House", house_block, 1, alone);
+  EXPECT(layout.floors.size() == 12 && layout.bays.size() == 30);
+
+  size_t floor = 0, bay = 0;
+  for (Side side : sides) {
+    const int width = side == Side::front || side == Side::back ? 6500 : 4500;
+    for (int up = 0; up < 3; up++) {
+      EXPECT(is(layout.floors[floor++], side, "Story", {0, 3000 * up, width, 3000}, up));
+      for (int along = 0; along < width / 2000; along++) {
+        EXPECT(is(layout.bays[bay++], side, "Slot", {500 + 2000 * along, 3000 * up, 2000, 3000}, along));
+      }
+    }
+  }
+}
+
+void a_layout_has_the_same_pieces_and_says_where_each_is() {
+  const Rules rules(house);
+  const std::vector<Piece> pieces = rules.generate("House", house_block, 1, alone);
+  const Layout layout = rules.lay_out("House", house_block, 1, alone);
+  EXPECT(std::equal(pieces.begin(), pieces.end(), layout.pieces.begin(), layout.pieces.end()));
+
+  for (const Layout::Piece &piece : layout.pieces) {
+    EXPECT(piece.floor.has_value() == (piece.label != "band"));
+    EXPECT(piece.bay.has_value() == (piece.kind == Kind::window));
+    if (piece.floor) {
+      const Layout::Region &floor = layout.floors.at(*piece.floor);
+      EXPECT(floor.side == piece.side && floor.rect.y == piece.rect.y);
+    }
+    if (piece.bay) {
+      const Layout::Region &bay = layout.bays.at(*piece.bay);
+      EXPECT(bay.side == piece.side && bay.rect == piece.rect);
+    }
+  }
+
+  // A caller may take a plain piece apart, so that has just these four fields.
+  const auto &[label, kind, side, rect] = pieces[0];
+  EXPECT(label == "brick" && kind == Kind::solid && side == Side::front && rect.width == 500);
+
+  const Error error = thrown_by([&] { rules.lay_out("House", house_block, 1, alone, 10); });
+  EXPECT(error.kind == ErrorKind::too_much_work);
+}
+
 }  // namespace
 
 int main() {
@@ -208,4 +276,6 @@ int main() {
   an_endless_rule_is_named();
   a_callback_may_throw_or_call_the_library();
   nothing_more_is_asked_once_a_callback_has_thrown();
+  a_layout_has_the_floors_and_bays_of_every_wall();
+  a_layout_has_the_same_pieces_and_says_where_each_is();
 }

@@ -128,6 +128,13 @@ void *run(void *town_text) {
     EXPECT(error.kind == ErrorKind::too_much_work);
   });
 
+  timed("400,000 bays, whose names would take 40 GB if each had a copy", [] {
+    const std::string name(100000, 'n');
+    const Rules rules("solid brick\nrule Wall\ncolumns repeat 0.001 " + name + "\nrule " + name + " is bay\nbrick");
+    const Layout layout = rules.lay_out("Wall", {100000, 100000, 1}, 1, terrace);
+    EXPECT(layout.bays.size() == 400000 && layout.bays.back().rule == name && layout.bays.back().number == 99999);
+  });
+
   timed("a rule with 100,000 lines", [] {
     std::string lines = "rows repeat 0.001 Many\nrule Many\n";
     for (int i = 0; i < 100000; i++) lines += "brick\n";
