@@ -2,11 +2,13 @@
 //
 // There's no stream of random numbers for one choice to take from another. Each spot has a key,
 // which comes from the seed and the path that led to it, and the key alone decides the order.
+// Spots that share a choice use one key, so each takes the first line that fits it from one order.
 
 import fnv
 import splitmix
-import ./geometry { Rect, Wall }
+import ./geometry { Rect, Side, Wall }
 import ./grammar { Option, Rule }
+import ./regions { Region, Within, rect_of }
 
 // Returns one of a key's many children, which look unrelated to it and to each other.
 pub fn derive(key: u64, index: Size) -> u64 {
@@ -15,10 +17,26 @@ pub fn derive(key: u64, index: Size) -> u64 {
 
 // Returns the key that a rule chooses by, at a spot that has the key `spot_key`. A rule goes by its
 // name and not its position, so that adding another rule above it changes nothing.
-pub fn key_for(rule: Rule, seed: u64, spot_key: u64) -> u64 {
-  if not rule.is_per_building { return derive(spot_key, 0) }
-  splitmix.mix(seed) ^ fnv.hash_64(rule.name)
+pub fn key_for(
+  rule: Rule,
+  seed: u64,
+  spot_key: u64,
+  side: Side,
+  within: Within,
+  regions: [Region],
+) -> u64 {
+  match (rule.scope, within.floor, within.bay) {
+    (some(:building), _, _) => building_key(rule, seed)
+    (some(:floor), some(floor), _) => derive(building_key(rule, seed), rect_of(regions, floor).y)
+    (some(:column), _, some(bay)) => {
+      Rect { x, width, .. } = rect_of(regions, bay)
+      derive(derive(derive(building_key(rule, seed), Int(side)), x), width)
+    }
+    else => derive(spot_key, 0)
+  }
 }
+
+fn building_key(rule: Rule, seed: u64) -> u64 { splitmix.mix(seed) ^ fnv.hash_64(rule.name) }
 
 pub data Candidate { option: read Option, time: F64 }
 

@@ -9,9 +9,9 @@ const items_per_step = 64
 
 fn to_scan(items: Size) -> Size { items / items_per_step }
 
-// This is besides its lines. A rule that's `per building` chooses by a hash of its name.
+// This is besides its lines. A rule that has a `per` chooses by a hash of its name.
 pub fn to_enter(rule: Rule) -> Size {
-  if rule.is_per_building { to_scan(rule.name.size) } else { 0 }
+  if rule.scope is not none { to_scan(rule.name.size) } else { 0 }
 }
 
 pub fn to_test(condition: Condition, wall: Wall) -> Size {

@@ -381,7 +381,8 @@ fn Expansion.enter(edit self, call: Call, key: u64, outer: Within) fails Stop {
     for condition in option.conditions { @spend(effort.to_test(condition, @wall)) }
   }
 
-  choice.line_up(edit @untried, rule, call.spot, @wall, choice.key_for(rule, @seed, key))
+  choice_key = choice.key_for(rule, @seed, key, @wall.side, within, @regions)
+  choice.line_up(edit @untried, rule, call.spot, @wall, choice_key)
 }
 
 fn Expansion.try_next_line(edit self) fails Stop {

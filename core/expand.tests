@@ -308,11 +308,13 @@ fn steps_for_name(bay: Str, letters: Size) -> Int {
 }
 
 test steps_for_name {
-  "solid NAME", 63                     => 0
-  "solid NAME", 640                    => 30
-  "window NAME 1 x 2", 640             => 30
-  "rule NAME\nbrick", 640              => 0
-  "rule NAME per building\nbrick", 640 => 30
+  "solid NAME", 63                           => 0
+  "solid NAME", 640                          => 30
+  "window NAME 1 x 2", 640                   => 30
+  "rule NAME\nbrick", 640                    => 0
+  "rule NAME per building\nbrick", 640       => 30
+  "rule NAME is floor per floor\nbrick", 640 => 30
+  "rule NAME is bay per column\nbrick", 640  => 30
 }
 
 test "a mark takes no steps, so it can't put a wall over its limit" {

@@ -33,8 +33,10 @@ pub fn Shape.fits(self, spot: Rect, wall: Wall) -> Bool {
 // What each spot is that a marked rule fills.
 pub type Mark = floor | bay
 
-// A rule that's `per building` prefers the same lines all over it, so that its windows match.
-pub data Rule { name: Text, line: Size, mark: Mark?, is_per_building: Bool, options: List<Option> }
+// A rule that's `per` one of these prefers the same lines all over it, so that its windows match.
+pub type Scope = building | floor | column
+
+pub data Rule { name: Text, line: Size, mark: Mark?, scope: Scope?, options: List<Option> }
 
 // In thousandths.
 pub type Weight = Int where 1 <= it <= 2_147_483_647

@@ -2,7 +2,7 @@
 
 import scan { Scanner }
 import ./geometry { Axis, Length, Side, max_length, read_length }
-import ./grammar { Condition, Fact, Grammar, Kind, Mark, Option, Rule, Shape, Span, Weight }
+import ./grammar { Condition, Fact, Grammar, Kind, Mark, Option, Rule, Scope, Shape, Span, Weight }
 import ./problem { Problem }
 import ./split { Part, Split, Symbol }
 
@@ -75,12 +75,8 @@ fn declare(edit grammar: Grammar, line: Str, number: Size) -> Symbol? fails Mist
     grammar.shapes.push(parse_shape(edit input, name, shape_kind))
   } else {
     mark = parse_mark(edit input)
-    is_per_building = input.eat_keyword("per", name_chars)
-    if is_per_building and not input.eat_keyword("building", name_chars) {
-      fail expected(input, "`per building`")
-    }
-
-    grammar.rules.push(Rule { name, line: number, mark, is_per_building, options: [] })
+    scope = parse_scope(edit input)
+    grammar.rules.push(Rule { name, line: number, mark, scope, options: [] })
   }
 
   expect_end(edit input, "the end of the line")
@@ -93,6 +89,14 @@ fn parse_mark(edit input: Scanner) -> Mark? fails Mistake {
 
   before = input
   Mark.from_name(input.eat_word(name_chars)) else fail expected(before, "`is floor` or `is bay`")
+}
+
+fn parse_scope(edit input: Scanner) -> Scope? fails Mistake {
+  if not input.eat_keyword("per", name_chars) { return none }
+
+  before = input
+  Scope.from_name(input.eat_word(name_chars))
+    else fail expected(before, "`per building`, `per floor` or `per column`")
 }
 
 // An opening has to give its size, since nothing else could keep it from being squashed.

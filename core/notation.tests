@@ -34,7 +34,7 @@ test "pieces are read with their kinds and sizes" {
 test "rules are read with their weights, conditions and splits" {
   [house, ground] = parse(sample).rules else panic("there are two rules")
   expect (house.name, house.line) == ("House", 6)
-  expect ground.is_per_building and not house.is_per_building
+  expect ground.scope == some(:building) and house.scope is none
   expect ground.mark == some(:floor) and house.mark is none
   expect house.options.map(option => option.weight) == [some(2500), none]
   expect house.options[0].conditions
@@ -93,6 +93,9 @@ test complaint {
   "rule A is floor is bay"                 => "line 2: expected the end of the line"
   "rule A per building is bay"             => "line 2: expected the end of the line"
   "solid b is floor"                       => "line 2: expected a length in meters"
+  "rule A per"                             => "line 2: expected `per building`"
+  "rule A is bay per column\na"            => "accepted"
+  "rule per per floor\na"                  => "accepted"
   "rule A B"                               => "line 2: expected the end of the line"
   "rule A"                                 => "line 2: rule A has no line that can be chosen"
   "rule A\n0: a"                           => "line 2: rule A has no line that can be chosen"
@@ -127,7 +130,7 @@ test "a mistake in a rule names the rule, and quotes what was found" {
 
 test "no word of the notation is reserved, as a piece's name or a rule's" {
   words = "solid window door rule per building rows columns repeat else if and not street width x"
-  name = each("{words} is floor bay".words().list())
+  name = each("{words} is floor bay column".words().list())
   lines = "rule A\n{name}\nelse: {name}\nrows 1 {name}, repeat 1+ {name}"
   for (declaration, symbol) in [("solid {name}", Symbol.shape(1)), ("rule {name}\na", :rule(1))] {
     options = parse("solid a\n{lines}\n{declaration}").rules[0].options

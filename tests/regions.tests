@@ -25,7 +25,7 @@ pub const house = """
 
 pub const box = Block { width: 6500, depth: 4500, height: 9500 }
 
-const house_line = "rows repeat 3+ Story, 0.5 band"
+pub const house_line = "rows repeat 3+ Story, 0.5 band"
 
 // The house with its floors inside its bays.
 pub const upright = house
