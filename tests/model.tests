@@ -3,11 +3,17 @@
 
 import fnv
 import random { Rng }
-import /core/geometry { Contact }
+import /core/geometry { Contact, Rect }
+import /core/regions { Region }
 import /facade { Block, Facade, Rules }
 
 data Area { x: Int, y: Int, width: Int, height: Int }
 data Placed { name: Text, area: Area }
+
+// The floor and the bay that a spot is in, with the names of their rules.
+data Home { floor: Placed? = none, bay: Placed? = none }
+data Found { piece: Placed, home: Home }
+
 data Cut { name: Text, size: Int, stretches: Bool, repeats: Bool }
 
 // A fact such as "street", or else a comparison such as "width", "<" and 3 millimeters.
@@ -18,12 +24,19 @@ data Line { head: Text, conditions: List<Condition>, is_rows: Bool, cuts: List<C
 data World {
   rules: Map<Text, List<Line>>,
   per_building: List<Text>,
+  // The word after a rule's `is`, and after the `per` of one that's not per building.
+  marks: Map<Text, Text> = Map(),
+  sharing: Map<Text, Text> = Map(),
+  settled: Settled? = none,
   side: Text,
   width: Int,
   height: Int,
   is_street: Bool,
   bricks: List<Area>,
 }
+
+// The lines that one rule goes by in one column, or at one height.
+data Settled { name: Text, group: Text, lines: List<Line> }
 
 const sides: List<Text> = ["front", "right", "back", "left"]
 const pieces = "solid wall\nsolid sill 0.001+ x 0.001\nwindow pane 0.002..0.003 x 0.001+\ndoor door 0.001..0.002 x 0.002..0.004\n"
@@ -122,10 +135,37 @@ fn line_fits(world: World, line: Line, goal: Placed, path: [Placed]) -> Bool {
   parts.all(part => can_fill(world, part, path + [goal]))
 }
 
-// Whether the rules allow exactly these pieces for an area.
-fn allows(world: World, goal: Placed, path: [Placed], found: [Placed]) -> Bool {
-  lines = world.rules.get(goal.name)
-    else return found == [goal] and piece_fits(world, goal.name, goal.area)
+// A marked rule is inside its own floor or bay, unless it's inside another.
+fn home_of(world: World, goal: Placed, outer: Home) -> Home {
+  mark = world.marks.get(goal.name) else return outer
+  if mark == "floor" and outer.floor is none { return Home { ..outer, floor: goal } }
+  if mark == "bay" and outer.bay is none { return Home { ..outer, bay: goal } }
+  outer
+}
+
+// Names the spots with which a rule shares its choice, or returns none if it has its own.
+fn group_of(world: World, name: Text, home: Home) -> Text? {
+  if (try world.sharing.get(name)) == "floor" { return "height {(try home.floor).area.y}" }
+
+  bay = (try home.bay).area
+  "{world.side} from {bay.x} for {bay.width}"
+}
+
+fn lines_of(world: World, name: Text, home: Home) -> List<Line>? {
+  if world.settled is some(settled)
+      and settled.name == name
+      and group_of(world, name, home) == some(settled.group) {
+    return settled.lines
+  }
+
+  try world.rules.get(name)
+}
+
+// Whether the rules allow exactly these pieces for an area, in these floors and bays.
+fn allows(world: World, goal: Placed, path: [Placed], outer: Home, found: [Found]) -> Bool {
+  home = home_of(world, goal, outer)
+  lines = lines_of(world, goal.name, home)
+    else return found == [Found { piece: goal, home }] and piece_fits(world, goal.name, goal.area)
   if path.has(goal) { return false }
 
   fitting = lines.filter(line => line_fits(world, line, goal, path))
@@ -141,10 +181,10 @@ fn allows(world: World, goal: Placed, path: [Placed], found: [Placed]) -> Bool {
 
   choices.any(line => {
     parts = parts_of(world, line, goal.area) else panic("the line fits")
-    groups = parts.map(part => found.filter(piece => is_inside(piece.area, part.area)))
+    groups = parts.map(part => found.filter(each => is_inside(each.piece.area, part.area)))
     var is_allowed = groups.flat_map(group => group) == found
     for at, part in parts {
-      is_allowed = is_allowed and allows(world, part, path + [goal], groups[at])
+      is_allowed = is_allowed and allows(world, part, path + [goal], home, groups[at])
     }
 
     is_allowed
@@ -163,19 +203,42 @@ fn orders(lines: [Line]) -> List<List<Line>> {
   all
 }
 
-// Whether the rules allow these pieces on all four walls at once. A rule that's `per building` has
-// one order of its weighted lines for the whole block, and takes the first that fits at each spot.
-// So it's as if they were `else` lines in that order.
-fn allows_block(walls: [World], undecided: [Text], found: [List<Placed>]) -> Bool {
-  name = undecided.first()
-    else return [0, 1, 2, 3].all(at => allows(walls[at], whole(walls[at]), [], found[at]))
+// Spots that share a choice have one order of the rule's weighted lines, and each takes the first
+// that fits it. So it's as if they were `else` lines in that order. Returns each way to do that.
+fn settlements(world: World, name: Text) -> List<List<Line>> {
+  lines = world.rules.get(name) else panic("it's a rule")
+  orders(lines.filter(line => line.head is not "else" | "0")).map(order => {
+    order.map(line => Line { ..line, head: "else" }) + lines.filter(line => line.head == "else")
+  })
+}
 
-  lines = walls[0].rules.get(name) else panic("it's a rule")
-  orders(lines.filter(line => line.head is not "else" | "0")).any(order => {
+// Whether the rules allow these pieces on all four walls at once. A rule that's `per building` is
+// settled for the whole block.
+fn allows_block(walls: [World], undecided: [Text], found: [List<Found>]) -> Bool {
+  name = undecided.first() else return allows_walls(walls, found) and shares_choices(walls, found)
+  settlements(walls[0], name).any(lines => {
     var rules = copy walls[0].rules
-    rules[name] =
-      order.map(line => Line { ..line, head: "else" }) + lines.filter(line => line.head == "else")
+    rules[name] = lines
     allows_block(walls.map(wall => World { ..wall, rules }), undecided[1..], found)
+  })
+}
+
+fn allows_walls(walls: [World], found: [List<Found>]) -> Bool {
+  [0, 1, 2, 3].all(at => allows(walls[at], whole(walls[at]), [], Home {}, found[at]))
+}
+
+// Whether each rule that's `per floor` or `per column` can be settled for each height or column.
+// They're tried one at a time, since together they have too many orders.
+fn shares_choices(walls: [World], found: [List<Found>]) -> Bool {
+  walls[0].sharing.keys().all(name => {
+    groups = [0, 1, 2, 3].flat_map(at => {
+      found[at].filter_map(each => group_of(walls[at], name, each.home))
+    })
+
+    Set.of(groups).keys().all(group => settlements(walls[0], name).any(lines => {
+      settled = Settled { name, group, lines }
+      allows_walls(walls.map(wall => World { ..wall, settled }), found)
+    }))
   })
 }
 
@@ -247,6 +310,19 @@ fn random_walls(edit rng: Rng) -> List<World> {
   })
 }
 
+// Marks some of the rules, and has some share their choices.
+fn with_marks(edit rng: Rng, walls: [World]) -> List<World> {
+  var marks = Map<Text, Text>(), sharing = Map<Text, Text>()
+  for name in walls[0].rules.keys() {
+    if rng.chance(0.7) { marks[name] = pick(edit rng, ["floor", "bay"]) }
+    if rng.chance(0.5) and not walls[0].per_building.has(name) {
+      sharing[name] = pick(edit rng, ["floor", "column"])
+    }
+  }
+
+  walls.map(wall => World { ..wall, marks, sharing })
+}
+
 fn written_conditions(conditions: [Condition]) -> Text {
   clauses = conditions.map(condition => {
     comparison = if condition.sign == "" { "" } else { " {condition.sign} 0.00{condition.limit}" }
@@ -259,7 +335,10 @@ fn written_conditions(conditions: [Condition]) -> Text {
 fn written(world: World) -> Text {
   var text: Text = pieces
   for name, lines in world.rules {
-    text.add("rule {name}{if world.per_building.has(name) { " per building" } else { "" }}\n")
+    text.add("rule {name}")
+    if world.marks.get(name) is some(mark) { text.add(" is {mark}") }
+    if world.sharing.get(name) is some(scope) { text.add(" per {scope}") }
+    text.add(if world.per_building.has(name) { " per building\n" } else { "\n" })
     for line in lines {
       cuts = line.cuts.map(cut => {
         "{if cut.repeats { "repeat " } else { "" }}0.00{cut.size}{if cut.stretches { "+" } else { "" }} {cut.name}"
@@ -343,9 +422,11 @@ fn generate(rules: Rules, walls: [World], seed: u64) -> List<Facade> {
 }
 
 // Makes a random block, checks the library's answer for it, and returns what kind of answer it was.
-fn compare(seed: u64) -> Text {
+fn compare(seed: u64, is_marked: Bool) -> Text {
   var rng = random.new(seed)
-  walls = random_walls(edit rng)
+  var walls = random_walls(edit rng)
+  if is_marked { walls = with_marks(edit rng, walls) }
+
   rules = Rules.parse(written(walls[0])) catch problem {
     expect problem.kind == :endless_rule and not can_end(walls[0], problem.rule, [])
     for wall in walls {
@@ -375,27 +456,60 @@ fn compare(seed: u64) -> Text {
     return problem.kind.name
   }
 
-  expect allows_block(walls, walls[0].per_building, facades.map(placed))
+  expect allows_block(walls, walls[0].per_building, facades.map(found_on))
+  for facade in facades { expect_regions(facade) }
   if facades[0].pieces.size > 2 { "split" } else { "plain" }
 }
 
+fn placed_at(name: Str, rect: Rect) -> Placed {
+  Placed { name, area: Area { x: rect.x, y: rect.y, width: rect.width, height: rect.height } }
+}
+
 fn placed(facade: Facade) -> List<Placed> {
-  facade.pieces.map(piece => {
-    rect = piece.rect
-    Placed {
-      name: piece.label,
-      area: Area { x: rect.x, y: rect.y, width: rect.width, height: rect.height },
-    }
+  facade.pieces.map(piece => placed_at(piece.label, piece.rect))
+}
+
+fn found_on(facade: Facade) -> List<Found> {
+  spots = facade.regions.map(region => placed_at(region.rule, region.rect))
+  facade.pieces.map(piece => Found {
+    piece: placed_at(piece.label, piece.rect),
+    home: Home {
+      floor: piece.within.floor.map(at => spots[at]),
+      bay: piece.within.bay.map(at => spots[at]),
+    },
   })
 }
 
+// Checks that each floor and bay is filled by its own pieces, and has the number that it should.
+fn expect_regions(facade: Facade) {
+  for at, region in facade.regions {
+    own = facade.pieces.filter(piece => piece.within.get(region.mark) == some(u32(at)))
+    expect own.sum(piece => piece.rect.width * piece.rect.height)
+      == region.rect.width * region.rect.height
+    if region.floor is some(floor) { expect own.all(piece => piece.within.floor == some(floor)) }
+
+    peers = facade.regions.filter(other => {
+      other.mark == region.mark and floor_number(facade, other) == floor_number(facade, region)
+    })
+
+    expect region.number == Set.of(peers.map(start_of)).count(start => start < start_of(region))
+  }
+}
+
+fn floor_number(facade: Facade, bay: Region) -> Int? { facade.regions[try bay.floor].number }
+
+fn start_of(region: Region) -> Int {
+  if region.mark is :floor { region.rect.y } else { region.rect.x }
+}
+
 test "a building is one that the rules allow, and an error is deserved" (seed: u64) {
-  expect not compare(seed).is_empty()
+  expect not compare(seed, each(false, true)).is_empty()
 }
 
 test "the same holds of 6,000 blocks, which have every kind of answer" {
   set_time_limit(120s)
-  answers = List.filled_by(6000, seed => compare(u64(seed)))
+  is_marked = each(false, true)
+  answers = List.filled_by(6000, seed => compare(u64(seed), is_marked))
   for kind in ["refused", "endless_rule", "no_fit", "plain", "split"] {
     expect answers.count(answer => answer == kind) >= 120
   }
@@ -414,6 +528,14 @@ test "moving whole rules changes no building" {
   backward = walls[0].rules.map((name, lines) => (name, lines)).reversed()
   moved = World { ..walls[0], rules: Map.of_pairs(backward) }
   expect outcome(written(moved), walls, seed) == outcome(written(walls[0]), walls, seed)
+}
+
+test "marking rules changes no piece" {
+  seed = u64(each(0..2000))
+  var rng = random.new(seed)
+  walls = random_walls(edit rng)
+  marked = World { ..with_marks(edit rng, walls)[0], sharing: Map() }
+  expect outcome(written(marked), walls, seed) == outcome(written(walls[0]), walls, seed)
 }
 
 // If this fails, a city that was saved as its seeds has changed.

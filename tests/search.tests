@@ -69,6 +69,43 @@ test "lines that can't fit neither change a large building nor keep it from bein
   expect generate(tried, block, seed) == generate(skipped, block, seed)
 }
 
+// Each piece, with its floor and its bay. The order of a wall's regions depends on the search.
+fn homes(facades: [Facade]) -> List<Text> {
+  facades.flat_map(facade => facade.pieces.map(piece => {
+    regions = [piece.within.floor, piece.within.bay].filter_map(at => at).map(at => {
+      region = facade.regions[at]
+      "{region.mark} {region.number} {region.rule} {region.rect}"
+    })
+
+    "{piece.label} {piece.rect} in {regions} of {facade.regions.size}"
+  }))
+}
+
+// A rule that's known to fit is put off, and has to remember the floor and the bay that it's in.
+test "nor do they change its floors and bays, or the choices that those share" {
+  set_time_limit(120s)
+  seed = u64(each(0..100))
+  var rng = random.new(seed)
+  rules = List.filled_by(3, _ => {
+    List.filled_by(rng.between(2, 4), _ => {
+      axis = ["rows", "columns"][rng.below(2)]
+      random_line(edit rng, axis, 3)
+    })
+  })
+
+  var tried = written(rules, ""), skipped = written(rules, "if street")
+  for name in ["R1", "R2", "Bay"] {
+    mark = ["is floor", "is bay"][rng.below(2)]
+    heading = "rule {name} {mark} {["", "per floor", "per column"][rng.below(3)]}"
+    tried = tried.replace("rule {name}", heading)
+    skipped = skipped.replace("rule {name}", heading)
+  }
+
+  block = Block { width: 20_000, depth: 5000, height: 20_000 }
+  expect homes(generate(Rules.parse(tried), block, seed))
+    == homes(generate(Rules.parse(skipped), block, seed))
+}
+
 // Each rule leads to the next, the last to the first, and all of them to others at random. On a
 // wall of 1 x 1 m, each of these lines hands over the whole spot.
 fn random_tangle(edit rng: Rng) -> List<List<Text>> {
