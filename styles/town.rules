@@ -1,5 +1,7 @@
 # Three starter styles: RowHouse, CornerShop and Warehouse. Lengths are in meters.
 # Each falls back to blank brick, so it covers a box of any size, wherever the neighbors are.
+# Every door and window is in a floor and a bay. Some marked rules also turn up inside others, as Bay
+# does in UpperBay, and then the outer one counts.
 
 solid brick
 solid stone
@@ -40,12 +42,12 @@ rule RowHouse
   else if height < 7.4: rows 3.5 RearGround, 2.2+ LowRearFloor, 0.15 brick, 0.15 stone
   else: Rear
 
-rule HouseGround
+rule HouseGround is floor
   columns 1.9+ Entry, repeat 1.9+ ParlorBay
   columns repeat 1.9+ ParlorBay, 1.9+ Entry
   else: Entry
 
-rule Entry
+rule Entry is bay
   columns 0.1+ Plinth, 0.16 stone, 1.05 Doorway, 0.16 stone, 0.1+ Plinth
 
 rule Doorway
@@ -54,34 +56,34 @@ rule Doorway
 rule Plinth
   rows 0.5 stone, 0.1+ brick
 
-rule ParlorBay
+rule ParlorBay is bay
   rows 0.5 stone, 2.9+ Bay
 
 rule Upstairs
   rows repeat 2.9+ Floor
 
-rule Floor
+rule Floor is floor
   columns repeat 1.9+ UpperBay
   else: Bay
 
 # The upstairs of a building under 7.4 m, which may be too low for a sash.
-rule LowFloor
+rule LowFloor is floor
   if height >= 2.9: Floor
   else: columns repeat 1.9+ LowBay
   else: LowBay
 
-rule LowBay
+rule LowBay is bay
   columns 0.15+ brick, 0.9 LowWindow, 0.15+ brick
   else: brick
 
 rule LowWindow
   rows 0.5+ brick, 0.1 sill, 1.2 small_window, 0.15 lintel, 0.25+ brick
 
-rule UpperBay per building
+rule UpperBay is bay per building
   3: Bay
   1: columns 0.2+ brick, 1.2 BalconyWindow, 0.2+ brick
 
-rule Bay per building
+rule Bay is bay per building
   3: columns 0.3+ brick, 1.1 Window, 0.3+ brick
   2: columns 0.1+ brick, 0.38 Shutter, 0.9 Window, 0.38 Shutter, 0.1+ brick
   else: columns 0.15+ brick, 0.8 Window, 0.15+ brick
@@ -110,7 +112,7 @@ rule CornerShop
   else: Rear
 
 # A seed picks a weighted line by its position, so moving the first `else` down would change shops.
-rule ShopFront
+rule ShopFront is floor
   else: columns 0.1+ pilaster, 1.2 ShopEntry, 0.1+ pilaster
   columns 0.35 pilaster, repeat 1.5+ Display, 1.2 ShopEntry, 0.35 pilaster
   columns 0.35 pilaster, 1.2 ShopEntry, repeat 1.5+ Display, 0.35 pilaster
@@ -123,11 +125,11 @@ rule Display
   else if width > 3: columns repeat 1.5+ Display
   else: panel
 
-rule Glazing per building
+rule Glazing is bay per building
   rows 0.55 panel, 1.9+ display, 0.6 awning
   rows 0.55 panel, 1.9+ display
 
-rule ShopEntry
+rule ShopEntry is bay
   rows 0.1 steps, 2.3 shop_door, 0.1+ panel, 0.55 fanlight
 
 rule Fascia
@@ -144,14 +146,14 @@ rule Warehouse
   else: brick
 
 # A street wall has at least one loading door, or a service door if it's too narrow or too low.
-rule Docks
+rule Docks is floor
   if street: columns 0.5 pilaster, 4+ LoadingBay, repeat 4+ DockBay
   if street: columns 0.5 pilaster, repeat 4+ DockBay, 4+ LoadingBay
   else if street: columns 0.5 pilaster, 4+ LoadingBay
   else if street and width < 4.5: columns 0.5 pilaster, 1.4+ RearEntry, 0.5 pilaster
   else: Loft
 
-rule LoadingBay
+rule LoadingBay is bay
   columns 0.2+ brick, 3 LoadingDoor, 0.2+ brick, 0.5 pilaster
   else if height < 3.7: columns 1.4+ RearEntry, 0.5 pilaster
 
@@ -160,7 +162,7 @@ rule LoadingDoor
   rows 0.5 stone, 3.2 loading_door, 0.35 lintel, 0.2+ brick
   else if height < 4.25: rows 0.5 stone, 2.8 loading_door, 0.25 lintel, 0.15+ brick
 
-rule DockBay
+rule DockBay is bay
   2: LoadingBay
   2: LoftBay
   1: columns 0.4+ brick, 1 ServiceDoor, 1.6+ brick, 0.5 pilaster
@@ -168,11 +170,11 @@ rule DockBay
 rule ServiceDoor
   rows 0.3 steps, 2.1 service_door, 0.2 lintel, 0.1+ brick
 
-rule Loft
+rule Loft is floor
   columns 0.5 pilaster, repeat 4+ LoftBay
   else: brick
 
-rule LoftBay
+rule LoftBay is bay
   columns 3.5+ LoftPanel, 0.5 pilaster
 
 rule LoftPanel per building
@@ -194,25 +196,25 @@ rule Rear
   else: rows 2.7+ RearGround, 0.15 stone
   else: brick
 
-rule RearGround
+rule RearGround is floor
   if back: columns 2.4+ RearEntry, repeat 2.4+ RearBay
   if street: columns 1.4+ RearEntry, repeat 2.4+ RearBay
   else if street: RearEntry
   else: RearFloor
 
-rule RearEntry
+rule RearEntry is bay
   columns 0.2+ brick, 1 ServiceDoor, 0.2+ brick
 
-rule RearFloor
+rule RearFloor is floor
   columns repeat 2.4+ RearBay
   else: brick
 
-rule LowRearFloor
+rule LowRearFloor is floor
   if height >= 2.9: RearFloor
   else: columns repeat 2.4+ LowBay
   else: brick
 
-rule RearBay
+rule RearBay is bay
   3: columns 0.3+ brick, 0.9 Window, 0.3+ brick
   1: columns 0.3+ brick, 0.7 SmallWindow, 0.3+ brick
   1: brick

@@ -1,8 +1,9 @@
 // Tries floors and bays on a small house.
 
+import /core/expand { Piece }
 import /core/geometry { Contact, Rect, meters }
 import /core/grammar { Mark }
-import /core/regions { Region }
+import /core/regions { Region, Within }
 import /facade { Block, Facade, Rules, default_max_steps }
 
 pub const house = """
@@ -59,9 +60,9 @@ pub fn dress(rules: Rules, block: Block, seed: u64, contacts: [Contact] = []) ->
   )
 }
 
-// The pieces of each wall, without their floors and bays.
-pub fn bare_pieces(facade: Facade) -> List<(Text, Rect)> {
-  facade.pieces.map(piece => (Text(piece.label), piece.rect))
+// A wall's pieces, without their floors and bays.
+pub fn bare_pieces(facade: Facade) -> List<Piece> {
+  facade.pieces.map(piece => Piece { ..piece, within: Within {} })
 }
 
 pub fn marked(facade: Facade, mark: Mark) -> List<Region> {

@@ -2,6 +2,7 @@
 
 import /core/geometry { Contact, Side }
 import /facade { Block, Facade, Rules, default_max_steps }
+import ./regions { bare_pieces }
 import ./styles { Style, earlier_town, name_of, town }
 
 // Returns the height from which a wall has to keep the pieces that the earlier styles gave it.
@@ -42,8 +43,8 @@ fn Towns.expect_kept(self, lot: Lot) {
   current = lot.dress(@current)
   for at, earlier in lot.dress(@earlier) {
     bottom = kept_from(lot.style, earlier)
-    expect current[at].pieces.filter(piece => piece.rect.y >= bottom)
-      == earlier.pieces.filter(piece => piece.rect.y >= bottom)
+    expect bare_pieces(current[at]).filter(piece => piece.rect.y >= bottom)
+      == bare_pieces(earlier).filter(piece => piece.rect.y >= bottom)
   }
 }
 

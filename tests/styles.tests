@@ -1,8 +1,10 @@
 // Tries the starter styles on boxes of real sizes.
 
 import fnv
+import /core/expand { Piece }
 import /core/geometry { Contact, Rect, Side }
 import /facade { Block, Facade, Rules, default_max_steps }
+import ./regions { bare_pieces, marked }
 
 pub const town: [u8] = embed "../styles/town.rules"
 pub const earlier_town: [u8] = embed "earlier_town.rules"
@@ -435,4 +437,70 @@ test "no door is lost at any tenth of a meter in width and height, or just under
       }
     }
   }
+}
+
+fn floor_of(facade: Facade, piece: Piece) -> Int? { facade.regions[try piece.within.floor].number }
+
+fn expect_marked(facade: Facade) {
+  for piece in facade.pieces.filter(each => each.kind is not :solid) {
+    expect piece.within.floor is not none and piece.within.bay is not none
+    if piece.kind is :door { expect floor_of(facade, piece) == some(0) }
+  }
+
+  for region in facade.regions {
+    if region.mark is :floor { expect (region.number == 0) == (region.rect.y == 0) }
+  }
+}
+
+test "every door and window is in a floor and a bay, and the ground story is floor 0" (
+  size: (Across, Across, Across),
+  streets: List<Side>,
+  touched: List<(Across, Across, Across, Across)>,
+  seed: u64,
+) {
+  block = Block { width: size.0, depth: size.1, height: size.2 }
+  contacts = touched.map(((x, y, width, height)) => Contact { x, y, width, height })
+  rules = Rules.parse(town)
+  style = name_of(each(Style.all))
+  for facade in rules.generate(
+    style,
+    block,
+    seed,
+    default_max_steps,
+    side => streets.has(side),
+    _ => contacts,
+  ) {
+    expect_marked(facade)
+  }
+}
+
+test "that holds at each tenth of a meter in width and height, where the styles change their lines" {
+  rules = Rules.parse(town)
+  (style, streets) = (each(Style.all), each(street_plans))
+  var seed: u64 = 0
+  for height in 2000..10_000 by 100 {
+    for width in 1000..5000 by 100 {
+      seed += 1
+      block = Block { width: i32(width), depth: i32(width + 4000), height: i32(height) }
+      for facade in alone(rules, style, block, streets, seed) { expect_marked(facade) }
+    }
+  }
+}
+
+test "a row house 13.4 m high has the same four floors on each wall" (seed: u64) {
+  block = Block { width: 6200, depth: 10_000, height: 13_400 }
+  (rules, earlier) = (Rules.parse(town), Rules.parse(earlier_town))
+  facades = alone(rules, :row_house, block, [:front], seed)
+  expect facades.map(bare_pieces)
+    == alone(earlier, :row_house, block, [:front], seed).map(bare_pieces)
+  for facade in facades {
+    expect marked(facade, :floor).map(floor => (floor.number, floor.rect.y))
+      == [(0, 0), (1, 3900), (2, 6866), (3, 9833)]
+  }
+
+  expect door_floors(facades[0]) == [some(0)]
+}
+
+fn door_floors(facade: Facade) -> List<Int?> {
+  facade.pieces.filter(piece => piece.kind is :door).map(door => floor_of(facade, door))
 }
