@@ -75,4 +75,4 @@ None.
 - In the starter styles, cornices, parapets, a shop's sign and the bands between stories are in no
   floor. Each display window is a bay of its own. A wall that's too low for a story has no floor.
 - Apartments has a RowHouse's ground story, and under 6 m it's a RowHouse. An upstairs that's too low
-  for a balcony has only sashes. Off the street, a column has sashes, small windows or blank brick.
+  for a balcony has only sashes. Off the street, a column has sashes or small windows.

@@ -70,6 +70,11 @@ void *run(void *town_text) {
     EXPECT(area(town.generate("CornerShop", {100000, 100000, 800000}, 1, crowded(5000))) == 320000000000);
   });
 
+  timed("the same tower as apartments, with its floors and bays", [&] {
+    const Layout layout = town.lay_out("Apartments", {100000, 100000, 800000}, 1, crowded(5000));
+    EXPECT(layout.floors.size() == 4 * 275 && layout.bays.size() == 4 * 275 * 52);
+  });
+
   timed("the same tower, by a rule whose first line fails after the floors below it", [&] {
     const Rules rules(*static_cast<std::string *>(town_text) + R"(
       rule Tower

@@ -35,6 +35,7 @@ const Lot lots[] = {
     {"RowHouse", 43400, {4200, 7000, 7600}},
     {"Warehouse", 47600, {17500, 13000, 13000}, true},
     {"RowHouse", 71600, {6000, 9000, 6500}},
+    {"Apartments", 77600, {12000, 10000, 16000}, true},
 };
 
 // Walls are measured from their left edge as seen from outside. So a right-hand wall begins at the
@@ -125,7 +126,7 @@ int main(int argc, char **argv) {
 
   try {
     const facade::Rules rules(read_file(argv[1]));
-    Picture picture(86000 / mm_per_pixel, 23500 / mm_per_pixel);
+    Picture picture(98000 / mm_per_pixel, 23500 / mm_per_pixel);
     draw_background(picture);
     for (const Lot &lot : lots) {
       // A building's seed comes from where it stands, and not from when it's generated.

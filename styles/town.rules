@@ -1,4 +1,4 @@
-# Three starter styles: RowHouse, CornerShop and Warehouse. Lengths are in meters.
+# Four starter styles: RowHouse, CornerShop, Warehouse and Apartments. Lengths are in meters.
 # Each falls back to blank brick, so it covers a box of any size, wherever the neighbors are.
 # Every door and window is in a floor and a bay. Some marked rules also turn up inside others, as Bay
 # does in UpperBay, and then the outer one counts.
@@ -184,6 +184,41 @@ rule LoftPanel per building
 
 rule LoftWindow
   rows 0.7+ brick, 0.12 sill, 2 steel_window, 0.25 lintel, 0.3+ brick
+
+
+# ---- Apartments ----
+
+# From 7.4 m, a block has full stories. From 6 m it has two lower ones. All of its walls have their
+# floors at the same heights, so a floor's arches run around the corner.
+rule Apartments
+  rows 3.7 ApartmentGround, 0.2 stone, repeat 2.9+ ApartmentFloor, 0.6 cornice
+  else: rows 3.4 ApartmentGround, 0.1 stone, 2.2+ ApartmentFloor, 0.3 cornice
+  else: RowHouse
+
+rule ApartmentGround is floor
+  if street: HouseGround
+  else: RearGround
+
+rule ApartmentFloor is floor
+  columns repeat 1.9+ ApartmentBay
+  else: ApartmentBay
+
+# Each of these fits any floor from 2.9 m high, so that a column's choice holds all the way up.
+rule ApartmentBay is bay per column
+  3: columns 0.3+ brick, 1.1 ApartmentWindow, 0.3+ brick
+  2 if street: columns 0.2+ brick, 1.2 BalconyWindow, 0.2+ brick
+  1 if not street: columns 0.3+ brick, 0.7 SmallWindow, 0.3+ brick
+  else: columns 0.15+ brick, 0.8 ApartmentWindow, 0.15+ brick
+  else: brick
+
+rule ApartmentWindow
+  rows 0.6+ brick, 0.12 sill, 1.9 ApartmentSash, 0.25+ brick
+  else if height < 2.9: rows 0.35+ brick, 0.1 sill, 1.6 ApartmentSash, 0.15+ brick
+
+# These have the same opening, so that wherever one fits, the other does.
+rule ApartmentSash per floor
+  2: rows 1.4+ sash, 0.2 lintel
+  1: rows 1.4+ arched_sash, 0.2 brick
 
 
 # ---- Backs and sides, and any front that's too small for its style ----

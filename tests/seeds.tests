@@ -5,6 +5,8 @@ import /facade { Block, Facade, Rules, default_max_steps }
 import ./regions { bare_pieces }
 import ./styles { Style, earlier_town, name_of, town }
 
+const earlier_styles: List<Style> = [:row_house, :corner_shop, :warehouse]
+
 // Returns the height from which a wall has to keep the pieces that the earlier styles gave it.
 fn kept_from(style: Style, earlier: Facade) -> Int {
   if style is :warehouse and earlier.wall.height < 5100 { return earlier.wall.height }
@@ -14,6 +16,7 @@ fn kept_from(style: Style, earlier: Facade) -> Int {
     :row_house => 0
     :corner_shop => 3900
     :warehouse => 4600
+    :apartments => panic("the earlier styles have none")
   }
 }
 
@@ -51,7 +54,6 @@ fn Towns.expect_kept(self, lot: Lot) {
 type Across = i32 where 1 <= it <= 20_000
 
 test "a seed keeps its building, apart from a low warehouse or a street story that had no door" (
-  style: Style,
   size: (Across, Across, Across),
   streets: List<Side>,
   touched: List<(Across, Across, Across, Across)>,
@@ -59,7 +61,7 @@ test "a seed keeps its building, apart from a low warehouse or a street story th
 ) {
   block = Block { width: size.0, depth: size.1, height: size.2 }
   contacts = touched.map(((x, y, width, height)) => Contact { x, y, width, height })
-  Towns().expect_kept(Lot { style, block, streets, contacts, seed })
+  Towns().expect_kept(Lot { style: each(earlier_styles), block, streets, contacts, seed })
 }
 
 // A neighbor that blocks one kind of door, or one place for it, sends a wall to its later lines.
@@ -75,7 +77,7 @@ const neighbors: List<List<Contact>> = [
 
 test "seeds keep their buildings at the sizes where a style changes its line" {
   towns = Towns()
-  style = each(Style.all)
+  style = each(earlier_styles)
   streets: List<Side> = each([:front, :right], [:back, :left])
   var seed: u64 = 0
   for height in [2849, 3000, 4000, 4099, 4100, 4700, 5100, 6000, 6500, 7400, 9300] {

@@ -9,13 +9,14 @@ import ./regions { bare_pieces, marked }
 pub const town: [u8] = embed "../styles/town.rules"
 pub const earlier_town: [u8] = embed "earlier_town.rules"
 
-pub type Style = row_house | corner_shop | warehouse
+pub type Style = row_house | corner_shop | warehouse | apartments
 type Across = i32 where 1 <= it <= 60_000
 
 pub table name_of(style: Style) -> Str {
   :row_house   => "RowHouse"
   :corner_shop => "CornerShop"
   :warehouse   => "Warehouse"
+  :apartments  => "Apartments"
 }
 
 fn count(facade: Facade, label: Str) -> Int { facade.pieces.count(piece => piece.label == label) }
@@ -49,8 +50,12 @@ test "every style covers every box, and keeps its openings clear of a neighbor" 
 
 test "a front of any usual size has a door of its own style, and windows" {
   rules = Rules.parse(town)
-  (style, door) =
-    each(("RowHouse", "house_door"), ("CornerShop", "shop_door"), ("Warehouse", "loading_door"))
+  (style, door) = each(
+    ("RowHouse", "house_door"),
+    ("CornerShop", "shop_door"),
+    ("Warehouse", "loading_door"),
+    ("Apartments", "house_door"),
+  )
   for width in 4500..30_000 by 370 {
     for height in [5500, 9500, 14_000] {
       block = Block { width: i32(width), depth: 9000, height: i32(height) }
@@ -252,11 +257,11 @@ fn count_rows(windows: [Rect]) -> Int {
 }
 
 // Between them, these have each wall on the street and off it.
-const street_plans: List<List<Side>> = [[:front, :right], [:back, :left]]
+pub const street_plans: List<List<Side>> = [[:front, :right], [:back, :left]]
 
 fn expect_stories(style: Style, block: Block, streets: [Side], first_seed: u64) {
   rules = Rules.parse(town)
-  is_two_story = block.height >= if style is :row_house { 6000 } else { 6500 }
+  is_two_story = block.height >= if style is :corner_shop { 6500 } else { 6000 }
 
   // A bay on a back or a side may be blank, so it takes several seeds to see all of their stories.
   var seen = List.filled(4, List<Rect>())
@@ -293,12 +298,12 @@ test "a house or a shop has the stories that it's tall enough for, on every wall
   seed: u64,
 ) {
   block = Block { width, depth, height }
-  expect_stories(each(:row_house, :corner_shop), block, each(street_plans), seed)
+  expect_stories(each(:row_house, :corner_shop, :apartments), block, each(street_plans), seed)
 }
 
 // A style changes its line at a round height, and the millimeter below is the most stretched.
 test "no story is lost at any tenth of a meter in height, or just under one" {
-  style: Style = each(:row_house, :corner_shop)
+  style: Style = each(:row_house, :corner_shop, :apartments)
   streets = each(street_plans)
   for height in 4500..11_000 by 100 {
     for extra in [0, 99] {
@@ -309,7 +314,7 @@ test "no story is lost at any tenth of a meter in height, or just under one" {
 }
 
 // The four walls of a building with no neighbor.
-fn alone(rules: Rules, style: Style, block: Block, streets: [Side], seed: u64) -> List<Facade> {
+pub fn alone(rules: Rules, style: Style, block: Block, streets: [Side], seed: u64) -> List<Facade> {
   rules.generate(name_of(style), block, seed, default_max_steps, side => streets.has(side), _ => [])
 }
 
@@ -439,7 +444,9 @@ test "no door is lost at any tenth of a meter in width and height, or just under
   }
 }
 
-fn floor_of(facade: Facade, piece: Piece) -> Int? { facade.regions[try piece.within.floor].number }
+pub fn floor_of(facade: Facade, piece: Piece) -> Int? {
+  facade.regions[try piece.within.floor].number
+}
 
 fn expect_marked(facade: Facade) {
   for piece in facade.pieces.filter(each => each.kind is not :solid) {
@@ -501,6 +508,6 @@ test "a row house 13.4 m high has the same four floors on each wall" (seed: u64)
   expect door_floors(facades[0]) == [some(0)]
 }
 
-fn door_floors(facade: Facade) -> List<Int?> {
+pub fn door_floors(facade: Facade) -> List<Int?> {
   facade.pieces.filter(piece => piece.kind is :door).map(door => floor_of(facade, door))
 }
