@@ -95,6 +95,18 @@ export fn Rules.generate(
     }
   }
 
+  // **Inside its own floor and bay.**
+  claim if succeeds {
+    every facade in result {
+      every piece in facade.pieces { piece.is_inside_its(facade.regions) }
+    }
+  }
+
+  // **Each floor and bay is covered exactly by its own pieces.**
+  claim if succeeds {
+    every facade in result { expand.tiles_each(facade.pieces, facade.regions) }
+  }
+
   // Each wall gets the caller's limit.
   claim before expand.expand(_, _, _, _, limit) { limit == max_steps }
 

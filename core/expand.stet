@@ -8,12 +8,12 @@
 // The rules in progress are kept in a list and not on the stack, which belongs to the caller and
 // may be small.
 
-part lineage, tiling
+part lineage, nesting, tiling
 
 import ./choice { Candidate }
 import ./effort
 import ./geometry { Contact, Offset, Rect, Wall, max_length, meters }
-import ./grammar { Grammar, Kind, Option }
+import ./grammar { Grammar, Kind, Mark, Option }
 import ./problem { Problem }
 import ./regions { Index, Region, Within }
 import ./split { Cutter, Symbol }
@@ -45,6 +45,30 @@ pub spec fn tiles(pieces: [Piece], area: Rect) -> Bool {
   every x: Int {
     every y: Int {
       pieces.count(piece => piece.rect.has(x, y)) == Int(area.has(x, y))
+    }
+  }
+}
+
+// Whether its floor is a floor and its bay is a bay, and each has every square millimeter of it.
+pub spec fn Piece.is_inside_its(self, regions: [Region]) -> Bool {
+  (@within.floor is not some(floor) or @is_inside(regions, floor, :floor))
+    and (@within.bay is not some(bay) or @is_inside(regions, bay, :bay))
+}
+
+spec fn Piece.is_inside(self, regions: [Region], at: Int, mark: Mark) -> Bool {
+  regions.get(at) is some(region) and region.mark == mark and every x: Int {
+    every y: Int { not @rect.has(x, y) or region.rect.has(x, y) }
+  }
+}
+
+// Whether each floor and bay is covered exactly by the pieces that are said to be in it.
+pub spec fn tiles_each(pieces: [Piece], regions: [Region]) -> Bool {
+  every at, region in regions {
+    every x: Int {
+      every y: Int {
+        pieces.count(piece => piece.within.is_in(region.mark, at) and piece.rect.has(x, y))
+          == Int(region.rect.has(x, y))
+      }
     }
   }
 }
@@ -177,6 +201,10 @@ pub fn expand(
     every piece in result.0 { piece.follows_from(grammar, style, wall) }
   }
 
+  claim if succeeds {
+    tiles_each(result.0, result.1) and every piece in result.0 { piece.is_inside_its(result.1) }
+  }
+
   // The wall gets the steps that were asked for.
   claim before Expansion.run(started) { started.steps_left == max_steps }
 
@@ -184,14 +212,16 @@ pub fn expand(
   expansion.run() catch stop { fail expansion.explain(stop) }
   expansion.pieces.reverse()
   regions.number(edit expansion.regions)
+  proof regions_are_tiled(expansion.pieces, expansion.regions, wall.whole())
   (expansion.pieces, expansion.regions)
 }
 
 fn Expansion.run(edit self) fails Stop {
   require @frames.is_empty() and @untried.is_empty() and @draft.is_empty() and @pieces.is_empty()
+  require @regions.is_empty()
 
   claim if succeeds {
-    @frames.is_empty() and @draft.is_empty() and @is_tiling(none) and @is_lawful()
+    @frames.is_empty() and @draft.is_empty() and @is_tiling(none) and @is_lawful() and @is_nested()
   }
 
   key = choice.derive(@seed, Int(@wall.side))
@@ -201,8 +231,8 @@ fn Expansion.run(edit self) fails Stop {
   while @draft.pop() is some(slot) {
     decreases (@steps_left, @draft.size)
 
-    // tiling.stet and lineage.stet say what these two mean.
-    invariant @frames.is_empty() and @is_tiling(none) and @is_lawful()
+    // tiling.stet, lineage.stet and nesting.stet say what these three mean.
+    invariant @frames.is_empty() and @is_tiling(none) and @is_lawful() and @is_nested()
 
     match slot.symbol {
       :rule(rule) => @fill(Call { rule, spot: slot.spot }, slot.key, slot.within)
@@ -227,6 +257,8 @@ fn Expansion.fill(edit self, call: Call, key: u64, within: Within) fails Stop {
     @is_lawful()
   }
 
+  claim if succeeds and (old self).awaits(call.spot, within) { @is_nested() }
+
   @enter(call, key, within)
   while not @frames.is_empty() {
     decreases @steps_left
@@ -239,6 +271,7 @@ fn Expansion.fill(edit self, call: Call, key: u64, within: Within) fails Stop {
 fn Expansion.step(edit self) fails Stop {
   claim if succeeds and (old self).is_tiling(none) { @is_tiling(none) }
   claim if succeeds and (old self).is_lawful() { @is_lawful() }
+  claim if succeeds and (old self).is_tiling(none) and (old self).is_nested() { @is_nested() }
 
   attempt = @innermost().attempt else return @try_next_line()
   if attempt.cutter.left == 0 { return @finish() }
@@ -258,6 +291,10 @@ fn Expansion.cut_next_part(edit self) -> Slot {
 
   claim if (old self).is_tiling(none) { @is_tiling(result.spot) }
   claim if (old self).is_lawful() { @is_lawful() and @reaches(result.symbol, result.spot) }
+  claim if (old self).is_tiling(none) and (old self).is_nested() {
+    @awaits(result.spot, result.within)
+  }
+
   claim @frames.size > 0
 
   edit frame = @innermost()
@@ -285,6 +322,8 @@ fn Expansion.place(edit self, index: Size, spot: Rect, key: u64, within: Within)
     @is_lawful()
   }
 
+  claim if succeeds and (old self).awaits(spot, within) { @is_nested() }
+
   // An opening pays for its search through the contacts.
   claim if succeeds and @grammar.shapes.get(index) is some(placed) and placed.kind is not :solid {
     old @steps_left - @steps_left >= @wall.contacts.size / 64
@@ -301,6 +340,8 @@ fn Expansion.descend(edit self, call: Call, key: u64, within: Within) fails Stop
   claim if succeeds and (old self).is_lawful() and (old self).reaches(:rule(call.rule), call.spot) {
     @is_lawful()
   }
+
+  claim if succeeds and (old self).awaits(call.spot, within) { @is_nested() }
 
   if @find_unsettled(call) is some(position) {
     // The line has come back to a rule at the same spot, and so has got nowhere.
@@ -339,6 +380,8 @@ fn Expansion.enter(edit self, call: Call, key: u64, outer: Within) fails Stop {
     @is_lawful()
   }
 
+  claim if succeeds and (old self).awaits(call.spot, outer) { @is_nested() }
+
   // Each `neighbor` condition pays for its search through the contacts.
   claim if succeeds and @grammar.rules.get(call.rule) is some(entered) {
     old @steps_left - @steps_left >= entered.options.sum(option => {
@@ -355,6 +398,7 @@ fn Expansion.enter(edit self, call: Call, key: u64, outer: Within) fails Stop {
 
   // A floor inside a floor doesn't count, and nor does a bay inside a bay.
   if rule.mark is some(mark) and outer.get(mark) is none {
+    proof if @is_tiling(call.spot) { spot_is_vacant(self, call.spot) }
     index = Index.of(@regions.size) else panic("each region takes a step, and steps have 32 bits")
     within = outer.entering(mark, index)
     @regions.push(Region { mark, rule: rule.name, rect: call.spot, floor: outer.floor })
@@ -390,6 +434,7 @@ fn Expansion.try_next_line(edit self) fails Stop {
 
   claim if succeeds and (old self).is_tiling(none) { @is_tiling(none) }
   claim if succeeds and (old self).is_lawful() { @is_lawful() }
+  claim if succeeds and (old self).has_sound_ancestors() and (old self).is_nested() { @is_nested() }
 
   if @untried.size <= @innermost().first_untried { return @give_up() }
 
@@ -407,6 +452,7 @@ fn Expansion.try_next_line(edit self) fails Stop {
 fn Expansion.drop_line(edit self) {
   claim if (old self).has_sound_ancestors() { @is_tiling(none) }
   claim if (old self).is_lawful() { @is_lawful() }
+  claim if (old self).is_nested() { @is_nested() }
 
   edit frame = @innermost()
   frame.attempt = none
@@ -422,6 +468,7 @@ fn Expansion.finish(edit self) {
 
   claim if (old self).is_tiling(none) { @is_tiling(none) }
   claim if (old self).is_lawful() { @is_lawful() }
+  claim if (old self).is_nested() { @is_nested() }
 
   frame = @frames.pop() else never
   @untried.truncate(frame.first_untried)
@@ -437,6 +484,8 @@ fn Expansion.give_up(edit self) fails Stop {
       and old @untried.size <= (old self).innermost().first_untried {
     @is_lawful()
   }
+
+  claim if succeeds and (old self).is_nested() { @is_nested() }
 
   frame = @frames.pop() else panic("a rule is in progress")
 

@@ -27,6 +27,11 @@ pub fn Within.get(self, mark: Mark) -> Index? {
   }
 }
 
+// Whether this says that its floor, or its bay, is the region at a position.
+pub spec fn Within.is_in(self, mark: Mark, position: Int) -> Bool {
+  (if mark is :floor { @floor } else { @bay }) is some(index) and index == position
+}
+
 pub fn Within.entering(self, mark: Mark, index: Index) -> Within {
   match mark {
     :floor => Within { ..self, floor: index }
@@ -56,6 +61,10 @@ fn rank(regions: [Region], region: Region, index: Size) -> Rank {
 
 // Gives all of a wall's floors and bays their numbers.
 pub fn number(edit regions: [Region]) {
+  claim every at, region in regions {
+    region.mark == (old regions)[at].mark and region.rect == (old regions)[at].rect
+  }
+
   var ranks = List<Rank>()
   for index, region in regions { ranks.push(rank(regions, region, index)) }
   ranks.sort_by(each => (each.series, each.position))
