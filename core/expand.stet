@@ -209,11 +209,22 @@ pub fn expand(
   claim before Expansion.run(started) { started.steps_left == max_steps }
 
   var expansion = Expansion { grammar, style, wall, seed, steps_left: max_steps }
+  expansion.reserve()
   expansion.run() catch stop { fail expansion.explain(stop) }
   expansion.pieces.reverse()
   regions.number(edit expansion.regions)
   proof regions_are_tiled(expansion.pieces, expansion.regions, wall.whole())
   (expansion.pieces, expansion.regions)
+}
+
+// Makes room for a house's wall, which would spend a tenth of its time on growing these lists.
+fn Expansion.reserve(edit self) {
+  @frames.reserve(16)
+  @unsettled.reserve(16)
+  @untried.reserve(16)
+  @draft.reserve(128)
+  @regions.reserve(32)
+  @filled.reserve(64)
 }
 
 fn Expansion.run(edit self) fails Stop {
@@ -235,7 +246,10 @@ fn Expansion.run(edit self) fails Stop {
     invariant @frames.is_empty() and @is_tiling(none) and @is_lawful() and @is_nested()
 
     match slot.symbol {
-      :rule(rule) => @fill(Call { rule, spot: slot.spot }, slot.key, slot.within)
+      :rule(rule) => {
+        @fill(Call { rule, spot: slot.spot }, slot.key, slot.within)
+        @pieces.reserve(@draft.size)
+      }
       :shape(index) => {
         shape = @grammar.shape(index)
         @pieces.push(Piece {
