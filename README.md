@@ -8,8 +8,9 @@ pieces. It's written in Stet.
     dist/street styles/town.rules street.png 7
 
 That builds the library and a small generator (demo/), and draws a street of row houses, corner
-shops and a warehouse with seed 7. It needs `stet`, and g++ or clang++. Edit styles/town.rules and
-run the second line again to see the change.
+shops, a warehouse and apartments with seed 7. It needs `stet`, and g++ or clang++. Edit
+styles/town.rules and run the second line again to see the change. Its styles are `RowHouse`,
+`CornerShop`, `Warehouse` and `Apartments`.
 
 ## Calling it
 
@@ -124,12 +125,111 @@ bay whose window would be too narrow, or against a neighbor, gets one of its oth
 Each spot makes its own choice. Write `rule Window per building` to have one choice hold all over a
 building, wherever it fits.
 
+## Floors and bays
+
+After its name, a rule may have `is floor` or `is bay`, and then one of `per building`, `per floor`
+and `per column`, in that order. `lay_out` takes what `generate` does, and gives the same pieces with
+their floors and bays. This stacks balconies in columns, and runs arches along whole floors:
+
+```cpp
+#include <iostream>
+#include <facade.hpp>
+
+const char *text = R"(
+  solid brick
+  window balcony 1+ x 2+
+  window plain 1+ x 2+
+  window arched 1+ x 2+
+
+  rule House
+    rows repeat 3+ Story, 0.5 brick
+
+  rule Story is floor
+    columns 0.5 brick, repeat 2+ Slot
+
+  rule Slot is bay per column
+    1 if not ground: balcony
+    2: Sash
+    else: brick
+
+  rule Sash per floor
+    2: plain
+    1: arched
+)";
+
+int main() {
+  using facade::Layout, facade::Side;
+  const facade::Surroundings lot{[](Side side) { return side == Side::front; },
+                                 [](Side) { return std::vector<facade::Rect>(); }};
+  const Layout house = facade::Rules(text).lay_out("House", {6500, 4500, 9500}, 2, lot);
+
+  for (const Layout::Region &floor : house.floors) {
+    if (floor.side != Side::front) continue;
+    std::cout << floor.rule << " " << floor.number << " needs a slab at " << floor.rect.y << "\n";
+  }
+
+  for (const Layout::Piece &piece : house.pieces) {
+    if (piece.side != Side::front || !piece.floor || !piece.bay) continue;
+    std::cout << "floor " << house.floors[*piece.floor].number << ", bay "
+              << house.bays[*piece.bay].number << ": " << piece.label << "\n";
+  }
+}
+```
+
+It's built like the first example, and prints:
+
+```text
+Story 0 needs a slab at 0
+Story 1 needs a slab at 3000
+Story 2 needs a slab at 6000
+floor 0, bay 0: plain
+floor 0, bay 1: plain
+floor 0, bay 2: plain
+floor 1, bay 0: balcony
+floor 1, bay 1: plain
+floor 1, bay 2: plain
+floor 2, bay 0: balcony
+floor 2, bay 1: arched
+floor 2, bay 2: arched
+```
+
+**Marks.** Each spot that a marked rule fills in the finished building is a floor, or a bay. Bays may
+be inside floors, or floors inside bays. A floor inside a floor doesn't count, nor does a bay inside a
+bay: the outermost does. Marks alone change no piece. The starter styles have every door and window in
+a floor and a bay, and their ground story is floor 0.
+
+Each of `floors` and `bays` has its `side`, `rule`, `rect` and `number`. `rule` is a view that lasts as
+long as its region does. A piece's `floor` and `bay` are positions in those lists, and are empty if
+it's in none.
+
+**Numbers** begin at 0 on each wall, and skip none.
+- Floors are numbered upward by the height at which they begin. Those that begin at the same height
+  share a number.
+- Bays are numbered from the left, as seen from outside, among those inside floors of the same number.
+  Bays that are inside no floor are numbered among themselves. Those with the same left edge share a
+  number.
+
+| A rule that's | Makes one choice for |
+|-|-|
+| `per building` | the whole building |
+| `per floor` | all floors that begin at the same height, on all four walls |
+| `per column` | the bays of one wall that have the same left edge and the same width |
+
+- A marked rule is inside its own floor or bay. Outside any floor, a `per floor` rule chooses as it
+  would with no `per`, and so does a `per column` rule outside any bay.
+- The shared choice holds wherever it fits. A spot where it doesn't fit takes another line that does,
+  and the other spots keep theirs. Above, a column of balconies has a sash on the ground.
+- Each height and each column draws on its own, as often as the weights say. Rules further in still
+  make their own choices.
+
 ## What's proved, and what's only tested
 
 Proved, for any rules that have been read and any wall, whenever pieces come back:
 - They cover the wall exactly, with no gap, no overlap and nothing over its edge.
 - Each has a label, a kind and a size that one of the declared pieces allows.
 - No door or window shares any area with a contact that was given for its wall.
+- Each lies wholly inside the floor and the bay that it's said to be in, and each floor and bay is
+  covered exactly by its own pieces. That they're the spots of the marked rules is only tested.
 - The wall has the block's size, and the street and the contacts that the callbacks gave for it. That
   assumes a callback which would give the same answer if it were asked again.
 - Each piece can be traced back to the style, through lines whose conditions all hold at their spots.
@@ -141,7 +241,8 @@ Proved, whether or not pieces come back:
 - A wall starts with `max_steps` steps, and never gets one back. Trying a door, a window or a `neighbor`
   condition takes at least one for every 64 contacts. That no other work goes uncounted isn't proved.
 - No index or sum in the library's own code can go out of range. A few lookups by an index that it
-  stored itself are checked as it runs, and would throw `std::logic_error`.
+  stored itself, and that a wall's floors and bays can be counted in 32 bits, are checked as it runs,
+  and would throw `std::logic_error`.
 
 The compiler checks that the library uses no clock, file or random source, and that generating can't
 change the rules.
@@ -152,20 +253,25 @@ Only tested:
 - That a building is found whenever one fits, that `else` and `per building` are honored, and that an
   endless rule is named. These, and the reading, are compared with a plain model, on random rules
   that have every kind of condition.
+- Which spots are floors and bays, their names and numbers, that marks change no piece, and that a
+  choice `per floor` or `per column` holds wherever it fits. These are tried on random rules too.
 - That lines which don't fit, and rules that lead to each other, don't make the work multiply with
   each floor or rule.
 - That a runaway rule is stopped quickly, even with many contacts, many lines or long names, and that
   it's the one that's named. The 200 MB is only measured by hand.
-- That lines are chosen as often as their weights say.
+- That lines are chosen as often as their weights say, and that heights and columns draw on their own.
 - That a seed gives the same building in any order, on several threads at once.
 - The starter styles: that they cover any box up to 60 m, that a shop of an ordinary size has display
   windows on every street wall, and that a house from 6 m, or a shop from 6.5 m, has an upstairs.
 - That where no neighbor touches it, a starter style's street wall of 3 x 3 m or more has a door, and
   a warehouse's wall from 4.5 m wide and 4 m high has a loading door on the street, or a window off it.
+- That the starter styles have every door and window in a floor and a bay, and that the columns and
+  the floors of Apartments match.
 - That seeds keep the buildings that the earlier starter styles gave them, as far as NOTES.md says.
-- The C++ interface, including how it passes on the callbacks' answers, and the demo.
+- The C++ interface, including how it passes on the callbacks' answers and copies out the floors and
+  bays, the demo, and this page's examples.
 
 `sh test/hosts.sh` runs the C++ tests, and fails if one of the largest jobs takes 2 s. A house takes
 about 40 µs. The slowest runaway that's been measured took 1 s, among 100,000 scattered contacts. Each
-wall has `max_steps` of its own, so four that all come close to the default take about 900 MB, or
-1.5 GB if the labels have 60 letters.
+wall has `max_steps` of its own, so four that all come close to the default take about 1 GB, or
+1.6 GB if the labels have 60 letters. `lay_out` takes 250 MB more for those.
