@@ -24,10 +24,11 @@ None.
    CornerShop has exactly one door, a shop door.
 10. A Warehouse's wall that's free of neighbors, at least 4.5 m wide and at least 4 m high has a
     loading door if it faces the street, and a window if it doesn't. It has pilasters and a cornice.
-11. My seeds keep their buildings. My own rules give what they gave, and the starter styles give what
-    tests/earlier_town.rules does, piece for piece. The exceptions are a Warehouse under 5.1 m high,
-    and the ground story of a CornerShop's or a Warehouse's street wall that has no door by those.
-    Adding `is floor` or `is bay` changes no piece, unless a rule is `per floor` or `per column`.
+11. My seeds keep their buildings. My own rules give what they gave, and the first three starter styles
+    give what tests/earlier_town.rules does, piece for piece. The exceptions are a Warehouse under
+    5.1 m high, and the ground story of a CornerShop's or a Warehouse's street wall that has no door
+    by those. Adding `is floor` or `is bay` changes no piece, unless a rule is `per floor` or
+    `per column`.
 12. A piece lies wholly inside the floor and the bay that it's said to be in, and each floor and bay
     is covered exactly by its own pieces.
 13. A choice that a floor or a column shares holds wherever it fits. Two spots that share one never
