@@ -5,7 +5,7 @@ None.
 
 ## Rules that must always hold
 1. The same rules, box, surroundings and seed give me the same building, in whatever order and on
-   whichever thread the city is generated.
+   whichever thread the city is generated. Asking for one building mirrored changes no other.
 2. No window or door is ever squashed or stretched: each piece has a size that I allowed it.
 3. No door or window opens into the neighbor's bricks.
 4. Every wall is covered exactly, with no gap, no overlap and nothing hanging over its edge.
@@ -37,9 +37,12 @@ None.
 15. Upstairs, on a wall of Apartments that's free of neighbors, each column has the same kind of bay
     all the way up. On the street that's a balcony or a sash, if the wall is 1.1 m wide or more. The
     sashes of a floor are all plain or all arched.
+16. Standing alone with the street at its front, a mirrored building is the plain one's exact mirror
+    image, to the millimeter. On any lot it keeps the rules above, by its real streets and neighbors.
+17. A building that I don't ask to have mirrored is just what it was before there were mirrors.
 
 ## Other rules that a user would notice
-- Leftover millimeters that can't be shared evenly go to the later parts.
+- Leftover millimeters that can't be shared evenly go to the later parts, as the line is written.
 - A door may be on any floor, as a loft's is. `if ground` keeps one down.
 - A door or a window may touch the edge of a contact.
 - A rule that goes around forever at a spot is only found by a seed that reaches it.
@@ -77,3 +80,9 @@ None.
   floor. Each display window is a bay of its own. A wall that's too low for a story has no floor.
 - Apartments has a RowHouse's ground story, and under 6 m it's a RowHouse. An upstairs that's too low
   for a balcony has only sashes. Off the street, a column has sashes or small windows.
+- Mirroring moves no street and no neighbor. A mirrored building is the mirror image of the plain one
+  that the mirror image of its lot would get, and it takes as many steps.
+- A mirrored wall's pieces come in the plain wall's order, so its columns come from the right.
+- An error about a mirrored building gives the wall and the position in the finished building. So a
+  line that's written `if right` is reported on the left wall.
+- The demo's first two houses have their doors side by side or at the far ends, by the seed.
