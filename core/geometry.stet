@@ -38,6 +38,13 @@ pub fn Rect.strip(self, axis: Axis, start: Offset, size: Length) -> Rect {
   }
 }
 
+// Returns where the rectangle is once its wall has been flipped from left to right.
+pub fn Rect.mirrored(self, wall_width: Length) -> Rect {
+  require @x + @width <= wall_width
+
+  Rect { ..self, x: wall_width - @x - @width }
+}
+
 // Whether the square millimeter at (x, y) is in the rectangle.
 pub spec fn Rect.has(self, x: Int, y: Int) -> Bool {
   @x <= x < @x + @width and @y <= y < @y + @height
@@ -63,8 +70,24 @@ pub fn Contact.overlaps(self, spot: Rect) -> Bool {
   left < right and bottom < top
 }
 
+// What reaches past the wall's ends is cut off. It touches nothing, and its mirror image could lie
+// beyond 32 bits.
+fn Contact.mirrored(self, wall_width: Length) -> Contact {
+  left = Int(@x).clamp(0, wall_width)
+  right = (Int(@x) + @width).clamp(left, wall_width)
+  Contact { ..self, x: i32(wall_width - right), width: i32(right - left) }
+}
+
 // A block's walls. Right and left are as seen by someone who faces the front from outside.
 pub type Side = front | right | back | left
+
+fn Side.mirrored(self) -> Side {
+  match self {
+    :right => :left
+    :left => :right
+    :front | :back => self
+  }
+}
 
 // A wall, with what the caller has said about its surroundings.
 pub data Wall {
@@ -81,6 +104,15 @@ pub fn Wall.whole(self) -> Rect {
   }
 
   Rect { x: 0, y: 0, width: @width, height: @height }
+}
+
+// Returns the wall, with its surroundings, as it is in the mirror image of its block.
+pub fn Wall.mirrored(self) -> Wall {
+  Wall {
+    ..self,
+    side: @side.mirrored(),
+    contacts: @contacts.map(contact => contact.mirrored(@width)),
+  }
 }
 
 pub fn Wall.touches_neighbor(self, spot: Rect) -> Bool {
