@@ -38,6 +38,9 @@ export const default_max_steps: u32 = 2_000_000
 // Covers a block's four walls, starting each from the rule that `style` names. Returns the front,
 // the right, the back and the left, in that order. Each callback is asked about a wall once at
 // most. `max_steps` limits the time and the memory that one wall can take.
+//
+// A mirrored building is the same design with left and right exchanged. The callbacks and the
+// result are still about the walls as they stand in the city.
 export fn Rules.generate(
   self,
   style: [u8],
@@ -46,6 +49,7 @@ export fn Rules.generate(
   max_steps: u32,
   faces_street: fn(Side) -> Bool,
   contacts: fn(Side) -> List<Contact>,
+  is_mirrored: Bool = false,
 ) -> List<Facade> fails Problem uses nothing {
   from self
 
@@ -91,7 +95,13 @@ export fn Rules.generate(
   // **Only lines whose conditions hold.**
   claim if succeeds {
     @grammar.names.get(style.utf8_lossy()) is some(:rule(first)) and every facade in result {
-      every piece in facade.pieces { piece.follows_from(@grammar, first, facade.wall) }
+      every piece in facade.pieces {
+        if is_mirrored {
+          piece.follows_in_mirror(@grammar, first, facade.wall)
+        } else {
+          piece.follows_from(@grammar, first, facade.wall)
+        }
+      }
     }
   }
 
@@ -108,7 +118,7 @@ export fn Rules.generate(
   }
 
   // Each wall gets the caller's limit.
-  claim before expand.expand(_, _, _, _, limit) { limit == max_steps }
+  claim before expand.expand(_, _, _, _, limit, _) { limit == max_steps }
 
   rule = @find_style(style.utf8_lossy())
   (width, depth, height) = (dimension(block.width), dimension(block.depth), dimension(block.height))
@@ -124,7 +134,7 @@ export fn Rules.generate(
     }
 
     check_contacts(wall)
-    (pieces, regions) = expand.expand(@grammar, rule, wall, seed, max_steps)
+    (pieces, regions) = expand.expand(@grammar, rule, wall, seed, max_steps, is_mirrored)
     facades.push(Facade { wall, pieces, regions })
   }
 

@@ -82,6 +82,16 @@ pub spec fn Piece.follows_from(self, grammar: Grammar, style: Size, wall: Wall) 
   }
 }
 
+// Whether the style leads to this piece's mirror image, on the mirror image of its wall.
+pub spec fn Piece.follows_in_mirror(self, grammar: Grammar, style: Size, wall: Wall) -> Bool {
+  @rect.x + @rect.width <= wall.width
+    and Piece { ..self, rect: @rect.mirrored(wall.width) }.follows_from(
+      grammar,
+      style,
+      wall.mirrored(),
+    )
+}
+
 // A number of lines that has no limit, as an Int in an `any` would.
 spec data Depth { lines: Int }
 
@@ -179,13 +189,15 @@ type Expansion {
   // This is why `expand` ends.
   claim every method except [innermost] { @steps_left <= old @steps_left }
 
-// Returns the wall's pieces, and the floors and bays that they're in.
+// Returns the wall's pieces, and the floors and bays that they're in. The rules describe the plain
+// building, so for a mirrored one they cover the wall's mirror image, which is then flipped back.
 pub fn expand(
   grammar: Grammar,
   style: Size,
   wall: Wall,
   seed: u64,
   max_steps: Size,
+  is_mirrored: Bool = false,
 ) -> (List<Piece>, List<Region>) fails Problem {
   from grammar
 
@@ -198,7 +210,13 @@ pub fn expand(
   }
 
   claim if succeeds {
-    every piece in result.0 { piece.follows_from(grammar, style, wall) }
+    every piece in result.0 {
+      if is_mirrored {
+        piece.follows_in_mirror(grammar, style, wall)
+      } else {
+        piece.follows_from(grammar, style, wall)
+      }
+    }
   }
 
   claim if succeeds {
@@ -208,13 +226,23 @@ pub fn expand(
   // The wall gets the steps that were asked for.
   claim before Expansion.run(started) { started.steps_left == max_steps }
 
-  var expansion = Expansion { grammar, style, wall, seed, steps_left: max_steps }
+  plain_wall = if is_mirrored { wall.mirrored() } else { wall }
+  var expansion = Expansion { grammar, style, wall: plain_wall, seed, steps_left: max_steps }
   expansion.reserve()
   expansion.run() catch stop { fail expansion.explain(stop) }
-  expansion.pieces.reverse()
-  regions.number(edit expansion.regions)
-  proof regions_are_tiled(expansion.pieces, expansion.regions, wall.whole())
-  (expansion.pieces, expansion.regions)
+
+  var pieces = take expansion.pieces, marked = take expansion.regions
+  pieces.reverse()
+  if is_mirrored { flip(edit pieces, edit marked, wall) }
+  regions.number(edit marked)
+  proof regions_are_tiled(pieces, marked, wall.whole())
+  (pieces, marked)
+}
+
+// Exchanges left and right on a wall that has been covered.
+fn flip(edit pieces: [Piece], edit marked: [Region], wall: Wall) {
+  for edit piece in pieces { piece.rect = piece.rect.mirrored(wall.width) }
+  for edit region in marked { region.rect = region.rect.mirrored(wall.width) }
 }
 
 // Makes room for a house's wall, which would spend a tenth of its time on growing these lists.

@@ -268,7 +268,7 @@ class Rules {
       facade_FacadeListOrProblem walls;
       const facade_TryStatus status = facade_try_Rules_generate(
           &walls_heap.raw, &result.ok, detail::bytes(style), &box, seed, max_steps,
-          detail::Answers::faces_street, &answers, detail::Answers::contacts, &answers, &walls);
+          detail::Answers::faces_street, &answers, detail::Answers::contacts, &answers, false, &walls);
 
       if (answers.exception) std::rethrow_exception(answers.exception);
       detail::throw_if_stopped(status);

@@ -5,7 +5,8 @@ import /facade { Block, Facade, Rules, default_max_steps }
 import ./regions { marked }
 import ./styles { alone, door_floors, floor_of, street_plans, town }
 
-// Lists the windows of each column upstairs, from the bottom up. An arched sash counts as a sash.
+// Lists the columns upstairs from the left, each with its windows from the bottom up. An arched
+// sash counts as a sash.
 fn columns(facade: Facade) -> List<List<Text>> {
   var labels = Map<(Int, Int), List<Text>>()
   for piece in facade.pieces.filter(each => each.kind is :window) {
@@ -14,7 +15,7 @@ fn columns(facade: Facade) -> List<List<Text>> {
     labels.get_or_insert((bay.x, bay.width), []).push(piece.label.trim_prefix("arched_"))
   }
 
-  labels.values()
+  labels.entry_list().sorted_by(entry => entry.key).map(entry => entry.value)
 }
 
 // The kinds of sash that a wall has on one of its floors.
@@ -57,6 +58,26 @@ test "a block of 12 x 10 x 16 m has columns of balconies and of sashes, and some
   }
 
   expect with_both_columns >= 50 and with_both_sashes >= 10
+}
+
+test "mirrored, it has those columns in the opposite order, and its arches on the same floors" {
+  rules = Rules.parse(town)
+  block = Block { width: 12_000, depth: 10_000, height: 16_000 }
+  seed = u64(each(1..=100))
+  plain = alone(rules, :apartments, block, [:front], seed)[0]
+  mirrored = rules.generate(
+    "Apartments",
+    block,
+    seed,
+    default_max_steps,
+    side => side is :front,
+    _ => [],
+    is_mirrored: true,
+  )[0]
+  expect columns(mirrored) == columns(plain).reversed()
+  for floor in marked(plain, :floor) {
+    expect sashes(mirrored, floor.number) == sashes(plain, floor.number)
+  }
 }
 
 type Frontage = i32 where 1100 <= it <= 40_000
