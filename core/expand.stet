@@ -12,7 +12,7 @@ part lineage, nesting, tiling
 
 import ./choice { Candidate }
 import ./effort
-import ./geometry { Contact, Offset, Rect, Wall, max_length, meters }
+import ./geometry { Contact, Offset, Rect, Side, Wall, max_length, meters }
 import ./grammar { Grammar, Kind, Mark, Option }
 import ./problem { Problem }
 import ./regions { Index, Region, Within }
@@ -229,7 +229,7 @@ pub fn expand(
   plain_wall = if is_mirrored { wall.mirrored() } else { wall }
   var expansion = Expansion { grammar, style, wall: plain_wall, seed, steps_left: max_steps }
   expansion.reserve()
-  expansion.run() catch stop { fail expansion.explain(stop) }
+  expansion.run() catch stop { fail expansion.explain(stop, is_mirrored) }
 
   var pieces = take expansion.pieces, marked = take expansion.regions
   pieces.reverse()
@@ -554,35 +554,37 @@ fn Expansion.spend(edit self, steps: Size) fails Stop {
   @steps_left -= steps
 }
 
-fn Expansion.explain(self, stop: Stop) -> Problem {
+// Walls and spots are given as they would be in the finished building.
+fn Expansion.explain(self, stop: Stop, is_mirrored: Bool) -> Problem {
+  side = if is_mirrored { @wall.side.mirrored() } else { @wall.side }
   match stop {
-    :no_fit(dead_end) => @no_fit(dead_end)
-    :endless(call) => @endless(call)
-    :out_of_steps => @too_much_work()
+    :no_fit(dead_end) => @no_fit(dead_end, @describe(dead_end.spot, side, is_mirrored))
+    :endless(call) => @endless(call, @describe(call.spot, side, is_mirrored))
+    :out_of_steps => @too_much_work(side)
   }
 }
 
-fn Expansion.no_fit(self, dead_end: Call) -> Problem {
+fn Expansion.no_fit(self, dead_end: Call, place: Str) -> Problem {
   rule = @grammar.rule(dead_end.rule)
-  message = "no line of rule {rule.name} fits {@describe(dead_end.spot)}"
+  message = "no line of rule {rule.name} fits {place}"
   Problem { kind: :no_fit, message, rule: rule.name, line: rule.line }
 }
 
-fn Expansion.endless(self, call: Call) -> Problem {
+fn Expansion.endless(self, call: Call, place: Str) -> Problem {
   rule = @grammar.rule(call.rule)
-  message = "rule {rule.name} recurses forever at {@describe(call.spot)}"
+  message = "rule {rule.name} recurses forever at {place}"
   Problem { kind: :endless_rule, message, rule: rule.name, line: rule.line }
 }
 
 // Blames the rule that's in progress the most times, since that's the one that recurses. If none
 // does, that's the innermost. Rules that only led up to the long job aren't counted.
-fn Expansion.too_much_work(self) -> Problem {
+fn Expansion.too_much_work(self, side: Side) -> Problem {
   var counts = Map<Size, Int>()
   for frame in reverse @long_job() { counts.increment(frame.call.rule) }
   busiest = counts.entry_list().max_by(entry => entry.value) else panic("a rule is in progress")
 
   rule = @grammar.rule(busiest.key)
-  message = "rule {rule.name} was still going on the {@wall.side.name} wall after max_steps steps"
+  message = "rule {rule.name} was still going on the {side.name} wall after max_steps steps"
   Problem { kind: :too_much_work, message, rule: rule.name, line: rule.line }
 }
 
@@ -601,7 +603,9 @@ fn Expansion.long_job(self) -> [Frame] {
   @frames[first..]
 }
 
-fn Expansion.describe(self, spot: Rect) -> Text {
+fn Expansion.describe(self, spot: Rect, side: Side, is_mirrored: Bool) -> Text {
+  from_right = Offset.of(@wall.width - spot.x - spot.width) else panic("a spot is on its wall")
+  x = if is_mirrored { from_right } else { spot.x }
   size = "{meters(spot.width)} x {meters(spot.height)} m"
-  "the {size} spot at ({meters(spot.x)}, {meters(spot.y)}) on the {@wall.side.name} wall"
+  "the {size} spot at ({meters(x)}, {meters(spot.y)}) on the {side.name} wall"
 }

@@ -81,7 +81,7 @@ fn Contact.mirrored(self, wall_width: Length) -> Contact {
 // A block's walls. Right and left are as seen by someone who faces the front from outside.
 pub type Side = front | right | back | left
 
-fn Side.mirrored(self) -> Side {
+pub fn Side.mirrored(self) -> Side {
   match self {
     :right => :left
     :left => :right

@@ -30,6 +30,7 @@ data Lot {
   streets: List<Side> = [:front],
   contacts: List<(Side, Contact)> = [],
   seed: u64,
+  max_steps: u32 = default_max_steps,
 }
 
 fn Lot.dress(self, rules: Rules, is_mirrored: Bool) -> List<Facade> {
@@ -39,7 +40,7 @@ fn Lot.dress(self, rules: Rules, is_mirrored: Bool) -> List<Facade> {
     @style,
     @block,
     @seed,
-    default_max_steps,
+    @max_steps,
     side => @streets.has(side),
     side => @contacts.filter(each => each.0 == side).map(each => each.1),
     is_mirrored,
@@ -127,6 +128,35 @@ test "the streets and the neighbors stay where they are" (seed: u64) {
     "brick 0-2.5, pane 2.5-5",
     "brick 0-2, pane 2-4",
   ]
+}
+
+fn complaint(lines: Str) -> Text {
+  rules = Rules.parse("solid brick\nrule House\nif not right: brick\n{lines}")
+  _ = Lot { seed: 1, max_steps: 1000 }.dress(rules, is_mirrored: true) catch problem {
+    return problem.message
+  }
+
+  "nothing is wrong"
+}
+
+test "an error gives the wall and the spot as they'd be in the finished building" {
+  corner = "else: columns 1 Corner, 1+ brick\nrule Corner\nif width > 1: brick"
+  expect complaint(corner)
+    == "no line of rule Corner fits the 1 x 3 m spot at (3, 0) on the left wall"
+  expect complaint("{corner}\nCorner")
+    == "rule Corner recurses forever at the 1 x 3 m spot at (3, 0) on the left wall"
+  expect complaint("else: columns repeat 0.001 brick")
+    == "rule House was still going on the left wall after max_steps steps"
+}
+
+test "a contact with a negative size is refused, and not mirrored into an empty one" {
+  backward = Contact { x: 4000, y: 0, width: -4000, height: 3000 }
+  lot = Lot { contacts: [(:right, backward)], seed: 1 }
+  expect lot.dress(Rules.parse(cottage), is_mirrored: true) fails Problem {
+    kind: :bad_geometry,
+    message: "a contact on the right wall has a negative size",
+    ..,
+  }
 }
 
 // Lists each door's corner, and the number of its bay.
