@@ -406,7 +406,7 @@ fn whole(world: World) -> Placed {
   Placed { name: "A", area: Area { x: 0, y: 0, width: world.width, height: world.height } }
 }
 
-fn generate(rules: Rules, walls: [World], seed: u64) -> List<Facade> {
+fn generate(rules: Rules, walls: [World], seed: u64, is_mirrored: Bool = false) -> List<Facade> {
   (front, right) = (walls[0], walls[1])
   rules.generate(
     "A",
@@ -418,6 +418,7 @@ fn generate(rules: Rules, walls: [World], seed: u64) -> List<Facade> {
       Area { x, y, width, height } = bricks
       Contact { x: i32(x), y: i32(y), width: i32(width), height: i32(height) }
     }),
+    is_mirrored,
   )
 }
 
@@ -536,6 +537,58 @@ test "marking rules changes no piece" {
   walls = random_walls(edit rng)
   marked = World { ..with_marks(edit rng, walls)[0], sharing: Map() }
   expect outcome(written(marked), walls, seed) == outcome(written(walls[0]), walls, seed)
+}
+
+// Which wall of a block is at the front, the right, the back and the left of its mirror image.
+const twins = [0, 3, 2, 1]
+
+fn Area.flipped(self, wall: World) -> Area { Area { ..self, x: wall.width - (@x + @width) } }
+
+fn Placed.flipped(self, wall: World) -> Placed { Placed { ..self, area: @area.flipped(wall) } }
+
+fn Found.flipped(self, wall: World) -> Found {
+  Found {
+    piece: @piece.flipped(wall),
+    home: Home {
+      floor: @home.floor.map(floor => floor.flipped(wall)),
+      bay: @home.bay.map(bay => bay.flipped(wall)),
+    },
+  }
+}
+
+// The mirror image of a block's streets and neighbors.
+fn opposite_lot(walls: [World]) -> List<World> {
+  List.filled_by(4, at => {
+    twin = walls[twins[at]]
+    World { ..twin, side: sides[at], bricks: twin.bricks.map(bricks => bricks.flipped(twin)) }
+  })
+}
+
+// Checks a random block that's asked for mirrored, and returns whether it could be built.
+fn compare_mirrored(seed: u64) -> Bool {
+  var rng = random.new(seed)
+  unmarked = random_walls(edit rng)
+  walls = with_marks(edit rng, unmarked)
+  opposite = opposite_lot(walls)
+  rules = Rules.parse(written(walls[0])) catch _ { return false }
+  plain = generate(rules, opposite, seed) catch _ {
+    expect generate(rules, walls, seed, is_mirrored: true) fails _
+    return false
+  }
+
+  expect allows_block(opposite, opposite[0].per_building, plain.map(found_on))
+  for at, facade in generate(rules, walls, seed, is_mirrored: true) {
+    expect found_on(facade) == found_on(plain[twins[at]]).map(found => found.flipped(walls[at]))
+    expect_regions(facade)
+  }
+
+  true
+}
+
+test "a mirrored building is the mirror image of the plain one on the opposite lot" {
+  set_time_limit(120s)
+  expect List.filled_by(6000, seed => compare_mirrored(u64(seed))).count(is_built => is_built)
+    >= 2000
 }
 
 // If this fails, a city that was saved as its seeds has changed.
