@@ -220,6 +220,14 @@ class Rules {
   Rules(const Rules &) = default;
   Rules &operator=(const Rules &) = default;
 
+  // Returns rules that give each building with left and right exchanged, and leaves these as they are.
+  // It's as cheap as a copy. The surroundings and the results are still about the walls as they stand.
+  [[nodiscard]] Rules mirrored() const {
+    Rules other = *this;
+    other.is_mirrored_ = !is_mirrored_;
+    return other;
+  }
+
   // Covers the block's four walls, starting each from the rule that `style` names, or throws Error.
   // `max_steps` limits the time and the memory that one wall can take.
   std::vector<Piece> generate(std::string_view style, Block block, uint64_t seed,
@@ -227,7 +235,8 @@ class Rules {
                               uint32_t max_steps = facade_default_max_steps) const {
     const std::shared_ptr<const Parsed> parsed = parsed_;  // A callback may assign to *this.
     detail::Heap heap;
-    const facade_FacadeList facades = parsed->generate(heap, style, block, seed, surroundings, max_steps);
+    const facade_FacadeList facades =
+        parsed->generate(heap, style, block, seed, surroundings, max_steps, is_mirrored_);
 
     std::vector<Piece> pieces;
     pieces.reserve(detail::count_pieces(facades));
@@ -245,7 +254,8 @@ class Rules {
                  uint32_t max_steps = facade_default_max_steps) const {
     const std::shared_ptr<const Parsed> parsed = parsed_;  // A callback may assign to *this.
     detail::Heap heap;
-    const facade_FacadeList facades = parsed->generate(heap, style, block, seed, surroundings, max_steps);
+    const facade_FacadeList facades =
+        parsed->generate(heap, style, block, seed, surroundings, max_steps, is_mirrored_);
 
     // Each layout counts its own regions' references, so that threads don't fight over one count.
     const std::shared_ptr<const void> owner = std::make_shared<std::shared_ptr<const Parsed>>(parsed);
@@ -262,13 +272,13 @@ class Rules {
 
     // The walls last as long as `walls_heap` does.
     facade_FacadeList generate(detail::Heap &walls_heap, std::string_view style, Block block, uint64_t seed,
-                               const Surroundings &surroundings, uint32_t max_steps) const {
+                               const Surroundings &surroundings, uint32_t max_steps, bool is_mirrored) const {
       const facade_Block box{block.width, block.depth, block.height};
       detail::Answers answers{surroundings};
       facade_FacadeListOrProblem walls;
       const facade_TryStatus status = facade_try_Rules_generate(
           &walls_heap.raw, &result.ok, detail::bytes(style), &box, seed, max_steps,
-          detail::Answers::faces_street, &answers, detail::Answers::contacts, &answers, false, &walls);
+          detail::Answers::faces_street, &answers, detail::Answers::contacts, &answers, is_mirrored, &walls);
 
       if (answers.exception) std::rethrow_exception(answers.exception);
       detail::throw_if_stopped(status);
@@ -278,6 +288,7 @@ class Rules {
   };
 
   std::shared_ptr<const Parsed> parsed_;
+  bool is_mirrored_ = false;
 };
 
 }  // namespace facade

@@ -143,8 +143,11 @@ void every_bit_of_a_seed_counts() {
 void order_and_threads_make_no_difference() {
   const Rules rules(shed);
   const int count = 500;
-  std::vector<std::vector<Piece>> city;
+  std::vector<std::vector<Piece>> city, mirrored_city;
   for (int seed = 0; seed < count; seed++) city.push_back(rules.generate("Shed", block, seed, alone));
+  for (int seed = 0; seed < count; seed++) {
+    mirrored_city.push_back(rules.mirrored().generate("Shed", block, seed, alone));
+  }
 
   std::vector<std::thread> threads;
   for (int stride : {1, 7, 101, count - 1}) {
@@ -152,6 +155,7 @@ void order_and_threads_make_no_difference() {
       for (int i = 0; i < count; i++) {
         const int seed = i * stride % count;
         EXPECT(rules.generate("Shed", block, seed, alone) == city[seed]);
+        EXPECT(rules.mirrored().generate("Shed", block, seed, alone) == mirrored_city[seed]);
       }
     });
   }
@@ -263,6 +267,64 @@ void a_layout_has_the_same_pieces_and_says_where_each_is() {
   EXPECT(error.kind == ErrorKind::too_much_work);
 }
 
+void a_building_may_be_mirrored_with_or_without_its_floors_and_bays() {
+  const Rules rules(R"(
+    solid brick
+    solid ivy
+    door entry 1 x 3
+    window pane 1+ x 3
+    rule House is floor
+      if front: columns 1 Door, repeat 2+ Slot
+      if right: columns 1 ivy, 1+ brick
+      else: brick
+    rule Door is bay
+      entry
+    rule Slot is bay
+      pane
+  )");
+  const Block box{5000, 4000, 3000};
+  const std::vector<Piece> plain = rules.generate("House", box, 1, alone);
+  EXPECT((plain[0] == Piece{"entry", Kind::door, Side::front, {0, 0, 1000, 3000}}));
+
+  const std::vector<Piece> mirrored{{"entry", Kind::door, Side::front, {4000, 0, 1000, 3000}},
+                                    {"pane", Kind::window, Side::front, {2000, 0, 2000, 3000}},
+                                    {"pane", Kind::window, Side::front, {0, 0, 2000, 3000}},
+                                    {"brick", Kind::solid, Side::right, {0, 0, 4000, 3000}},
+                                    {"brick", Kind::solid, Side::back, {0, 0, 5000, 3000}},
+                                    {"ivy", Kind::solid, Side::left, {3000, 0, 1000, 3000}},
+                                    {"brick", Kind::solid, Side::left, {0, 0, 3000, 3000}}};
+  EXPECT(rules.mirrored().generate("House", box, 1, alone) == mirrored);
+
+  const Layout layout = rules.mirrored().lay_out("House", box, 1, alone);
+  EXPECT(std::equal(mirrored.begin(), mirrored.end(), layout.pieces.begin(), layout.pieces.end()));
+  for (int i = 0; i < 3; i++) {
+    const Layout::Piece &piece = layout.pieces[i];
+    EXPECT(is(layout.floors.at(piece.floor.value()), Side::front, "House", {0, 0, 5000, 3000}, 0));
+    EXPECT(is(layout.bays.at(piece.bay.value()), Side::front, i ? "Slot" : "Door", piece.rect, 2 - i));
+  }
+
+  EXPECT(rules.generate("House", box, 1, alone) == plain);
+  EXPECT(rules.mirrored().mirrored().generate("House", box, 1, alone) == plain);
+}
+
+void a_mirrored_building_asks_about_its_real_walls() {
+  std::vector<Side> asked;
+  const Surroundings corner{[](Side side) { return side == Side::right; },
+                            [&](Side side) {
+                              asked.push_back(side);
+                              return std::vector<Rect>(side == Side::left, {0, 0, 2000, 2000});
+                            }};
+
+  for (int seed = 0; seed < 20; seed++) {
+    asked.clear();
+    for (const Piece &piece : Rules(shed).mirrored().generate("Shed", block, seed, corner)) {
+      EXPECT((piece.kind == Kind::door) == (piece.side == Side::right && piece.rect.x == 3000));
+      EXPECT(piece.kind == Kind::solid || piece.side != Side::left || piece.rect.x >= 2000);
+    }
+    EXPECT(asked == sides);
+  }
+}
+
 }  // namespace
 
 int main() {
@@ -278,4 +340,6 @@ int main() {
   nothing_more_is_asked_once_a_callback_has_thrown();
   a_layout_has_the_floors_and_bays_of_every_wall();
   a_layout_has_the_same_pieces_and_says_where_each_is();
+  a_building_may_be_mirrored_with_or_without_its_floors_and_bays();
+  a_mirrored_building_asks_about_its_real_walls();
 }

@@ -75,6 +75,20 @@ void *run(void *town_text) {
     EXPECT(layout.floors.size() == 4 * 275 && layout.bays.size() == 4 * 275 * 52);
   });
 
+  timed("those apartments, mirrored", [&] {
+    const Layout layout = town.mirrored().lay_out("Apartments", {100000, 100000, 800000}, 1, crowded(5000));
+    EXPECT(layout.floors.size() == 4 * 275 && layout.bays.size() == 4 * 275 * 52);
+  });
+
+  timed("the largest box, mirrored, with contacts at the ends of 32 bits", [] {
+    const Rules rules("solid brick\nwindow pane 1+ x 1+\nrule Wall\ncolumns repeat 20+ Bay\nrule Bay\npane\nelse: brick");
+    const std::vector<Rect> contacts{{INT32_MIN, 0, INT32_MAX, 1}, {INT32_MAX - 1, 0, INT32_MAX, 1}};
+    const Surroundings lot{terrace.faces_street, [&](Side) { return contacts; }};
+    for (const Piece &piece : rules.mirrored().generate("Wall", {INT32_MAX, INT32_MAX, INT32_MAX}, 1, lot)) {
+      EXPECT((piece.kind == Kind::solid) == (piece.rect.x + piece.rect.width == INT32_MAX));
+    }
+  });
+
   timed("the same tower, by a rule whose first line fails after the floors below it", [&] {
     const Rules rules(*static_cast<std::string *>(town_text) + R"(
       rule Tower
