@@ -9,55 +9,13 @@
 
 #include <facade.hpp>
 
+#include "lots.hpp"
 #include "materials.hpp"
 #include "picture.hpp"
 
 namespace {
 
 using facade::Side;
-
-struct Lot {
-  const char *style;
-  int x;  // of the front's left edge. All the fronts are in line.
-  facade::Block block;
-  bool is_on_corner = false;  // A cross street runs along its right.
-
-  int end() const { return x + block.width; }
-};
-
-const Lot lots[] = {
-    {"RowHouse", 0, {6200, 10000, 13400}},
-    {"RowHouse", 6200, {5800, 10000, 10500}},
-    {"RowHouse", 12000, {2300, 8000, 10500}},
-    {"RowHouse", 14300, {7800, 11000, 16300}},
-    {"CornerShop", 22100, {8400, 9000, 10600}, true},
-    {"CornerShop", 37000, {6400, 10000, 13500}},
-    {"RowHouse", 43400, {4200, 7000, 7600}},
-    {"Warehouse", 47600, {17500, 13000, 13000}, true},
-    {"RowHouse", 71600, {6000, 9000, 6500}},
-    {"Apartments", 77600, {12000, 10000, 16000}, true},
-};
-
-// Walls are measured from their left edge as seen from outside. So a right-hand wall begins at the
-// street, and a left-hand one ends there.
-std::vector<facade::Rect> contacts(const Lot &lot, Side side) {
-  std::vector<facade::Rect> found;
-  for (const Lot &other : lots) {
-    const auto [width, depth, height] = other.block;
-    if (side == Side::right && other.x == lot.end()) found.push_back({0, 0, depth, height});
-    if (side == Side::left && other.end() == lot.x) {
-      found.push_back({lot.block.depth - depth, 0, depth, height});
-    }
-  }
-  return found;
-}
-
-std::vector<facade::Piece> dress(const facade::Rules &rules, const Lot &lot, uint64_t seed) {
-  const facade::Surroundings surroundings{
-      [&](Side side) { return side == Side::front || (side == Side::right && lot.is_on_corner); },
-      [&](Side side) { return contacts(lot, side); }};
-  return rules.generate(lot.style, lot.block, seed, surroundings);
-}
 
 // The view is oblique: what's further from the street is drawn further up and to the right.
 constexpr int mm_per_pixel = 16, margin = 2000, ground = 2600;
@@ -129,8 +87,7 @@ int main(int argc, char **argv) {
     Picture picture(98000 / mm_per_pixel, 23500 / mm_per_pixel);
     draw_background(picture);
     for (const Lot &lot : lots) {
-      // A building's seed comes from where it stands, and not from when it's generated.
-      const uint64_t seed = scramble(scramble(city_seed) + lot.x);
+      const uint64_t seed = seed_of(lot, city_seed);
       draw_building(picture, lot, dress(rules, lot, seed), Materials(seed));
     }
     picture.save_halved(argv[2]);
