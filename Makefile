@@ -18,3 +18,5 @@ dist/libfacade.a: facade.stet $(wildcard core/*.stet) cpp/facade.hpp
 
 dist/%_test: cpp/%_test.cpp cpp/expect.hpp dist/libfacade.a
 	$(LINK)
+
+dist/street_test: $(wildcard demo/*.hpp)

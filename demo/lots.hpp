@@ -15,13 +15,14 @@ struct Lot {
   int x;  // of the front's left edge. All the fronts are in line.
   facade::Block block;
   bool is_on_corner = false;  // A cross street runs along its right.
+  bool is_twin = false;       // It mirrors the building on its left, which has the same size.
 
   int end() const { return x + block.width; }
 };
 
 const Lot lots[] = {
-    {"RowHouse", 0, {6200, 10000, 13400}},
-    {"RowHouse", 6200, {5800, 10000, 10500}},
+    {"RowHouse", 0, {6000, 10000, 13400}},
+    {"RowHouse", 6000, {6000, 10000, 13400}, false, true},
     {"RowHouse", 12000, {2300, 8000, 10500}},
     {"RowHouse", 14300, {7800, 11000, 16300}},
     {"CornerShop", 22100, {8400, 9000, 10600}, true},
@@ -46,14 +47,16 @@ inline std::vector<facade::Rect> contacts(const Lot &lot, Side side) {
   return found;
 }
 
-// A building's seed comes from where it stands, and not from when it's generated.
+// A building's seed comes from where it stands, and not from when it's generated. A twin has its
+// neighbor's.
 inline uint64_t seed_of(const Lot &lot, uint64_t city_seed) {
-  return scramble(scramble(city_seed) + lot.x);
+  const int x = lot.is_twin ? lot.x - lot.block.width : lot.x;
+  return scramble(scramble(city_seed) + x);
 }
 
 inline std::vector<facade::Piece> dress(const facade::Rules &rules, const Lot &lot, uint64_t seed) {
   const facade::Surroundings surroundings{
       [&](Side side) { return side == Side::front || (side == Side::right && lot.is_on_corner); },
       [&](Side side) { return contacts(lot, side); }};
-  return rules.generate(lot.style, lot.block, seed, surroundings);
+  return (lot.is_twin ? rules.mirrored() : rules).generate(lot.style, lot.block, seed, surroundings);
 }
