@@ -8,7 +8,7 @@
 // The rules in progress are kept in a list and not on the stack, which belongs to the caller and
 // may be small.
 
-part lineage, nesting, tiling
+part lineage, nesting, reflection, tiling
 
 import ./choice { Candidate }
 import ./effort
@@ -90,6 +90,29 @@ pub spec fn Piece.follows_in_mirror(self, grammar: Grammar, style: Size, wall: W
       style,
       wall.mirrored(),
     )
+}
+
+// Whether what began some way from the wall's left edge ends as far from its right edge.
+spec fn mirrors(image: Rect, plain: Rect, wall_width: Int) -> Bool {
+  image.x + image.width == wall_width - plain.x
+    and (image.y, image.width, image.height) == (plain.y, plain.width, plain.height)
+}
+
+// Whether these are the same pieces, in the same floors and bays, with left and right exchanged.
+pub spec fn mirrors_pieces(images: [Piece], plain: [Piece], wall_width: Int) -> Bool {
+  images.size == plain.size and every at, image in images {
+    mirrors(image.rect, plain[at].rect, wall_width)
+      and image.label == plain[at].label
+      and image.kind == plain[at].kind
+      and image.within == plain[at].within
+  }
+}
+
+// Whether these are the same floors and bays, with left and right exchanged. Numbers may differ.
+pub spec fn mirrors_regions(images: [Region], plain: [Region], wall_width: Int) -> Bool {
+  images.size == plain.size and every at, image in images {
+    mirrors(image.rect, plain[at].rect, wall_width) and image.mark == plain[at].mark
+  }
 }
 
 // A number of lines that has no limit, as an Int in an `any` would.
@@ -233,6 +256,7 @@ pub fn expand(
 
   var pieces = take expansion.pieces, marked = take expansion.regions
   pieces.reverse()
+  proof tiles_are_inside(pieces, wall)
   if is_mirrored { flip(edit pieces, edit marked, wall) }
   regions.number(edit marked)
   proof regions_are_tiled(pieces, marked, wall.whole())
@@ -241,8 +265,15 @@ pub fn expand(
 
 // Exchanges left and right on a wall that has been covered.
 fn flip(edit pieces: [Piece], edit marked: [Region], wall: Wall) {
+  proved require is_covered(wall, pieces, marked)
+
+  claim is_covered(wall, pieces, marked)
+  claim mirrors_pieces(pieces, old pieces, wall.width)
+  claim mirrors_regions(marked, old marked, wall.width)
+
   for edit piece in pieces { piece.rect = piece.rect.mirrored(wall.width) }
   for edit region in marked { region.rect = region.rect.mirrored(wall.width) }
+  proof image_tiles(pieces, old pieces, wall)
 }
 
 // Makes room for a house's wall, which would spend a tenth of its time on growing these lists.

@@ -42,6 +42,10 @@ pub fn Rect.strip(self, axis: Axis, start: Offset, size: Length) -> Rect {
 pub fn Rect.mirrored(self, wall_width: Length) -> Rect {
   require @x + @width <= wall_width
 
+  claim every x: Int {
+    every y: Int { result.has(x, y) == @has(wall_width - 1 - x, y) }
+  }
+
   Rect { ..self, x: wall_width - @x - @width }
 }
 
@@ -108,6 +112,17 @@ pub fn Wall.whole(self) -> Rect {
 
 // Returns the wall, with its surroundings, as it is in the mirror image of its block.
 pub fn Wall.mirrored(self) -> Wall {
+  claim (@side, result.side) is (:front, :front)
+    | (:right, :left)
+    | (:back, :back)
+    | (:left, :right)
+  claim result.whole() == @whole() and result.faces_street == @faces_street
+  claim result.contacts.size == @contacts.size and every at, contact in result.contacts {
+    every x in 0..@width {
+      every y: Int { contact.has(x, y) == @contacts[at].has(@width - 1 - x, y) }
+    }
+  }
+
   Wall {
     ..self,
     side: @side.mirrored(),
