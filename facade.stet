@@ -117,6 +117,14 @@ export fn Rules.generate(
     every facade in result { expand.tiles_each(facade.pieces, facade.regions) }
   }
 
+  // Each wall is just what `expand` makes of it, so the law in proved.stet holds of all four.
+  claim if succeeds {
+    @grammar.names.get(style.utf8_lossy()) is some(:rule(first)) and every facade in result {
+      (facade.pieces, facade.regions)
+        == expand.expand(@grammar, first, facade.wall, seed, max_steps, is_mirrored)
+    }
+  }
+
   // Each wall gets the caller's limit.
   claim before expand.expand(_, _, _, _, limit, _) { limit == max_steps }
 
