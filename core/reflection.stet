@@ -44,6 +44,5 @@ proof fn image_tiles(images: [Piece], plain: [Piece], wall: Wall) {
   } by {
     spec across = wall.width - 1 - x
     image_has_point(images, plain, wall.width, x, across, y)
-    prove plain.count(piece => piece.rect.has(across, y)) == Int(wall.whole().has(across, y))
   }
 }
