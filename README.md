@@ -222,6 +222,62 @@ it's in none.
 - Each height and each column draws on its own, as often as the weights say. Rules further in still
   make their own choices.
 
+## Mirrored buildings
+
+To get a building with left and right exchanged, call `generate` or `lay_out` on `rules.mirrored()`.
+That works for any style, costs no more than a pointer's copy, and leaves `rules` as it was. The demo's
+street begins with such a pair.
+
+```cpp
+#include <iostream>
+#include <facade.hpp>
+
+const char *text = R"(
+  solid brick
+  door entry 1 x 3
+  window pane 1+ x 3
+
+  rule House
+    if front: columns 1 entry, repeat 2+ pane
+    else: brick
+)";
+
+void print_front(const std::vector<facade::Piece> &pieces) {
+  for (const facade::Piece &piece : pieces) {
+    if (piece.side == facade::Side::front) std::cout << piece.label << " at " << piece.rect.x << "\n";
+  }
+}
+
+int main() {
+  using facade::Side;
+  const facade::Surroundings lot{[](Side side) { return side == Side::front; },
+                                 [](Side) { return std::vector<facade::Rect>(); }};
+  const facade::Rules rules(text);
+  print_front(rules.generate("House", {5000, 4000, 3000}, 1, lot));
+  std::cout << "and mirrored:\n";
+  print_front(rules.mirrored().generate("House", {5000, 4000, 3000}, 1, lot));
+}
+```
+
+```text
+entry at 0
+pane at 1000
+pane at 3000
+and mirrored:
+entry at 4000
+pane at 2000
+pane at 0
+```
+
+- Each wall is flipped, and its pieces keep their sizes, heights and labels. Flipping a mesh, such as
+  a door with its handle, is up to the generator.
+- The side walls trade places. The rules describe the plain building, so what's written for `right` is
+  on the left wall.
+- Floors and bays move with their pieces, and are numbered by where they end up.
+- **Describe the lot as it really is.** The callbacks and the results are about the walls as they stand,
+  measured as ever. So a mirrored building keeps its doors and windows clear of its real neighbors, and
+  two walls may not match where their streets or neighbors aren't mirrored too.
+
 ## What's proved, and what's only tested
 
 Proved, for any rules that have been read and any wall, whenever pieces come back:
@@ -235,14 +291,18 @@ Proved, for any rules that have been read and any wall, whenever pieces come bac
 - Each piece can be traced back to the style, through lines whose conditions all hold at their spots.
   At each line, it's in a column or a row of a size that its part may have. That a line lays all of
   its parts in order, how often one repeats, and their shares of what's left over, are only tested.
+  In a mirrored building, it's the piece's mirror image that's traced. The points above hold as they are.
+- If a plain wall can be covered, so can its twin in the mirrored building, on the mirror image of its
+  lot. That has the same pieces, in the same floors and bays, flipped to the millimeter. This is proved
+  a wall at a time, with the contacts cut off at the wall's ends, and whole buildings are only tested.
 
 Proved, whether or not pieces come back:
 - Reading rules always ends, and so does work on a wall.
 - A wall starts with `max_steps` steps, and never gets one back. Trying a door, a window or a `neighbor`
   condition takes at least one for every 64 contacts. That no other work goes uncounted isn't proved.
 - No index or sum in the library's own code can go out of range. A few lookups by an index that it
-  stored itself, and that a wall's floors and bays can be counted in 32 bits, are checked as it runs,
-  and would throw `std::logic_error`.
+  stored itself, that a wall's floors and bays can be counted in 32 bits, and that an error's spot is
+  on its wall, are checked as it runs, and would throw `std::logic_error`.
 
 The compiler checks that the library uses no clock, file or random source, and that generating can't
 change the rules.
@@ -255,6 +315,8 @@ Only tested:
   that have every kind of condition.
 - Which spots are floors and bays, their names and numbers, that marks change no piece, and that a
   choice `per floor` or `per column` holds wherever it fits. These are tried on random rules too.
+- The names and numbers of a mirrored building's floors and bays, on random rules and lots, and the
+  walls and positions that its errors give.
 - That lines which don't fit, and rules that lead to each other, don't make the work multiply with
   each floor or rule.
 - That a runaway rule is stopped quickly, even with many contacts, many lines or long names, and that

@@ -18,17 +18,18 @@ head -c 4 "$work/first.png" | grep -q PNG
 cmp "$work/first.png" "$work/again.png"
 if cmp -s "$work/first.png" "$work/other.png"; then exit 1; fi
 
-# README.md's examples run, and the second prints what it says.
+# README.md's examples run, and the later ones print what it says.
 readme_block() {
   awk -v fence="\`\`\`$1" -v wanted="$2" \
     '$0 == "```" { inside = 0 } inside; $0 == fence && ++seen == wanted { inside = 1 }' README.md
 }
-for number in 1 2; do
+for number in 1 2 3; do
   readme_block cpp "$number" > "$work/house.cpp"
   c++ -std=c++17 -Idist/include "$work/house.cpp" dist/libfacade.a -pthread -o "$work/house"
-  "$work/house" > "$work/printed"
+  "$work/house" > "$work/printed$number"
 done
-readme_block text 1 | diff - "$work/printed"
+readme_block text 1 | diff - "$work/printed2"
+readme_block text 2 | diff - "$work/printed3"
 
 # An endless rule is named, and no picture is written.
 printf 'solid brick\nrule RowHouse\n  rows 3 brick, 1+ RowHouse\n' > "$work/endless.rules"
