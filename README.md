@@ -280,43 +280,47 @@ pane at 0
 
 ## What's proved, and what's only tested
 
-Proved, for any rules that have been read and any wall, whenever pieces come back:
-- They cover the wall exactly, with no gap, no overlap and nothing over its edge.
-- Each has a label, a kind and a size that one of the declared pieces allows.
-- No door or window shares any area with a contact that was given for its wall.
-- Each lies wholly inside the floor and the bay that it's said to be in, and each floor and bay is
-  covered exactly by its own pieces. That they're the spots of the marked rules is only tested.
+The proofs are about the Stet code, and not the C++ that passes your box and callbacks in and copies
+the results out. They take the rules as they were read, so it's only tested that `width < 2`, say, is
+read as that.
+
+Proved of every wall, plain or mirrored, whenever a building comes back:
 - The wall has the block's size, and the street and the contacts that the callbacks gave for it. That
   assumes a callback which would give the same answer if it were asked again.
-- Each piece can be traced back to the style, through lines whose conditions all hold at their spots.
-  At each line, it's in a column or a row of a size that its part may have. That a line lays all of
-  its parts in order, how often one repeats, and their shares of what's left over, are only tested.
-  In a mirrored building, it's the piece's mirror image that's traced. The points above hold as they are.
-- If a plain wall can be covered, so can its twin in the mirrored building, on the mirror image of its
-  lot. That has the same pieces, in the same floors and bays, flipped to the millimeter. This is proved
-  a wall at a time, with the contacts cut off at the wall's ends, and whole buildings are only tested.
+- Its pieces cover it exactly, with no gap, no overlap and nothing over its edge.
+- Each piece has the label and the kind of a declared piece, and a size which that one allows.
+- No door or window overlaps a contact that was given for its wall.
+- Each piece lies wholly inside the floor and the bay that it's said to be in, and each floor and bay
+  is covered exactly by its own pieces.
+- Each piece comes from the style, through lines whose conditions hold, and through columns and rows
+  of sizes that those lines allow. A mirrored building meets the conditions before it's flipped, so a
+  line that's written `if right` ends up on the left wall.
 
-Proved, whether or not pieces come back:
+Proved of mirroring, one wall at a time: if a plain wall is built, so is its mirrored twin, provided
+that the street and the neighbors are mirrored too. The twin's pieces, floors and bays are the plain
+wall's, flipped to the millimeter. That leaves out the names and numbers of the floors and bays.
+
+Proved, whether or not a building comes back:
 - Reading rules always ends, and so does work on a wall.
-- A wall starts with `max_steps` steps, and never gets one back. Trying a door, a window or a `neighbor`
-  condition takes at least one for every 64 contacts. That no other work goes uncounted isn't proved.
-- No index or sum in the library's own code can go out of range. A few lookups by an index that it
-  stored itself, that a wall's floors and bays can be counted in 32 bits, and that an error's spot is
-  on its wall, are checked as it runs, and would throw `std::logic_error`.
+- No wall takes more than `max_steps` steps. Trying a door, a window or a `neighbor` condition takes at
+  least one for every 64 contacts. That the steps limit the time and the memory isn't proved.
+- No index or sum goes out of range unnoticed. Most are proved safe. A few of the library's own
+  assumptions, such as that an index which it stored is still good, are checked on every call instead,
+  and would throw `std::logic_error`.
 
-The compiler checks that the library uses no clock, file or random source, and that generating can't
+The compiler checks that the Stet code uses no clock, file or random source, and that generating can't
 change the rules.
 
 Only tested:
-- Reading the notation. The proofs begin with the rules as they were read, so it's only tested that
-  `width < 2`, say, is read as that.
+- Reading the notation.
+- That a line lays all of its parts in order, how often one repeats, and how they share what's left over.
 - That a building is found whenever one fits, that `else` and `per building` are honored, and that an
   endless rule is named. These, and the reading, are compared with a plain model, on random rules
   that have every kind of condition.
 - Which spots are floors and bays, their names and numbers, that marks change no piece, and that a
   choice `per floor` or `per column` holds wherever it fits. These are tried on random rules too.
-- The names and numbers of a mirrored building's floors and bays, on random rules and lots, and the
-  walls and positions that its errors give.
+- That a whole mirrored building is the plain one's mirror image, and the names and numbers of its
+  floors and bays, on random rules and lots. Also the walls and positions that its errors give.
 - That lines which don't fit, and rules that lead to each other, don't make the work multiply with
   each floor or rule.
 - That a runaway rule is stopped quickly, even with many contacts, many lines or long names, and that
