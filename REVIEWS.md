@@ -47,3 +47,66 @@ README.md or NOTES.md allows each of these, but each could hurt an artist. Here 
    only on a 400 m wall, and its rule 5 promises a building with no exception for steps.
 5. **Should `too_much_work` name the rule with the mistyped repeat?** On a 10 m cube, `rule H /
    columns repeat 0.001 Strip / rule Strip / rows repeat 0.1 Brick / rule Brick / b` names `Strip`.
+
+## 2027-01-06, a second review, at b5a0804
+
+One more minor bug, in what an error names. The code hasn't changed, so all of the above is still
+open. Everything was tried through facade.hpp, as `make` builds it with g++. There was no clang++.
+
+### What was tried
+- Other hosts: rules read before `main`, a plugin loaded and unloaded 2,000 times, `fork`, rules that
+  outlive their thread, and fibers that yield in a callback and resume on another thread. Also each
+  rounding mode, floating-point traps, C++20 and C++23.
+- Failing each of the library's 210 allocations in turn, while it read styles/town.rules and made
+  eight buildings. Each gave `std::bad_alloc`, and the next buildings were right.
+- NOTES.md's rules 11 and 17. 60,000 random texts and lots gave the same pieces, or the same kind of
+  error, as the libraries built at f15d93b and b97eec6. About 225,000 starter buildings matched
+  tests/earlier_town.rules wherever they have to.
+- The sizes that NOTES.md's other rules give for the starter styles, on 300,000 boxes and lots.
+- Rules that hand a spot to each other, large jobs behind a line that fails late, 500 `else` lines,
+  leftover width among very unequal parts, and slips of typing.
+
+### Bug
+1. **`too_much_work` can name an innocent rule, and not the runaway recursion,** if a line that doesn't
+   fit led to that recursion first. It's minor, since the error is of the right kind, but it sends
+   the artist to the wrong rule.
+   - Input: these rules, `H`, `{20000, 20000, 40000}`, seed 1, the street at the front, no neighbors
+     and the default `max_steps`. `0.003` is a slip for `3`, with which it's built.
+
+         solid b
+         window w 1..2 x 1..3
+         rule H
+           rows 1+ Up, 1 w
+           else: rows 1+ Up, 1 b
+         rule Up
+           rows 0.003 Floor, 0.001+ Up
+           else: b
+         rule Floor
+           columns repeat 2+ Bay
+         rule Bay
+           w
+           else: b
+
+   - Right answer: an error that names `Up`, on line 6. It recurses 13,000 deep, and takes nearly all
+     of the steps. README.md says of a runaway rule that "it's the one that's named", and NOTES.md
+     says that the error looks from the rule that took most of the steps.
+   - What it did: "line 11: rule Bay was still going on the front wall after max_steps steps". `Bay`
+     neither recurses nor repeats. Seeds 1 to 20 are alike, at heights of 30, 40 and 50 m.
+   - It does name `Up` at 55 m, or at 40 m with a `max_steps` of 1,000,000.
+
+### For the owner to decide
+These are written as in the first review, and `a` is another solid.
+1. **Should a line that hands its spot back to an outer rule lose its weight?**
+   `rule H / B / a / rule B / 99: H / 1: b` gives a front of `b` for 4,969 of 10,000 seeds. By the
+   weights that would be about 100, since `H` fits. The tests show that such a line is meant to be
+   passed over, but neither README.md nor NOTES.md says so, and rule 5 promises the weights.
+2. **Should three dots in a range be a mistake?** `window p 0.3...5 x 1+` is read as 0.3 to 0.5 m wide,
+   and not 0.3 to 5. So `rule H / p / else: b` leaves a 1.5 m wall blank, with no error.
+3. **Should equal parts around a fine repeat come out equal?** `columns 5+ a, repeat 0.05+ b, 5+ a` on
+   30.049 m has ends of 5.008 and 5.041 m, where sharing in proportion gives each about 5.008.
+   NOTES.md gives leftover millimeters to the later parts, but here one part gets 33 of them.
+4. **Is NOTES.md's "an upstairs that's too low for a balcony has only sashes" just about the street?**
+   Apartments of 12 x 10 x 6.6 m has small windows at the back (seed 1), and the random boxes had them
+   in such an upstairs. The note's next sentence allows them off the street.
+5. **Should the demo refuse to draw over its rules?** `dist/street mine.rules mine.rules` replaces the
+   artist's rules with the picture, and exits with 0.
