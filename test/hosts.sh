@@ -18,6 +18,27 @@ head -c 4 "$work/first.png" | grep -q PNG
 cmp "$work/first.png" "$work/again.png"
 if cmp -s "$work/first.png" "$work/other.png"; then exit 1; fi
 
+# The demo refuses to draw to a path, names it, and leaves the file there as it was.
+expect_spared() {
+  cp "$1" "$work/before"
+  status=0
+  dist/street "$work/mine.rules" "$1" 2> "$work/message" || status=$?
+  cmp "$work/before" "$1"
+  test "$status" = 1
+  grep -qF "$1" "$work/message"
+}
+
+cp styles/town.rules "$work/mine.rules"
+cp styles/town.rules "$work/copy.rules"
+ln -s mine.rules "$work/link.png"
+for name in mine.rules ./mine.rules link.png copy.rules; do expect_spared "$work/$name"; done
+
+# It draws over an earlier picture.
+dist/street "$work/mine.rules" "$work/street.png" 1
+dist/street "$work/mine.rules" "$work/street.png" 2
+dist/street "$work/mine.rules" "$work/second.png" 2
+cmp "$work/street.png" "$work/second.png"
+
 # README.md's examples run, and the later ones print what it says.
 readme_block() {
   awk -v fence="\`\`\`$1" -v wanted="$2" \
