@@ -33,6 +33,32 @@ cp styles/town.rules "$work/copy.rules"
 ln -s mine.rules "$work/link.png"
 for name in mine.rules ./mine.rules link.png copy.rules; do expect_spared "$work/$name"; done
 
+# Nor does it lose any other file, however much it looks like a picture. A PNG's signature has 8 bytes.
+for bytes in 1 2 3 4 5 6 7; do
+  head -c "$bytes" "$work/first.png" > "$work/short.png"
+  expect_spared "$work/short.png"
+done
+for at in 0 1 2 3 4 5 6 7; do
+  { head -c "$at" "$work/first.png"; printf '?'; tail -c "+$((at + 2))" "$work/first.png"; } > "$work/odd.png"
+  expect_spared "$work/odd.png"
+done
+for text in '\n' '\000' 'GIF89a'; do
+  printf "$text" > "$work/text.png"
+  expect_spared "$work/text.png"
+done
+ln "$work/mine.rules" "$work/hard_link.png"
+expect_spared "$work/hard_link.png"
+
+# It draws where nothing can be lost: to an empty file, through a link to a picture, and to a pipe.
+: > "$work/empty.rules"
+cp "$work/other.png" "$work/earlier"
+ln -s earlier "$work/to_earlier"
+for name in empty.rules to_earlier; do
+  dist/street "$work/mine.rules" "$work/$name" 7
+  cmp "$work/$name" "$work/first.png"
+done
+dist/street "$work/mine.rules" /dev/stdout 7 | cmp - "$work/first.png"
+
 # It draws over an earlier picture.
 dist/street "$work/mine.rules" "$work/street.png" 1
 dist/street "$work/mine.rules" "$work/street.png" 2
