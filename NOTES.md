@@ -40,6 +40,7 @@ None.
 16. Standing alone with the street at its front, a mirrored building is the plain one's exact mirror
     image, to the millimeter. On any lot it keeps the rules above, by its real streets and neighbors.
 17. A building that I don't ask to have mirrored is just what it was before there were mirrors.
+18. The demo never draws over my rules, or any other ordinary file that isn't empty and isn't a PNG.
 
 ## Other rules that a user would notice
 - Leftover millimeters that can't be shared evenly go to the later parts, as the line is written.
@@ -85,4 +86,6 @@ None.
 - A mirrored wall's pieces come in the plain wall's order, so its columns come from the right.
 - An error about a mirrored building gives the wall and the position in the finished building. So a
   line that's written `if right` is reported on the left wall.
+- The demo knows a PNG by its first 8 bytes, and not its name. It won't draw over a file that it
+  can't read, unless that's empty.
 - The demo's first two houses have their doors side by side or at the far ends, by the seed.

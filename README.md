@@ -10,7 +10,8 @@ pieces. It's written in Stet.
 That builds the library and a small generator (demo/), and draws a street of row houses, corner
 shops, a warehouse and apartments with seed 7. It needs `stet`, and g++ or clang++. Edit
 styles/town.rules and run the second line again to see the change. Its styles are `RowHouse`,
-`CornerShop`, `Warehouse` and `Apartments`.
+`CornerShop`, `Warehouse` and `Apartments`. The demo draws over an earlier picture. If the file has
+anything else in it, the demo leaves it alone, names it and exits with 1.
 
 ## Calling it
 

@@ -3,9 +3,11 @@
 
 #include <algorithm>
 #include <cstdint>
+#include <filesystem>
 #include <fstream>
 #include <stdexcept>
 #include <string>
+#include <string_view>
 #include <vector>
 
 struct Color {
@@ -30,6 +32,17 @@ class Picture {
     for (double value : {color.red, color.green, color.blue}) *sample++ = uint8_t(std::min(value, 255.0));
   }
 
+  // Whether it's an ordinary file that isn't empty, and can't be seen to be a PNG. A pipe or a device
+  // has nothing to lose, and reading from one could wait forever.
+  static bool holds_other_work(const std::string &path) {
+    std::error_code error;
+    if (!std::filesystem::is_regular_file(path, error) || std::filesystem::is_empty(path, error)) return false;
+
+    std::string start(signature.size(), '\0');
+    std::ifstream(path, std::ios::binary).read(start.data(), start.size());
+    return start != signature;
+  }
+
   // Saves it at half its size, which smooths its edges. The pixels aren't compressed.
   void save_halved(const std::string &path) const {
     std::string rows;
@@ -45,13 +58,15 @@ class Picture {
 
     const std::string rgb("\x08\x02\0\0\0", 5);
     std::ofstream file(path, std::ios::binary);
-    file << "\x89PNG\r\n\x1a\n" << chunk("IHDR" + big_endian(width / 2) + big_endian(height / 2) + rgb)
+    file << signature << chunk("IHDR" + big_endian(width / 2) + big_endian(height / 2) + rgb)
          << chunk("IDAT" + stored(rows)) << chunk("IEND");
     file.close();
     if (!file) throw std::runtime_error("can't write " + path);
   }
 
  private:
+  static constexpr std::string_view signature = "\x89PNG\r\n\x1a\n";
+
   static std::string big_endian(uint32_t n) { return {char(n >> 24), char(n >> 16), char(n >> 8), char(n)}; }
 
   static std::string chunk(const std::string &type_and_data) {

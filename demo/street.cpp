@@ -82,6 +82,11 @@ int main(int argc, char **argv) {
     return 2;
   }
 
+  if (Picture::holds_other_work(argv[2])) {
+    std::cerr << "won't draw over " << argv[2] << ", which isn't a PNG\n";
+    return 1;
+  }
+
   try {
     const facade::Rules rules(read_file(argv[1]));
     Picture picture(98000 / mm_per_pixel, 23500 / mm_per_pixel);
