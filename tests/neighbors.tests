@@ -1,15 +1,17 @@
 // Tries the street walls of houses and shops that a neighbor touches.
 
+import random { Rng }
 import /core/expand { Piece }
-import /core/geometry { Contact }
+import /core/geometry { Contact, Side }
 import /facade { Block, Facade, Rules, default_max_steps }
 import ./regions { bare_pieces }
 import ./styles { Style, name_of, town }
 
-// Only the front is on the street, and only it has contacts.
+// One wall is on the street, and only it has contacts.
 data Lot {
   style: Style,
   block: Block = Block { width: 12_000, depth: 10_000, height: 13_400 },
+  street: Side = :front,
   contacts: List<Contact>,
   seed: u64 = 1,
   is_mirrored: Bool = false,
@@ -23,8 +25,8 @@ fn Lot.dress(self, rules: Rules) -> List<Facade> {
     @block,
     @seed,
     default_max_steps,
-    side => side is :front,
-    side => if side is :front { @contacts } else { [] },
+    side => side == @street,
+    side => if side == @street { @contacts } else { [] },
     @is_mirrored,
   )
 }
@@ -97,4 +99,83 @@ test "a house whose steps reach over the neighbor has its own door" {
   rules = Rules.parse(town)
   house = Lot { style: :row_house, contacts: garden_wall(400) }.dress(rules)[0]
   expect doors(house).map(door => (door.rect.x, door.rect.y)) == [(10_475, 500)]
+}
+
+// Returns a house or a shop whose walls are at least 3 m wide and 4.5 m high. Its sizes are often
+// round, or a millimeter less, since that's where a style changes its line.
+fn random_lot(edit rng: Rng) -> Lot {
+  style = [Style.row_house, :corner_shop, :apartments][rng.below(3)]
+  tallest = if style is :apartments { 5900 } else { [7500, 20_000][rng.below(2)] }
+  width = random_size(edit rng, 3000, [5000, 30_000][rng.below(2)])
+  Lot {
+    style,
+    block: Block { width, depth: width, height: random_size(edit rng, 4500, tallest) },
+    street: Side.all[rng.below(4)],
+    contacts: [],
+    seed: u64(rng.below(1_000_000)),
+    is_mirrored: rng.chance(0.5),
+  }
+}
+
+fn random_size(edit rng: Rng, least: Int, most: Int) -> i32 {
+  i32(100 * rng.between(least / 100, most / 100) + [0, 99, rng.below(100)][rng.below(3)])
+}
+
+// Returns a few contacts that reach no higher than `top`. Many are as wide as the wall.
+fn random_contacts(edit rng: Rng, wall_width: Int, top: Int) -> List<Contact> {
+  List.filled_by(rng.between(1, 3), _ => {
+    (x, y) = ([0, rng.below(wall_width)][rng.below(2)], [0, rng.below(top)][rng.below(2)])
+    width = [wall_width, rng.between(1, wall_width)][rng.below(2)]
+    height = [top - y, rng.between(1, top - y)][rng.below(2)]
+    Contact { x: i32(x), y: i32(y), width: i32(width), height: i32(height) }
+  })
+}
+
+fn Lot.street_wall(self, rules: Rules) -> Facade {
+  from rules
+
+  @dress(rules)[Int(@street)]
+}
+
+// The floors and bays that begin at a height or above it.
+fn regions_from(facade: Facade, bottom: Int) -> List<Text> {
+  facade.regions
+    .filter(region => region.rect.y >= bottom)
+    .map(region => "{region.mark} {region.number} {region.rule} {region.rect}")
+}
+
+test "a neighbor that only touches the ground story changes nothing above it" {
+  rules = Rules.parse(town)
+  for seed in 0..4000 {
+    var rng = random.new(u64(seed))
+    lot = random_lot(edit rng)
+    free = lot.street_wall(rules)
+    bottom = ground_story_height(free)
+    contacts = random_contacts(edit rng, free.wall.width, bottom)
+    touched = Lot { ..lot, contacts }.street_wall(rules)
+    expect pieces_from(touched, bottom) == pieces_from(free, bottom)
+    expect regions_from(touched, bottom) == regions_from(free, bottom)
+  }
+}
+
+test "wherever a neighbor is, it only changes the bays upstairs whose openings it's in the way of" {
+  rules = Rules.parse(town)
+  for seed in 0..4000 {
+    var rng = random.new(u64(seed))
+    lot = random_lot(edit rng)
+    free = lot.street_wall(rules)
+    contacts = random_contacts(edit rng, free.wall.width, free.wall.height)
+    touched = Lot { ..lot, contacts }.street_wall(rules)
+
+    blocked_bays = free.pieces
+      .filter(piece => piece.kind is not :solid and touched.wall.touches_neighbor(piece.rect))
+      .map(piece => piece.within.bay)
+    kept = Set.of(touched.pieces.map(piece => (Text(piece.label), piece.rect)))
+    bottom = ground_story_height(free)
+    for piece in free.pieces {
+      if piece.rect.y < bottom or blocked_bays.has(piece.within.bay) { continue }
+
+      expect kept.has((Text(piece.label), piece.rect))
+    }
+  }
 }
