@@ -3,7 +3,7 @@
 import /core/geometry { Contact, Side }
 import /facade { Block, Facade, Rules, default_max_steps }
 import ./regions { bare_pieces }
-import ./styles { Style, earlier_town, name_of, town }
+import ./styles { Style, earlier_town, name_of, previous_town, town }
 
 const earlier_styles: List<Style> = [:row_house, :corner_shop, :warehouse]
 
@@ -20,10 +20,14 @@ fn kept_from(style: Style, earlier: Facade) -> Int {
   }
 }
 
-data Towns { earlier: Rules, current: Rules }
+data Towns { earlier: Rules, previous: Rules, current: Rules }
 
 fn Towns.new() -> Towns {
-  Towns { earlier: Rules.parse(earlier_town), current: Rules.parse(town) }
+  Towns {
+    earlier: Rules.parse(earlier_town),
+    previous: Rules.parse(previous_town),
+    current: Rules.parse(town),
+  }
 }
 
 // Every wall has the same contacts.
@@ -44,6 +48,9 @@ fn Lot.dress(self, rules: Rules) -> List<Facade> {
 
 fn Towns.expect_kept(self, lot: Lot) {
   current = lot.dress(@current)
+  for at, previous in lot.dress(@previous) { expect current[at] == previous }
+  if not earlier_styles.has(lot.style) { return }
+
   for at, earlier in lot.dress(@earlier) {
     bottom = kept_from(lot.style, earlier)
     expect bare_pieces(current[at]).filter(piece => piece.rect.y >= bottom)
@@ -61,7 +68,7 @@ test "a seed keeps its building, apart from a low warehouse or a street story th
 ) {
   block = Block { width: size.0, depth: size.1, height: size.2 }
   contacts = touched.map(((x, y, width, height)) => Contact { x, y, width, height })
-  Towns().expect_kept(Lot { style: each(earlier_styles), block, streets, contacts, seed })
+  Towns().expect_kept(Lot { style: each(Style.all), block, streets, contacts, seed })
 }
 
 // A neighbor that blocks one kind of door, or one place for it, sends a wall to its later lines.
@@ -69,6 +76,7 @@ const neighbors: List<List<Contact>> = [
   [],
   [Contact { x: 0, y: 0, width: 30_000, height: 3000 }],
   [Contact { x: 0, y: 0, width: 30_000, height: 200 }],
+  [Contact { x: 0, y: 2450, width: 30_000, height: 100 }],
   [Contact { x: 0, y: 2600, width: 30_000, height: 400 }],
   [Contact { x: 0, y: 3400, width: 30_000, height: 400 }],
   [Contact { x: 0, y: 0, width: 1000, height: 9000 }],
@@ -77,11 +85,15 @@ const neighbors: List<List<Contact>> = [
 
 test "seeds keep their buildings at the sizes where a style changes its line" {
   towns = Towns()
-  style = each(earlier_styles)
+  style = each(Style.all)
   streets: List<Side> = each([:front, :right], [:back, :left])
   var seed: u64 = 0
-  for height in [2849, 3000, 4000, 4099, 4100, 4700, 5100, 6000, 6500, 7400, 9300] {
-    for width in [1399, 1400, 2499, 2500, 3399, 3400, 4499, 4500, 4900, 8499, 8500, 17_500] {
+  for height in [
+    2849, 3000, 4000, 4099, 4100, 4499, 4500, 4700, 5100, 5999, 6000, 6500, 7400, 9300,
+  ] {
+    for width in [
+      1399, 1400, 2499, 2500, 2999, 3000, 3399, 3400, 4499, 4500, 4900, 8499, 8500, 17_500,
+    ] {
       block = Block { width: i32(width), depth: i32(width), height: i32(height) }
       for contacts in neighbors {
         seed += 1
@@ -121,4 +133,10 @@ test "a shop's side street that a neighbor covers up to 3 m has no door, and kee
   lot = Lot { style: :corner_shop, block, streets: [:right], contacts: [neighbor], seed }
   expect lot.dress(towns.current)[1].pieces.all(piece => piece.kind is not :door)
   towns.expect_kept(lot)
+}
+
+test "seeds keep their buildings behind a garden wall" {
+  block = Block { width: 12_000, depth: 10_000, height: 13_400 }
+  contacts: List<Contact> = [Contact { x: 0, y: 0, width: 12_000, height: each(200, 400, 600) }]
+  Towns().expect_kept(Lot { style: each(Style.all), block, streets: [:front], contacts, seed: 1 })
 }

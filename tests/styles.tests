@@ -8,6 +8,7 @@ import ./regions { bare_pieces, marked }
 
 pub const town: [u8] = embed "../styles/town.rules"
 pub const earlier_town: [u8] = embed "earlier_town.rules"
+pub const previous_town: [u8] = embed "previous_town.rules"
 
 pub type Style = row_house | corner_shop | warehouse | apartments
 type Across = i32 where 1 <= it <= 60_000
@@ -115,8 +116,8 @@ test "the earlier styles give the warehouses, and the row houses from 7.4 m up, 
 }
 
 // These include the doors and the low warehouses that the earlier styles don't have.
-test "the first three styles give the buildings that they gave before they had floors and bays" {
-  rules = Rules.parse(town)
+test "the previous styles give the buildings that they gave before they had floors and bays" {
+  rules = Rules.parse(previous_town)
   heights: List<i32> = [2850, 3000, 3700, 4000, 4500, 5100, 6000, 6500, 7400, 9300, 13_400]
   expect fingerprint(rules, :row_house, heights) == 12179951633408884951
   expect fingerprint(rules, :corner_shop, heights) == 9319612339285171369
