@@ -24,11 +24,12 @@ None.
    CornerShop has exactly one door, a shop door.
 10. A Warehouse's wall that's free of neighbors, at least 4.5 m wide and at least 4 m high has a
     loading door if it faces the street, and a window if it doesn't. It has pilasters and a cornice.
-11. My seeds keep their buildings. My own rules give what they gave, and the first three starter styles
-    give what tests/earlier_town.rules does, piece for piece. The exceptions are a Warehouse under
-    5.1 m high, and the ground story of a CornerShop's or a Warehouse's street wall that has no door
-    by those. Adding `is floor` or `is bay` changes no piece, unless a rule is `per floor` or
-    `per column`.
+11. My seeds keep their buildings. My own rules give what they gave. The starter styles give what
+    tests/previous_town.rules does, piece for piece, except on a wall of rule 19 that has no cornice by
+    those. The first three also give what tests/earlier_town.rules does, with two more exceptions: a
+    Warehouse under 5.1 m high, and the ground story of a CornerShop's or a Warehouse's street wall
+    that has no door by those. Adding `is floor` or `is bay` changes no piece, unless a rule is
+    `per floor` or `per column`.
 12. A piece lies wholly inside the floor and the bay that it's said to be in, and each floor and bay
     is covered exactly by its own pieces.
 13. A choice that a floor or a column shares holds wherever it fits. Two spots that share one never
@@ -41,6 +42,10 @@ None.
     image, to the millimeter. On any lot it keeps the rules above, by its real streets and neighbors.
 17. A building that I don't ask to have mirrored is just what it was before there were mirrors.
 18. The demo never draws over my rules, or any other ordinary file that isn't empty and isn't a PNG.
+19. A neighbor that only touches the ground story never changes what's above it, on a street wall of a
+    RowHouse or a CornerShop that's at least 3 m wide and 4.5 m high. A higher one only changes the
+    bays there whose openings it's in the way of. The wall has a door if tests/previous_town.rules
+    gives it one.
 
 ## Other rules that a user would notice
 - Leftover millimeters that can't be shared evenly go to the later parts, as the line is written.
@@ -77,6 +82,8 @@ None.
 - A shop's door comes at the left, at the right or in the middle, by the seed. The middle needs a
   wall that's 4.9 m wide. A wall under 3.4 m wide has the door and no display window.
 - A street wall that a neighbor touches gets a door only if one of its usual places is clear.
+- If a wall of rule 19 has no place for its own door, its ground story may be like a back's, with a
+  service door and windows where they're clear. A narrower or lower wall may be like a back all over.
 - In the starter styles, cornices, parapets, a shop's sign and the bands between stories are in no
   floor. Each display window is a bay of its own. A wall that's too low for a story has no floor.
 - Apartments has a RowHouse's ground story, and under 6 m it's a RowHouse. An upstairs that's too low

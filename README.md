@@ -332,6 +332,8 @@ Only tested:
   windows on every street wall, and that a house from 6 m, or a shop from 6.5 m, has an upstairs.
 - That where no neighbor touches it, a starter style's street wall of 3 x 3 m or more has a door, and
   a warehouse's wall from 4.5 m wide and 4 m high has a loading door on the street, or a window off it.
+- That on a house's or a shop's street wall from 3 m wide and 4.5 m high, a neighbor changes nothing
+  above the ground story but the bays whose openings it's in the way of.
 - That the starter styles have every door and window in a floor and a bay, and that the columns and
   the floors of Apartments match.
 - That seeds keep the buildings that the earlier starter styles gave them, as far as NOTES.md says.

@@ -38,6 +38,10 @@ rule RowHouse
   else if street: rows 3.4 HouseGround, 0.1 stone, 2.2+ LowFloor, 0.3 cornice
   else if street: rows 3.7 HouseGround, 0.2 stone, 0.3+ brick, 0.3 cornice
   else if street: rows 3.7+ HouseGround, 0.3 cornice
+  # If a neighbor leaves no place for the house door, these put the same front over a plainer story.
+  else if street and width >= 3: rows 3.7 RearGround, 0.2 stone, 2.9+ Upstairs, 0.6 cornice
+  else if street and width >= 3: rows 3.4 RearGround, 0.1 stone, 2.2+ LowFloor, 0.3 cornice
+  else if street and width >= 3: rows 3.7 RearGround, 0.2 stone, 0.3+ brick, 0.3 cornice
   # A house gets its upstairs sooner than a shop does, and so sooner than Rear would give it one.
   else if height < 7.4: rows 3.5 RearGround, 2.2+ LowRearFloor, 0.15 brick, 0.15 stone
   else: Rear
@@ -109,6 +113,11 @@ rule CornerShop
   else if street: rows 3.1 ShopFront, 0.8 Fascia, 2.2+ LowFloor, 0.4 cornice
   else if street: rows 3.1 ShopFront, 0.8 Fascia, 0.2+ brick, 0.6 cornice
   else if street: rows 3.1 ShopFront, 0.8 Fascia, 0.2+ cornice
+  # If a neighbor leaves no place for the shop door, these put the same front over a plainer story.
+  else if street and width >= 3: rows 3.1 RearGround, 0.8 Fascia, 2.9+ Upstairs, 0.6 cornice
+  else if street and width >= 3: rows 3.1 RearGround, 0.8 Fascia, 2.2+ LowFloor, 0.4 cornice
+  else if street and width >= 3: rows 3.1 RearGround, 0.8 Fascia, 0.2+ brick, 0.6 cornice
+  else if street and width >= 3 and height >= 4.5: rows 3.1 RearGround, 0.8 Fascia, 0.2+ cornice
   else: Rear
 
 # A seed picks a weighted line by its position, so moving the first `else` down would change shops.

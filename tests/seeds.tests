@@ -7,10 +7,22 @@ import ./styles { Style, earlier_town, name_of, previous_town, town }
 
 const earlier_styles: List<Style> = [:row_house, :corner_shop, :warehouse]
 
+// Whether a neighbor cost this wall the front that it's now meant to have.
+fn lost_its_front(style: Style, facade: Facade) -> Bool {
+  (style is :row_house | :corner_shop or (style is :apartments and facade.wall.height < 6000))
+    and facade.wall.faces_street
+    and facade.wall.width >= 3000
+    and facade.wall.height >= 4500
+    and not facade.pieces.any(piece => piece.label == "cornice")
+}
+
+fn has_door(facade: Facade) -> Bool { facade.pieces.any(piece => piece.kind is :door) }
+
 // Returns the height from which a wall has to keep the pieces that the earlier styles gave it.
 fn kept_from(style: Style, earlier: Facade) -> Int {
   if style is :warehouse and earlier.wall.height < 5100 { return earlier.wall.height }
-  if not earlier.wall.faces_street or earlier.pieces.any(piece => piece.kind is :door) { return 0 }
+  if lost_its_front(style, earlier) { return earlier.wall.height }
+  if not earlier.wall.faces_street or has_door(earlier) { return 0 }
 
   match style {
     :row_house => 0
@@ -48,7 +60,14 @@ fn Lot.dress(self, rules: Rules) -> List<Facade> {
 
 fn Towns.expect_kept(self, lot: Lot) {
   current = lot.dress(@current)
-  for at, previous in lot.dress(@previous) { expect current[at] == previous }
+  for at, previous in lot.dress(@previous) {
+    if lost_its_front(lot.style, previous) {
+      expect has_door(current[at]) or not has_door(previous)
+    } else {
+      expect current[at] == previous
+    }
+  }
+
   if not earlier_styles.has(lot.style) { return }
 
   for at, earlier in lot.dress(@earlier) {
@@ -60,7 +79,7 @@ fn Towns.expect_kept(self, lot: Lot) {
 
 type Across = i32 where 1 <= it <= 20_000
 
-test "a seed keeps its building, apart from a low warehouse or a street story that had no door" (
+test "a seed keeps its building, apart from the exceptions that NOTES.md gives" (
   size: (Across, Across, Across),
   streets: List<Side>,
   touched: List<(Across, Across, Across, Across)>,
