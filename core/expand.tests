@@ -51,6 +51,11 @@ test "a narrow wall gets a window that fits, or none" {
   expect layouts(rules, wall_of(499)) == ["brick@0,0"]
 }
 
+test "a window from 0.3 to 5 m wide fills a wall of 1.5 m" {
+  rules = "window p {each("0.3..5", ".3..5")} x 1+\nrule H\np\nelse: brick"
+  expect layouts(rules, wall_of(1500, 3000)) == ["p@0,0"]
+}
+
 test "a repeat doesn't try fewer copies, so it needs a size that its piece can have" {
   expect layout("rule Wall\ncolumns repeat 2+ wide", wall_of(5000)) == "wide@0,0 wide@2.5,0"
   expect layout("rule Wall\ncolumns repeat 1+ wide", wall_of(5000)) fails Problem {

@@ -128,6 +128,25 @@ test "a mistake in a rule names the rule, and quotes what was found" {
   }
 }
 
+fn with_pane(size: Str) -> Text { "solid b\nwindow p {size}\nrule H\np\nelse: b" }
+
+test "three dots in a size are a mistake" {
+  size = each("0.3...5 x 1+", ".3...5 x 1+", "1...2 x 1+", "1+ x 0.3...5")
+  expect parse(with_pane(size)) fails Problem { kind: :bad_rules, line: 2, .. }
+  expect refusal(with_pane(size)).contains("a range has two dots")
+}
+
+// The whole message about a mistake.
+fn refusal(text: Str) -> Text {
+  _ = parse(text) catch problem { return "{problem}" }
+  "accepted"
+}
+
+test "two dots are a range, and three in a comment are no mistake" {
+  text = with_pane("{each("0.3..5", ".3..5")} x 1+  # or 0.3...5")
+  expect parse(text).shapes[1].width == Span { least: 300, most: 5000 }
+}
+
 test "no word of the notation is reserved, as a piece's name or a rule's" {
   words = "solid window door rule per building rows columns repeat else if and not street width x"
   name = each("{words} is floor bay column".words().list())
