@@ -147,6 +147,62 @@ test "two dots are a range, and three in a comment are no mistake" {
   expect parse(text).shapes[1].width == Span { least: 300, most: 5000 }
 }
 
+// Every text of up to seven of these characters.
+fn spellings() -> List<Text> {
+  var all = List<Text>(), longest: List<Text> = [""]
+  for _ in 0..7 {
+    longest = longest.flat_map(start => ["1", "5", ".", "+"].map(last => "{start}{last}"))
+    all += longest
+  }
+
+  all
+}
+
+fn number(text: Str) -> Length? {
+  if text.has('+') { none } else { read_length(text) }
+}
+
+// Each way that a person could take a size: as `1`, as `1+`, or as two numbers with dots between.
+fn readings(size: Str) -> List<Span> {
+  var found = List<Span>()
+  if number(size) is some(exact) { found.push(Span { least: exact, most: exact }) }
+  if size.strip_suffix("+") is some(start) and number(start) is some(least) {
+    found.push(Span { least, most: max_length })
+  }
+
+  for at in 0..size.size {
+    for dots in ["..", "..."] {
+      if size[at..].strip_prefix(dots) is some(end)
+          and number(size[..at]) is some(least)
+          and number(end) is some(most) {
+        found.push(Span { least, most })
+      }
+    }
+  }
+
+  found
+}
+
+test "a size is read only if it can mean just one thing, and then as that" {
+  for size in spellings() {
+    grammar = parse("solid a {size} x {size}") catch _ {
+      expect size.contains("...") or readings(size).all(span => span.most < span.least)
+      continue
+    }
+
+    expect readings(size) == [grammar.shapes[0].width]
+    expect readings(size) == [grammar.shapes[0].height]
+  }
+}
+
+test "wherever a size has three dots in a row, the message says that a range has two" {
+  line = each("door d SIZE x 1", "solid b 1 x SIZE", "rows 1 a, SIZE a", "if width < SIZE: a")
+  for size in spellings().filter(each => each.contains("...") and not each.has('+')) {
+    message = refusal("solid a\nrule A\n{line.replace("SIZE", size)}")
+    expect message.starts_with("line 3: ") and message.contains("a range has two dots")
+  }
+}
+
 test "no word of the notation is reserved, as a piece's name or a rule's" {
   words = "solid window door rule per building rows columns repeat else if and not street width x"
   name = each("{words} is floor bay column".words().list())
