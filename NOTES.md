@@ -24,12 +24,12 @@ None.
    CornerShop has exactly one door, a shop door.
 10. A Warehouse's wall that's free of neighbors, at least 4.5 m wide and at least 4 m high has a
     loading door if it faces the street, and a window if it doesn't. It has pilasters and a cornice.
-11. My seeds keep their buildings. My own rules give what they gave. The starter styles give what
-    tests/previous_town.rules does, piece for piece, except on a wall of rule 19 that has no cornice by
-    those. The first three also give what tests/earlier_town.rules does, with two more exceptions: a
-    Warehouse under 5.1 m high, and the ground story of a CornerShop's or a Warehouse's street wall
-    that has no door by those. Adding `is floor` or `is bay` changes no piece, unless a rule is
-    `per floor` or `per column`.
+11. My seeds keep their buildings. My own rules give what they gave, unless a size has three dots in a
+    row. The starter styles give what tests/previous_town.rules does, piece for piece, except on a
+    wall of rule 19 that has no cornice by those. The first three also give what
+    tests/earlier_town.rules does, with two more exceptions: a Warehouse under 5.1 m high, and the
+    ground story of a CornerShop's or a Warehouse's street wall that has no door by those. Adding
+    `is floor` or `is bay` changes no piece, unless a rule is `per floor` or `per column`.
 12. A piece lies wholly inside the floor and the bay that it's said to be in, and each floor and bay
     is covered exactly by its own pieces.
 13. A choice that a floor or a column shares holds wherever it fits. Two spots that share one never

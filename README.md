@@ -93,7 +93,8 @@ names can be used before they're declared.
 
 **Pieces** are what the generator gets back, by name. Each is a `solid`, a `window` or a `door`, with
 the width and height that it may have: exactly `1`, from `0.8..1.2`, or at least `2+`. A solid may
-leave those out. Windows and doors are never placed where a neighbor touches the wall.
+leave those out. A range has two dots, and three in a row are a mistake. Windows and doors are never
+placed where a neighbor touches the wall.
 
 **A rule** fills a spot with one of its lines. Any rule can be a style, which starts with each whole
 wall as its spot. A line names a piece or a rule, or splits the spot into `columns`, from the left, or

@@ -117,7 +117,7 @@ fn parse_shape(edit input: Scanner, label: Str, kind: Kind) -> Shape fails Mista
 // Reads "1.2", "0.8..1.2" or "0.8+".
 fn parse_span(edit input: Scanner) -> Span fails Mistake {
   before = input
-  (first, second) = input.eat_word(number_chars).cut_text("..")
+  (first, second) = eat_size(edit input).cut_text("..")
   least = read_length(first) else fail expected(before, a_length)
   last = second else return Span { least, most: if input.eat("+") { max_length } else { least } }
   most = read_length(last) else fail expected(before, a_length)
@@ -250,7 +250,18 @@ fn parse_symbol(edit input: Scanner, names: Map<Text, Symbol>) -> Symbol fails M
 
 fn parse_length(edit input: Scanner) -> Length fails Mistake {
   before = input
-  read_length(input.eat_word(number_chars)) else fail expected(before, a_length)
+  read_length(eat_size(edit input)) else fail expected(before, a_length)
+}
+
+// A length may begin with its point, so "0.3...5" could end at 0.5 or at 5.
+fn eat_size(edit input: Scanner) -> Str fails Mistake {
+  size = input.eat_word(number_chars)
+  if size.contains("...") {
+    hint = "a range has two dots, and is only for a piece's width or height"
+    fail Mistake { message: "`{size}` has three dots in a row, but {hint}" }
+  }
+
+  size
 }
 
 const a_length = "a length in meters, from 0.001 to 2147483 with three decimals at most"
