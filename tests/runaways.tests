@@ -44,3 +44,93 @@ test "with the right height, the tower is built" {
   block = Block { width: 20_000, depth: 20_000, height: 40_000 }
   expect generate(rules, block, 1, default_max_steps).sum(facade => facade.pieces.size) == 488
 }
+
+// Up and Next are the runaway's. The others are sound, though Trim, Floors and Plinth recurse.
+fn town_with(style: Str, runaway: Str, floor: Str) -> Rules {
+  Rules.parse("""
+    solid b
+    window huge 900 x 900
+    rule H
+      {style}
+      else: Grid
+      else: b
+    rule Up
+      {runaway}
+    rule Next
+      rows 0.04 Floor, 0.001+ Up
+    rule Floor
+      {floor}
+    rule Bay
+      huge
+      else: b
+    rule Grid
+      rows repeat 0.5+ Row
+    rule Row
+      columns repeat 0.5+ Bay
+    rule Trim
+      columns 0.5 Bay, 0.5+ Trim
+      else: b
+    rule Floors
+      if height > 9: rows 1 Row, 1+ Floors
+      else: rows 1+ Up, 1 huge
+      else: rows 1+ Up, 1 Row
+    rule Plinth
+      if height > 1: rows 0.01 b, 0.01+ Plinth
+      else: b
+    """)
+}
+
+// What comes before the runaway, after it and around it. No line that has `huge` fits.
+const styles: List<Text> = [
+  "Up",
+  "rows 3 Grid, 1+ Up, 3 Grid",
+  "rows 2 Plinth, 1+ Up, 2 Plinth",
+  "columns repeat 1+ Up",
+  "Floors",
+  "rows 1+ Up, 1 huge",
+  "rows 3 Grid, 1+ huge\nelse: rows 1+ Up, 1 Trim",
+  "rows 1+ Up, 1 huge\nelse: rows 1+ Up, 1 Row",
+  "rows 1+ Up, 1 huge\nelse: rows 1+ Up, 1.04 Row",
+  "rows 1+ Up, 1 huge\nelse: rows 1+ Up, 1 Row, 1 huge\nelse: rows 1.001 Row, 1+ Up, 2 huge",
+  "rows 1+ Up, 1 Row, 1 huge\nelse: rows 1+ Up, 1 Row, 1 huge\nelse: rows 1+ Up, 2 Trim",
+]
+
+// These recurse last, first, by halves, and by way of another rule.
+const runaways: List<Text> = [
+  "rows 0.04 Floor, 0.001+ Up",
+  "rows 0.001+ Up, 0.04 Floor",
+  "if height > 0.05: rows 0.001+ Up, 0.001+ Up\nelse if height > 0.01: Floor",
+  "Next",
+]
+
+// The rule that's named if the steps run out, or none if they don't.
+fn blamed(rules: Rules, max_steps: Int) -> Text? {
+  block = Block { width: 4000, depth: 1, height: 12_000 }
+  _ = generate(rules, block, 1, u32(max_steps)) catch problem {
+    expect problem.kind == :too_much_work
+    return problem.rule
+  }
+
+  none
+}
+
+test "a recursion that takes most of the steps is named, wherever they happen to run out" {
+  set_time_limit(120s)
+  (style, runaway, floor) = (each(styles), each(runaways), each("Row", "Trim"))
+
+  // This is enough for all that isn't the runaway, so with twice as many, the runaway takes most.
+  var max_steps = 100
+  for stand_in in ["b", "huge"] {
+    without_it = town_with(style, stand_in, floor)
+    while blamed(without_it, max_steps) is not none { max_steps += max_steps / 10 }
+  }
+
+  max_steps *= 2
+
+  // A runaway may come to an end that fits, or to one that doesn't.
+  rules = town_with(style, "{runaway}\nelse: {each("b", "huge")}", floor)
+  while blamed(rules, max_steps) is some(rule) {
+    expect rule is "Up" | "Next"
+    max_steps += max_steps / 16
+  }
+}
