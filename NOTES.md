@@ -46,6 +46,8 @@ None.
     RowHouse or a CornerShop that's at least 3 m wide and 4.5 m high. A higher one only changes the
     bays there whose openings it's in the way of. The wall has a door if tests/previous_town.rules
     gives it one.
+20. A runaway recursion is reported by its own name. When a recursion takes most of a wall's steps,
+    `too_much_work` names a rule of it, whatever was tried before it or after it.
 
 ## Other rules that a user would notice
 - Leftover millimeters that can't be shared evenly go to the later parts, as the line is written.
@@ -61,8 +63,12 @@ None.
   on a wall of 400 m before they fall back.
 - A piece, or a rule that has a `per`, takes an extra step for every 64 letters of its name. A mark
   takes none.
-- `too_much_work` looks from the innermost rule that took most of the steps inward, and names the rule
-  that's in progress the most times there, or else the innermost.
+- A recursion's steps include all that it led to, each time that it was tried. So one inside another
+  may take most of them too. `too_much_work` then leaves out what only led up to the innermost rule
+  that took most of them in one go, and names the recursion that called itself the most in one go, or
+  a deeper one that's still going inside it.
+- If no recursion took most of the steps, `too_much_work` looks inward from the innermost rule in
+  progress that did. It names the rule that's in progress the most times there, or else the innermost.
 - `no_fit` names the innermost rule of the last dead end.
 - Only the first mistake is reported, and one in a declaration comes before one in a rule's line.
 - Adding or moving whole rules changes no building. Reordering a rule's lines may, and so may renaming

@@ -86,6 +86,10 @@ int main() {
 | `unknown_style` | No rule has that name. |
 | `bad_geometry` | A block's size isn't positive, or a contact's is negative. |
 
+If a recursion took most of a wall's steps, `too_much_work` names a rule of that recursion. With
+runaway repeats, nothing can tell which was mistyped, so the slip may be in a rule further out than
+the one that's named.
+
 ## Writing rules
 
 Lengths are in **meters**, to the millimeter. `#` begins a comment, indentation is up to you, and
@@ -326,7 +330,8 @@ Only tested:
 - That lines which don't fit, and rules that lead to each other, don't make the work multiply with
   each floor or rule.
 - That a runaway rule is stopped quickly, even with many contacts, many lines or long names, and that
-  it's the one that's named. The 200 MB is only measured by hand.
+  a runaway recursion is the one that's named, whatever was tried before it. The 200 MB is only
+  measured by hand.
 - That lines are chosen as often as their weights say, and that heights and columns draw on their own.
 - That a seed gives the same building in any order, on several threads at once.
 - The starter styles: that they cover any box up to 60 m, that a shop of an ordinary size has display

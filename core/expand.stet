@@ -10,6 +10,7 @@
 
 part lineage, nesting, reflection, tiling
 
+import ./blame { Trail }
 import ./choice { Candidate }
 import ./effort
 import ./geometry { Contact, Offset, Rect, Side, Wall, max_length, meters }
@@ -146,7 +147,7 @@ data Call { rule: Size, spot: Rect }
 type Verdict = fits | misfit(Call)
 
 // A part that has been cut, with what goes in it and the key that a rule there chooses by.
-data Slot { symbol: Symbol, spot: Rect, key: u64, within: Within }
+data Slot { symbol: Symbol, spot: Rect, key: u64, within: Within, put_off_by: blame.Index? = none }
 
 // A line that's being tried.
 data Attempt { option: read Option, cutter: Cutter, parts_cut: Offset = 0 }
@@ -158,7 +159,6 @@ data Frame {
   key: u64,
   // A marked rule is inside its own floor or bay.
   within: Within,
-  steps_left_at_start: Size,
   // Where the entries for this rule's lines begin in `draft`, `regions`, `filled` and `untried`.
   first_slot: Size,
   first_region: Size,
@@ -183,6 +183,7 @@ type Expansion {
   wall: Wall,
   seed: u64,
   steps_left: Size,
+  trail: Trail,
   frames: List<Frame> = [],
   // The calls in progress, and those that got no further than coming back to one. None of these is
   // entered again, or rules that lead to each other at one spot would be tried in every order.
@@ -250,7 +251,15 @@ pub fn expand(
   claim before Expansion.run(started) { started.steps_left == max_steps }
 
   plain_wall = if is_mirrored { wall.mirrored() } else { wall }
-  var expansion = Expansion { grammar, style, wall: plain_wall, seed, steps_left: max_steps }
+  var expansion = Expansion {
+    grammar,
+    style,
+    wall: plain_wall,
+    seed,
+    steps_left: max_steps,
+    trail: Trail(max_steps),
+  }
+
   expansion.reserve()
   expansion.run() catch stop { fail expansion.explain(stop, is_mirrored) }
 
@@ -306,6 +315,7 @@ fn Expansion.run(edit self) fails Stop {
 
     match slot.symbol {
       :rule(rule) => {
+        @trail.resume(slot.put_off_by)
         @fill(Call { rule, spot: slot.spot }, slot.key, slot.within)
         @pieces.reserve(@draft.size)
       }
@@ -430,7 +440,8 @@ fn Expansion.descend(edit self, call: Call, key: u64, within: Within) fails Stop
     // One that gets the whole spot can't be put off, since it may only have fit by way of a rule
     // that's now in progress there.
     some(:fits) if call.spot != @innermost().call.spot => {
-      @draft.push(Slot { symbol: :rule(call.rule), spot: call.spot, key, within })
+      put_off_by = @trail.current
+      @draft.push(Slot { symbol: :rule(call.rule), spot: call.spot, key, within, put_off_by })
     }
     else => @enter(call, key, within)
   }
@@ -481,7 +492,6 @@ fn Expansion.enter(edit self, call: Call, key: u64, outer: Within) fails Stop {
     call,
     key,
     within,
-    steps_left_at_start: @steps_left,
     first_slot: @draft.size,
     first_region: @regions.size,
     first_filled: @filled.size,
@@ -491,6 +501,7 @@ fn Expansion.enter(edit self, call: Call, key: u64, outer: Within) fails Stop {
   })
 
   @unsettled.push(call)
+  @trail.enter(call.rule, @steps_left)
 
   @spend(effort.to_enter(rule))
   for option in rule.options {
@@ -544,6 +555,7 @@ fn Expansion.finish(edit self) {
   claim if (old self).is_nested() { @is_nested() }
 
   frame = @frames.pop() else never
+  @trail.leave(@steps_left)
   @untried.truncate(frame.first_untried)
   @unsettled.truncate(frame.position)
   @filled.push(frame.call)
@@ -561,6 +573,7 @@ fn Expansion.give_up(edit self) fails Stop {
   claim if succeeds and (old self).is_nested() { @is_nested() }
 
   frame = @frames.pop() else panic("a rule is in progress")
+  @trail.leave(@steps_left)
 
   // If it led back to itself, and to no rule further out that might still find a way out, then
   // going around forever is all that's left for it.
@@ -607,31 +620,10 @@ fn Expansion.endless(self, call: Call, place: Str) -> Problem {
   Problem { kind: :endless_rule, message, rule: rule.name, line: rule.line }
 }
 
-// Blames the rule that's in progress the most times, since that's the one that recurses. If none
-// does, that's the innermost. Rules that only led up to the long job aren't counted.
 fn Expansion.too_much_work(self, side: Side) -> Problem {
-  var counts = Map<Size, Int>()
-  for frame in reverse @long_job() { counts.increment(frame.call.rule) }
-  busiest = counts.entry_list().max_by(entry => entry.value) else panic("a rule is in progress")
-
-  rule = @grammar.rule(busiest.key)
+  rule = @grammar.rule(@trail.culprit(@steps_left))
   message = "rule {rule.name} was still going on the {side.name} wall after max_steps steps"
   Problem { kind: :too_much_work, message, rule: rule.name, line: rule.line }
-}
-
-// Returns the frames of the innermost rule that has been in progress for most of the steps, and of
-// all that it has led to.
-fn Expansion.long_job(self) -> [Frame] {
-  outermost = @frames.first() else panic("a rule is in progress")
-  halfway = (outermost.steps_left_at_start + @steps_left) / 2
-
-  var seen = Set<Size>(), first: Size = 0
-  for depth, frame in @frames {
-    if frame.steps_left_at_start < halfway { break }
-    if seen.add(frame.call.rule) { first = depth }
-  }
-
-  @frames[first..]
 }
 
 fn Expansion.describe(self, spot: Rect, side: Side, is_mirrored: Bool) -> Text {

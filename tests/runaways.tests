@@ -134,3 +134,42 @@ test "a recursion that takes most of the steps is named, wherever they happen to
     max_steps += max_steps / 16
   }
 }
+
+// On the wall that `blamed` builds, Floors takes about 28,000 steps, Slivers 32,000 and Plinth
+// 800.
+fn blamed_in(style: Str, max_steps: Int) -> Text? {
+  rules = Rules.parse("""
+    solid b
+    window huge 900 x 900
+    rule H
+      {style}
+      else: b
+    rule Row
+      columns repeat 0.001 b
+    rule Floors
+      if height > 5: rows 1 Row, 1+ Floors
+      else: Slivers
+    rule Slivers
+      columns 0.001 b, 0.001+ Slivers
+      else: b
+    rule Plinth
+      rows 0.01 b, 0.01+ Plinth
+      else: b
+    """)
+
+  blamed(rules, max_steps)
+}
+
+test blamed_in {
+  // Sound floors have taken most of the steps, on their way to a runaway roof.
+  "Floors", 40_000                                      => some("Slivers")
+
+  // A runaway has been put off, after sound rules have taken most of the steps.
+  "rows repeat 0.5 Row, 1 huge\nelse: rows 1+ Slivers, 1 huge\nelse: rows 1+ Slivers, 1 b", 140_000 => some("Slivers")
+
+  // A recursion has taken most of the steps in several goes, and a deeper one is just going.
+  "rows repeat 1 Plinth, 1 huge\nelse: Slivers", 14_000 => some("Plinth")
+
+  // A recursion that takes few of the steps isn't blamed for a repeat.
+  "rows 1 Plinth, repeat 0.5 Row", 40_000               => some("Row")
+}
