@@ -2,10 +2,11 @@
 # Builds the library for C++, and runs the tests and the demo that call it from there.
 set -e
 
-make -s dist/facade_test dist/scale_test dist/street_test dist/street
+make -s dist/facade_test dist/scale_test dist/street_test dist/tower_test dist/street
 dist/facade_test
 dist/scale_test styles/town.rules
 dist/street_test styles/town.rules
+dist/tower_test styles/town.rules
 
 work=$(mktemp -d)
 trap 'rm -r "$work"' EXIT

@@ -1,0 +1,37 @@
+// Tests what README.md says of the steps that a tower takes, with contacts that are really on its walls.
+//
+//     tower_test styles/town.rules
+#include <fstream>
+#include <iterator>
+
+#include "expect.hpp"
+
+using namespace facade;
+
+namespace {
+
+using Contacts = std::vector<Rect>;
+
+constexpr int32_t height = 800000;
+
+// Squares of 1 x 1 m, 50 to a row, with the rows spread over the whole height.
+Contacts squares(int count) {
+  Contacts contacts;
+  for (int i = 0; i < count; i++) contacts.push_back({i % 50 * 1200, i / 50 * (height / (count / 50)), 1000, 1000});
+  return contacts;
+}
+
+// Each wall has the same contacts.
+Surroundings lot(const Contacts &contacts, bool is_all_street) {
+  return {[=](Side side) { return is_all_street || side == Side::front; }, [=](Side) { return contacts; }};
+}
+
+}  // namespace
+
+int main(int argc, char **argv) {
+  EXPECT(argc == 2);
+  std::ifstream file(argv[1]);
+  const Rules town(std::string(std::istreambuf_iterator<char>(file), {}));
+
+  EXPECT(town.generate("Apartments", {60000, 60000, height}, 1, lot(squares(5000), false)).size() == 182776);
+}
