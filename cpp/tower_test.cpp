@@ -21,9 +21,25 @@ Contacts squares(int count) {
   return contacts;
 }
 
+// These cover the whole wall, so each bay tries every window that it has. That takes the most steps.
+Contacts strips(int count, int32_t width) {
+  Contacts contacts;
+  for (int i = 0; i < count; i++) contacts.push_back({0, i * (height / count), width, height / count});
+  return contacts;
+}
+
 // Each wall has the same contacts.
 Surroundings lot(const Contacts &contacts, bool is_all_street) {
   return {[=](Side side) { return is_all_street || side == Side::front; }, [=](Side) { return contacts; }};
+}
+
+// With seed 1, a house or a shop tries a balcony before its other bays, which takes the most steps.
+void expect_built(const Rules &town, int32_t width, int count, uint32_t max_steps, bool is_all_street) {
+  for (const char *style : {"RowHouse", "CornerShop", "Warehouse", "Apartments"}) {
+    for (const Contacts &contacts : {squares(count), strips(count, width)}) {
+      EXPECT(!town.generate(style, {width, width, height}, 1, lot(contacts, is_all_street), max_steps).empty());
+    }
+  }
 }
 
 }  // namespace
@@ -32,6 +48,9 @@ int main(int argc, char **argv) {
   EXPECT(argc == 2);
   std::ifstream file(argv[1]);
   const Rules town(std::string(std::istreambuf_iterator<char>(file), {}));
+
+  for (bool is_all_street : {false, true}) expect_built(town, 60000, 500, facade_default_max_steps, is_all_street);
+  expect_built(town, 100000, 5000, facade_default_max_steps, false);
 
   EXPECT(town.generate("Apartments", {60000, 60000, height}, 1, lot(squares(5000), false)).size() == 182776);
 }
