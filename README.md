@@ -82,9 +82,14 @@ int main() {
 | `bad_rules` | The text has a mistake. |
 | `endless_rule` | A rule has no way out at all, which is found as the text is read, or it comes back to the same spot and no way out fits there. |
 | `no_fit` | Nothing that the style offers covers a wall. |
-| `too_much_work` | A wall took more than `max_steps`, an optional last argument. The default of 2,000,000 stops a runaway rule within about 0.2 s and 200 MB, and is ample for an 800 m tower in a starter style, even with 5,000 contacts on each wall. |
+| `too_much_work` | A wall took more than `max_steps`, an optional last argument. The default of 2,000,000 stops a runaway rule within about 0.2 s and 200 MB. |
 | `unknown_style` | No rule has that name. |
 | `bad_geometry` | A block's size isn't positive, or a contact's is negative. |
+
+The default `max_steps` covers a tower of 60 x 60 x 800 m in a starter style, with 500 contacts on each
+wall. Contacts cost steps, and most where they block windows. With 5,000 on each wall, that tower may be
+`too_much_work`, so pass a `max_steps` of 10,000,000, which covers it up to 100 x 100 x 800 m. A runaway
+rule then takes five times the time and the memory.
 
 If a recursion took most of a wall's steps, `too_much_work` names a rule of that recursion. With
 runaway repeats, nothing can tell which was mistyped, so the slip may be in a rule further out than
@@ -332,6 +337,8 @@ Only tested:
 - That a runaway rule is stopped quickly, even with many contacts, many lines or long names, and that
   a runaway recursion is the one that's named, whatever was tried before it. The 200 MB is only
   measured by hand.
+- That the 800 m towers are built within the `max_steps` that this page gives, with contacts that are
+  scattered over their walls or cover them.
 - That lines are chosen as often as their weights say, and that heights and columns draw on their own.
 - That a seed gives the same building in any order, on several threads at once.
 - The starter styles: that they cover any box up to 60 m, that a shop of an ordinary size has display

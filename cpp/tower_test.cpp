@@ -50,7 +50,12 @@ int main(int argc, char **argv) {
   const Rules town(std::string(std::istreambuf_iterator<char>(file), {}));
 
   for (bool is_all_street : {false, true}) expect_built(town, 60000, 500, facade_default_max_steps, is_all_street);
-  expect_built(town, 100000, 5000, facade_default_max_steps, false);
 
-  EXPECT(town.generate("Apartments", {60000, 60000, height}, 1, lot(squares(5000), false)).size() == 182776);
+  const uint32_t crowded_max_steps = 10000000;
+  expect_built(town, 100000, 5000, crowded_max_steps, false);
+
+  const Block block{60000, 60000, height};
+  const Surroundings crowded = lot(squares(5000), false);
+  EXPECT(thrown_by([&] { town.generate("Apartments", block, 1, crowded); }).kind == ErrorKind::too_much_work);
+  EXPECT(town.generate("Apartments", block, 1, crowded, crowded_max_steps).size() == 182776);
 }
