@@ -10,7 +10,7 @@ None.
 3. No door or window opens into the neighbor's bricks.
 4. Every wall is covered exactly, with no gap, no overlap and nothing hanging over its edge.
 5. Only rules that fit the spot are chosen, as often as my weights say, and if some rule fits I get
-   a building, unless rule 6 applies.
+   a building, unless rule 6 applies or the steps run out.
 6. A rule that recurses forever comes back as an error that names it, even where a line further
    out would fit, since I need to hear of it. Nothing that I type hangs or crashes my editor.
 7. A shop of an ordinary size has shop windows on every street wall. On a CornerShop's wall that's 4
@@ -51,6 +51,10 @@ None.
 
 ## Other rules that a user would notice
 - Leftover millimeters that can't be shared evenly go to the later parts, as the line is written.
+  Beside a fine repeat, a later part may get many of them.
+- A line that hands its whole spot back to a rule that's already working on it is passed over, whatever
+  its weight.
+- A line that never fits isn't reported.
 - A door may be on any floor, as a loft's is. `if ground` keeps one down.
 - A door or a window may touch the edge of a contact.
 - A rule that goes around forever at a spot is only found by a seed that reaches it.
@@ -61,6 +65,8 @@ None.
 - Each different spot that a rule is tried at takes steps, even if it leads nowhere. So three floor
   heights such as 2.871, 3.143 and 3.529 m, under a roof that never fits, need a larger `max_steps`
   on a wall of 400 m before they fall back.
+- A building that fits may still run out of steps, even on a small wall, if its rules can cut it in
+  very many ways.
 - A piece, or a rule that has a `per`, takes an extra step for every 64 letters of its name. A mark
   takes none.
 - A recursion's steps include all that it led to, each time that it was tried. So one inside another
@@ -93,7 +99,8 @@ None.
 - In the starter styles, cornices, parapets, a shop's sign and the bands between stories are in no
   floor. Each display window is a bay of its own. A wall that's too low for a story has no floor.
 - Apartments has a RowHouse's ground story, and under 6 m it's a RowHouse. An upstairs that's too low
-  for a balcony has only sashes. Off the street, a column has sashes or small windows.
+  for a balcony has only sashes on the street, and may have small windows off it. Off the street, a
+  column has sashes or small windows.
 - Mirroring moves no street and no neighbor. A mirrored building is the mirror image of the plain one
   that the mirror image of its lot would get, and it takes as many steps.
 - A mirrored wall's pieces come in the plain wall's order, so its columns come from the right.
