@@ -40,7 +40,8 @@ None.
     sashes of a floor are all plain or all arched.
 16. Standing alone with the street at its front, a mirrored building is the plain one's exact mirror
     image, to the millimeter. On any lot it keeps the rules above, by its real streets and neighbors.
-17. A building that I don't ask to have mirrored is just what it was before there were mirrors.
+17. A building that I don't ask to have mirrored is just what it was before there were mirrors, apart
+    from rule 11's exceptions.
 18. The demo never draws over my rules, or any other ordinary file that isn't empty and isn't a PNG.
 19. A neighbor that only touches the ground story never changes what's above it, on a street wall of a
     RowHouse or a CornerShop that's at least 3 m wide and 4.5 m high. A higher one only changes the

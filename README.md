@@ -89,7 +89,7 @@ int main() {
 The default `max_steps` covers a tower of 60 x 60 x 800 m in a starter style, with 500 contacts on each
 wall. Contacts cost steps, and most where they block windows. With 5,000 on each wall, that tower may be
 `too_much_work`, so pass a `max_steps` of 10,000,000, which covers it up to 100 x 100 x 800 m. A runaway
-rule then takes five times the time and the memory.
+rule then takes about five times the time and the memory.
 
 If a recursion took most of a wall's steps, `too_much_work` names a rule of that recursion. With
 runaway repeats, nothing can tell which was mistyped, so the slip may be in a rule further out than
