@@ -1,4 +1,5 @@
 import ./core/geometry { Rect }
+import ./tests/helpers/lots { Lot, touching }
 
 const shed = """
   solid brick
@@ -15,26 +16,21 @@ const shed = """
   """
 
 const block = Block { width: 6000, depth: 4000, height: 2000 }
-
-fn alone(rules: Rules, style: Str, size: Block = block, seed: u64 = 1) -> List<Facade> {
-  rules.generate(style, size, seed, default_max_steps, side => side is :front, _ => [])
-}
+const shed_lot = Lot { style: "Shed", block }
 
 fn labels(facade: Facade) -> Text { facade.pieces.map(piece => piece.label).join(" ") }
 
 test "each wall has its own size and surroundings" {
   rules = Rules.parse(shed)
   whole = Contact { x: 0, y: 0, width: 4000, height: 2000 }
-  facades = rules.generate(
-    "Shed",
-    block,
-    1,
-    1000,
-    side => side is :front | :left,
-    side => {
-      if side is :right { [whole] } else { [] }
-    },
-  )
+  corner = Lot {
+    ..shed_lot,
+    streets: [:front, :left],
+    contacts: [(:right, whole)],
+    max_steps: 1000,
+  }
+
+  facades = corner.dress(rules)
 
   expect facades.map(facade => (facade.wall.side, facade.wall.width))
     == [(:front, 6000), (:right, 4000), (:back, 6000), (:left, 4000)]
@@ -49,13 +45,13 @@ test "each wall has its own size and surroundings" {
 
 test "a building doesn't depend on those that came before it" (seed: u64, others: List<u64>) {
   (fresh, used) = (Rules.parse(shed), Rules.parse(shed))
-  for other in others { _ = alone(used, "Shed", seed: other) }
-  expect alone(used, "Shed", seed: seed) == alone(fresh, "Shed", seed: seed)
+  for other in others { _ = Lot { ..shed_lot, seed: other }.dress(used) }
+  expect Lot { ..shed_lot, seed }.dress(used) == Lot { ..shed_lot, seed }.dress(fresh)
 }
 
 // If this fails, every city that was saved as its seeds has changed.
 test "a seed gives the building that it always has" {
-  expect alone(Rules.parse(shed), "Shed", seed: 2027).map(labels) == [
+  expect Lot { ..shed_lot, seed: 2027 }.dress(Rules.parse(shed)).map(labels) == [
     "door brick",
     "pane pane brick pane",
     "brick brick pane brick brick brick",
@@ -68,7 +64,9 @@ test "neighboring seeds, and a block's walls, make different choices" {
   long = Block { ..block, width: 40_000, depth: 40_000 }
   var seen = Set<Text>()
   for seed in 0..20 {
-    for facade in alone(rules, "Shed", long, u64(seed))[1..] { seen.add(labels(facade)) }
+    for facade in Lot { ..shed_lot, block: long, seed: u64(seed) }.dress(rules)[1..] {
+      seen.add(labels(facade))
+    }
   }
 
   expect seen.size == 60
@@ -78,7 +76,7 @@ test "a rule that's per building makes one choice for every wall, and seeds vary
   rules = Rules.parse(shed.replace("rule Bay", "rule Bay per building"))
   var choices = Set<Text>()
   for seed in 0..20 {
-    bays = alone(rules, "Shed", seed: u64(seed))[1..].flat_map(facade => facade.pieces)
+    bays = Lot { ..shed_lot, seed: u64(seed) }.dress(rules)[1..].flat_map(facade => facade.pieces)
     expect bays.all(bay => bay.label == bays[0].label)
     choices.add(bays[0].label)
   }
@@ -89,7 +87,8 @@ test "a rule that's per building makes one choice for every wall, and seeds vary
 test "over many seeds, buildings follow the weights of the lines that fit" {
   scope = each("", "per building")
   rules = Rules.parse("solid a\nsolid b\nwindow huge 9 x 9\nrule A {scope}\n1: a\n3: b\n50: huge")
-  fronts = List.filled_by(4000, seed => labels(alone(rules, "A", seed: u64(seed))[0]))
+  lot = Lot { style: "A", block }
+  fronts = List.filled_by(4000, seed => labels(Lot { ..lot, seed: u64(seed) }.dress(rules)[0]))
   expect (fronts.count(front => front == "a") - 1000).abs() < 100
 }
 
@@ -108,7 +107,8 @@ test "a choice doesn't sway one inside it or beside it, so their chances multipl
       1: a
       3: b
     """)
-  fronts = List.filled_by(3200, seed => labels(alone(rules, "Wall", seed: u64(seed))[0]))
+  lot = Lot { style: "Wall", block }
+  fronts = List.filled_by(3200, seed => labels(Lot { ..lot, seed: u64(seed) }.dress(rules)[0]))
   for (pieces, wanted) in [("a", 1600), ("a a", 100), ("a b", 300), ("b a", 300), ("b b", 900)] {
     // This is three standard deviations or more.
     expect (fronts.count(front => front == pieces) - wanted).abs() < 3 * wanted.isqrt()
@@ -118,31 +118,28 @@ test "a choice doesn't sway one inside it or beside it, so their chances multipl
 test "adding rules that a building doesn't use leaves it as it was" (seed: u64) {
   text = shed.replace("rule Bay", each("rule Bay", "rule Bay per building"))
   (before, after) = (Rules.parse(text), Rules.parse("solid tin\nrule Hut\ntin\n{text}"))
-  expect alone(before, "Shed", seed: seed) == alone(after, "Shed", seed: seed)
+  expect Lot { ..shed_lot, seed }.dress(before) == Lot { ..shed_lot, seed }.dress(after)
 }
 
 test "a style has to be a rule" {
-  expect alone(Rules.parse(shed), each("", "shed", "brick")) fails Problem {
-    kind: :unknown_style,
-    ..,
-  }
+  style = each("", "shed", "brick")
+  expect Lot { style, block }.dress(Rules.parse(shed)) fails Problem { kind: :unknown_style, .. }
 }
 
 test "an empty text has no styles" {
-  expect alone(Rules.parse(""), "Shed") fails Problem { kind: :unknown_style, .. }
+  expect shed_lot.dress(Rules.parse("")) fails Problem { kind: :unknown_style, .. }
 }
 
 test "impossible geometry is refused" {
   rules = Rules.parse(shed)
   flat =
     each(Block { ..block, width: 0 }, Block { ..block, depth: -1 }, Block { ..block, height: 0 })
-  expect alone(rules, "Shed", flat) fails Problem { kind: :bad_geometry, .. }
+  expect Lot { ..shed_lot, block: flat }.dress(rules) fails Problem { kind: :bad_geometry, .. }
 
   mirrored = Contact { x: 4000, y: 0, width: -4000, height: 2000 }
-  expect rules.generate("Shed", block, 1, 1000, _ => true, _ => [mirrored]) fails Problem {
-    kind: :bad_geometry,
-    ..,
-  }
+  contacts = touching(Side.all, [mirrored])
+  lot = Lot { ..shed_lot, streets: Side.all, contacts, max_steps: 1000 }
+  expect lot.dress(rules) fails Problem { kind: :bad_geometry, .. }
 }
 
 test "a comment may be in any encoding" {

@@ -1,9 +1,10 @@
 // Tries buildings that are asked for mirrored.
 
 import /core/expand { Piece }
-import /core/geometry { Contact, Rect, Side, meters }
+import /core/geometry { Contact, Rect, meters }
 import /core/problem { Problem }
-import /facade { Block, Facade, Rules, default_max_steps }
+import /facade { Block, Facade, Rules }
+import ./helpers/lots { Lot }
 import ./regions { home_of, marked }
 import ./styles { Style, name_of, town }
 
@@ -24,29 +25,6 @@ const cottage = """
 
 const box = Block { width: 5000, depth: 4000, height: 3000 }
 
-data Lot {
-  style: Str = "House",
-  block: Block = box,
-  streets: List<Side> = [:front],
-  contacts: List<(Side, Contact)> = [],
-  seed: u64,
-  max_steps: u32 = default_max_steps,
-}
-
-fn Lot.dress(self, rules: Rules, is_mirrored: Bool) -> List<Facade> {
-  from rules
-
-  rules.generate(
-    @style,
-    @block,
-    @seed,
-    @max_steps,
-    side => @streets.has(side),
-    side => @contacts.filter(each => each.0 == side).map(each => each.1),
-    is_mirrored,
-  )
-}
-
 // Lists a wall's pieces from the left, with where each begins and ends.
 fn spans(facade: Facade) -> Text {
   facade.pieces
@@ -56,32 +34,34 @@ fn spans(facade: Facade) -> Text {
 }
 
 test "each wall is flipped, and the side walls trade places" (seed: u64) {
-  (rules, lot) = (Rules.parse(cottage), Lot { seed })
-  expect lot.dress(rules, is_mirrored: false).map(spans)
+  (rules, lot) = (Rules.parse(cottage), Lot { style: "House", block: box, seed })
+  expect lot.dress(rules).map(spans)
     == ["entry 0-1, pane 1-3, pane 3-5", "ivy 0-1, brick 1-4", "brick 0-5", "brick 0-4"]
-  expect lot.dress(rules, is_mirrored: true).map(spans)
+  expect lot.mirrored().dress(rules).map(spans)
     == ["pane 0-2, pane 2-4, entry 4-5", "brick 0-4", "brick 0-5", "brick 0-3, ivy 3-4"]
 }
 
 test "floors and bays move with their pieces" (seed: u64) {
   rules = Rules.parse(cottage)
-  front = Lot { seed }.dress(rules, is_mirrored: true)[0]
+  front = Lot { style: "House", block: box, seed }.mirrored().dress(rules)[0]
   expect home_of(front, 0, 0) == ["House 0: 5x3 at 0,0", "Slot 0: 2x3 at 0,0"]
   expect home_of(front, 2000, 0) == ["House 0: 5x3 at 0,0", "Slot 1: 2x3 at 2,0"]
   expect home_of(front, 4000, 0) == ["House 0: 5x3 at 0,0", "Door 2: 1x3 at 4,0"]
 }
 
 test "a part keeps its leftover millimeter" (seed: u64) {
-  (rules, lot) = (Rules.parse(cottage), Lot { block: Block { ..box, width: 5001 }, seed })
-  expect spans(lot.dress(rules, is_mirrored: true)[0])
+  rules = Rules.parse(cottage)
+  lot = Lot { style: "House", block: Block { ..box, width: 5001 }, seed }
+  expect spans(lot.mirrored().dress(rules)[0])
     == "pane 0-2.001, pane 2.001-4.001, entry 4.001-5.001"
 }
 
 test "an unknown style and an impossible box are refused, mirrored or not" (seed: u64) {
-  (rules, is_mirrored) = (Rules.parse(cottage), each(false, true))
-  (barn, flat) = (Lot { style: "Barn", seed }, Lot { block: Block { ..box, width: 0 }, seed })
-  expect barn.dress(rules, is_mirrored) fails Problem { kind: :unknown_style, .. }
-  expect flat.dress(rules, is_mirrored) fails Problem { kind: :bad_geometry, .. }
+  rules = Rules.parse(cottage)
+  lot = Lot { style: "House", block: box, seed, is_mirrored: each(false, true) }
+  (barn, flat) = (Lot { ..lot, style: "Barn" }, Lot { ..lot, block: Block { ..box, width: 0 } })
+  expect barn.dress(rules) fails Problem { kind: :unknown_style, .. }
+  expect flat.dress(rules) fails Problem { kind: :bad_geometry, .. }
 }
 
 // Lists each bay's left edge and its number, from the bottom row up.
@@ -101,11 +81,9 @@ test "bays are numbered by their new left edges, and not just backward" (seed: u
     rule Slot is bay
       brick
     """)
-  lot = Lot { block: Block { width: 5000, depth: 5000, height: 6000 }, seed }
-  expect bays(lot.dress(rules, is_mirrored: false)[0])
-    == [(0, 0), (1000, 1), (0, 0), (1000, 1), (3000, 2)]
-  expect bays(lot.dress(rules, is_mirrored: true)[0])
-    == [(0, 0), (4000, 2), (0, 0), (2000, 1), (4000, 2)]
+  lot = Lot { style: "House", block: Block { width: 5000, depth: 5000, height: 6000 }, seed }
+  expect bays(lot.dress(rules)[0]) == [(0, 0), (1000, 1), (0, 0), (1000, 1), (3000, 2)]
+  expect bays(lot.mirrored().dress(rules)[0]) == [(0, 0), (4000, 2), (0, 0), (2000, 1), (4000, 2)]
 }
 
 test "the streets and the neighbors stay where they are" (seed: u64) {
@@ -121,8 +99,15 @@ test "the streets and the neighbors stay where they are" (seed: u64) {
       else: brick
     """)
   shed = Contact { x: -500, y: 0, width: 1500, height: 2000 }
-  lot = Lot { streets: [:front, :right], contacts: [(:back, shed), (:left, shed)], seed }
-  expect lot.dress(rules, is_mirrored: true).map(spans) == [
+  lot = Lot {
+    style: "House",
+    block: box,
+    streets: [:front, :right],
+    contacts: [(:back, shed), (:left, shed)],
+    seed,
+  }
+
+  expect lot.mirrored().dress(rules).map(spans) == [
     "brick 0-4, entry 4-5",
     "brick 0-3, entry 3-4",
     "brick 0-2.5, pane 2.5-5",
@@ -132,7 +117,7 @@ test "the streets and the neighbors stay where they are" (seed: u64) {
 
 fn complaint(lines: Str) -> Text {
   rules = Rules.parse("solid brick\nrule House\nif not right: brick\n{lines}")
-  _ = Lot { seed: 1, max_steps: 1000 }.dress(rules, is_mirrored: true) catch problem {
+  _ = Lot { style: "House", block: box, max_steps: 1000 }.mirrored().dress(rules) catch problem {
     return problem.message
   }
 
@@ -151,8 +136,8 @@ test "an error gives the wall and the spot as they'd be in the finished building
 
 test "a contact with a negative size is refused, and not mirrored into an empty one" {
   backward = Contact { x: 4000, y: 0, width: -4000, height: 3000 }
-  lot = Lot { contacts: [(:right, backward)], seed: 1 }
-  expect lot.dress(Rules.parse(cottage), is_mirrored: true) fails Problem {
+  lot = Lot { style: "House", block: box, contacts: [(:right, backward)] }
+  expect lot.mirrored().dress(Rules.parse(cottage)) fails Problem {
     kind: :bad_geometry,
     message: "a contact on the right wall has a negative size",
     ..,
@@ -172,18 +157,14 @@ fn doors(facade: Facade) -> List<(Int, Int, Int)> {
 
 test "a row house's doors change ends, and the plain house is the same afterward" {
   rules = Rules.parse(town)
-  lot = Lot {
-    style: "RowHouse",
-    block: Block { width: 6200, depth: 10_000, height: 13_400 },
-    seed: 1,
-  }
+  lot = Lot { style: "RowHouse", block: Block { width: 6200, depth: 10_000, height: 13_400 } }
 
-  plain = lot.dress(rules, is_mirrored: false)
+  plain = lot.dress(rules)
   expect doors(plain[0]) == [(4641, 500, 2)] and doors(plain[2]) == [(1050, 300, 0)]
 
-  mirrored = lot.dress(rules, is_mirrored: true)
+  mirrored = lot.mirrored().dress(rules)
   expect doors(mirrored[0]) == [(509, 500, 0)] and doors(mirrored[2]) == [(4150, 300, 1)]
-  expect lot.dress(rules, is_mirrored: false) == plain
+  expect lot.dress(rules) == plain
 }
 
 type Across = i32 where 1 <= it <= 30_000
@@ -195,8 +176,8 @@ test "standing alone, a mirrored starter building is the plain one's exact mirro
   rules = Rules.parse(town)
   block = Block { width: size.0, depth: size.1, height: size.2 }
   lot = Lot { style: name_of(each(Style.all)), block, seed }
-  plain = lot.dress(rules, is_mirrored: false)
-  for at, facade in lot.dress(rules, is_mirrored: true) {
+  plain = lot.dress(rules)
+  for at, facade in lot.mirrored().dress(rules) {
     expect facade.pieces == plain[[0, 3, 2, 1][at]].pieces.map(piece => {
       x = facade.wall.width - (piece.rect.x + piece.rect.width)
       Piece { ..piece, rect: Rect { ..piece.rect, x } }

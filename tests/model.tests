@@ -3,9 +3,10 @@
 
 import fnv
 import random { Rng }
-import /core/geometry { Contact, Rect }
+import /core/geometry { Contact, Rect, Side }
 import /core/regions { Region }
 import /facade { Block, Facade, Rules }
+import ./helpers/lots { Lot }
 
 data Area { x: Int, y: Int, width: Int, height: Int }
 data Placed { name: Text, area: Area }
@@ -406,20 +407,20 @@ fn whole(world: World) -> Placed {
   Placed { name: "A", area: Area { x: 0, y: 0, width: world.width, height: world.height } }
 }
 
-fn generate(rules: Rules, walls: [World], seed: u64, is_mirrored: Bool = false) -> List<Facade> {
+// What the library is told about these walls.
+fn lot_of(walls: [World], seed: u64) -> Lot {
   (front, right) = (walls[0], walls[1])
-  rules.generate(
-    "A",
-    Block { width: i32(front.width), depth: i32(right.width), height: i32(front.height) },
-    seed,
-    1_000_000,
-    side => walls[Int(side)].is_street,
-    side => walls[Int(side)].bricks.map(bricks => {
+  Lot {
+    style: "A",
+    block: Block { width: i32(front.width), depth: i32(right.width), height: i32(front.height) },
+    streets: Side.all.filter(side => walls[Int(side)].is_street),
+    contacts: Side.all.flat_map(side => walls[Int(side)].bricks.map(bricks => {
       Area { x, y, width, height } = bricks
-      Contact { x: i32(x), y: i32(y), width: i32(width), height: i32(height) }
-    }),
-    is_mirrored,
-  )
+      (side, Contact { x: i32(x), y: i32(y), width: i32(width), height: i32(height) })
+    })),
+    seed,
+    max_steps: 1_000_000,
+  }
 }
 
 // Makes a random block, checks the library's answer for it, and returns what kind of answer it was.
@@ -439,7 +440,7 @@ fn compare(seed: u64, is_marked: Bool) -> Text {
 
   expect walls[0].rules.all((name, _) => can_end(walls[0], name, []))
 
-  facades = generate(rules, walls, seed) catch problem {
+  facades = lot_of(walls, seed).dress(rules) catch problem {
     wall = walls.first_where(each => problem.message.ends_with("the {each.side} wall"))
       else panic("the message names a wall")
     if problem.kind is :endless_rule {
@@ -519,7 +520,7 @@ test "the same holds of 6,000 blocks, which have every kind of answer" {
 // The pieces of each wall, or none if there's an error.
 fn outcome(text: Str, walls: [World], seed: u64) -> List<List<Placed>>? {
   rules = Rules.parse(text) catch _ { return none }
-  generate(rules, walls, seed).map(placed) catch _ { return none }
+  lot_of(walls, seed).dress(rules).map(placed) catch _ { return none }
 }
 
 test "moving whole rules changes no building" {
@@ -571,13 +572,13 @@ fn compare_mirrored(seed: u64) -> Bool {
   walls = with_marks(edit rng, unmarked)
   opposite = opposite_lot(walls)
   rules = Rules.parse(written(walls[0])) catch _ { return false }
-  plain = generate(rules, opposite, seed) catch _ {
-    expect generate(rules, walls, seed, is_mirrored: true) fails _
+  plain = lot_of(opposite, seed).dress(rules) catch _ {
+    expect lot_of(walls, seed).mirrored().dress(rules) fails _
     return false
   }
 
   expect allows_block(opposite, opposite[0].per_building, plain.map(found_on))
-  for at, facade in generate(rules, walls, seed, is_mirrored: true) {
+  for at, facade in lot_of(walls, seed).mirrored().dress(rules) {
     expect found_on(facade) == found_on(plain[twins[at]]).map(found => found.flipped(walls[at]))
     expect_regions(facade)
   }

@@ -1,10 +1,11 @@
 // Tries floors and bays on a small house.
 
 import /core/expand { Piece }
-import /core/geometry { Contact, Rect, meters }
+import /core/geometry { Rect, meters }
 import /core/grammar { Mark }
 import /core/regions { Region, Within }
-import /facade { Block, Facade, Rules, default_max_steps }
+import /facade { Block, Facade, Rules }
+import ./helpers/lots { Lot }
 
 pub const house = """
   solid brick
@@ -44,22 +45,6 @@ pub const tall = house.replace(
 
 pub const tall_box = Block { ..box, height: 12_000 }
 
-// The street and any contacts are at the front.
-pub fn dress(rules: Rules, block: Block, seed: u64, contacts: [Contact] = []) -> List<Facade> {
-  from rules
-
-  rules.generate(
-    "House",
-    block,
-    seed,
-    default_max_steps,
-    side => side is :front,
-    side => {
-      if side is :front { copy contacts } else { [] }
-    },
-  )
-}
-
 // A wall's pieces, without their floors and bays.
 pub fn bare_pieces(facade: Facade) -> List<Piece> {
   facade.pieces.map(piece => Piece { ..piece, within: Within {} })
@@ -85,7 +70,7 @@ pub fn home_of(facade: Facade, x: Int, y: Int) -> List<Text> {
 
 test "a house has its floors and bays, and each piece knows which it's in" (seed: u64) {
   rules = Rules.parse(house)
-  facades = dress(rules, box, seed)
+  facades = Lot { style: "House", block: box, seed }.dress(rules)
   expect facades.sum(facade => marked(facade, :floor).size) == 12
   expect facades.sum(facade => marked(facade, :bay).size) == 30
 
@@ -103,14 +88,15 @@ test "a house has its floors and bays, and each piece knows which it's in" (seed
 
 test "without its marks, it has the same pieces and no floors or bays" (seed: u64) {
   unmarked = Rules.parse(house.replace(" is floor", "").replace(" is bay", ""))
-  facades = dress(unmarked, box, seed)
-  expect facades.map(bare_pieces) == dress(Rules.parse(house), box, seed).map(bare_pieces)
+  lot = Lot { style: "House", block: box, seed }
+  facades = lot.dress(unmarked)
+  expect facades.map(bare_pieces) == lot.dress(Rules.parse(house)).map(bare_pieces)
   expect facades.all(facade => facade.regions.is_empty())
 }
 
 test "floors may be inside bays" (seed: u64) {
   rules = Rules.parse(upright)
-  front = dress(rules, upright_box, seed)[0]
+  front = Lot { style: "House", block: upright_box, seed }.dress(rules)[0]
   expect marked(front, :bay).map(describe)
     == ["Slot 0: 2x9 at 0,0", "Slot 1: 2x9 at 2,0", "Slot 2: 2x9 at 4,0"]
   expect marked(front, :floor).map(describe) == [0, 3, 6].flat_map(y => {
@@ -124,7 +110,7 @@ test "a line that didn't fit leaves no floor, and a floor inside a floor doesn't
   seed: u64,
 ) {
   rules = Rules.parse(tall)
-  front = dress(rules, tall_box, seed)[0]
+  front = Lot { style: "House", block: tall_box, seed }.dress(rules)[0]
   expect marked(front, :floor).map(describe) == ["Story 0: 6.5x3 at 0,3", "Tall 1: 6.5x6 at 0,6"]
   expect marked(front, :bay).size == 9
   expect home_of(front, 4500, 6000) == ["Tall 1: 6.5x6 at 0,6", "Slot 2: 2x3 at 4.5,6"]
@@ -141,7 +127,8 @@ test "floors share a number if they begin at one height, and their bays are coun
     rule High
       rows repeat 4+ Story
     """))
-  front = dress(rules, Block { width: 5000, depth: 5000, height: 12_000 }, seed)[0]
+  block = Block { width: 5000, depth: 5000, height: 12_000 }
+  front = Lot { style: "House", block, seed }.dress(rules)[0]
   floors = marked(front, :floor)
   expect floors.filter(floor => floor.rect.x == 0).map(floor => floor.number) == [0, 1, 3, 5]
   expect floors.filter(floor => floor.rect.x > 0).map(floor => floor.number) == [0, 2, 4]
@@ -161,7 +148,8 @@ test "a bay that hands its whole spot to a floor is numbered among those in no f
     rule Slot is bay
       brick
     """)
-  front = dress(rules, Block { width: 3000, depth: 3000, height: 3000 }, 1)[0]
+  block = Block { width: 3000, depth: 3000, height: 3000 }
+  front = Lot { style: "House", block }.dress(rules)[0]
   expect marked(front, :bay).map(describe)
     == ["Outer 0: 1x3 at 0,0", "Slot 0: 1x3 at 1,0", "Outer 1: 1x3 at 2,0"]
 }
@@ -169,7 +157,8 @@ test "a bay that hands its whole spot to a floor is numbered among those in no f
 test "a rule may be called `floor` or `is`" (seed: u64) {
   (rules, renamed) =
     (Rules.parse(house), Rules.parse(house.replace("Story", "floor").replace("Slot", "is")))
-  expect dress(renamed, box, seed) == dress(rules, box, seed).map(facade => Facade {
+  lot = Lot { style: "House", block: box, seed }
+  expect lot.dress(renamed) == lot.dress(rules).map(facade => Facade {
     ..facade,
     regions: facade.regions.map(region => {
       Region { ..region, rule: if region.rule == "Story" { "floor" } else { "is" } }

@@ -1,13 +1,8 @@
 // Which rule is named when a recursion uses up a wall's steps.
 
 import /core/problem { Problem }
-import /facade { Block, Facade, Rules, default_max_steps }
-
-fn generate(rules: Rules, block: Block, seed: u64, max_steps: u32) -> List<Facade> {
-  from rules
-
-  rules.generate("H", block, seed, max_steps, side => side is :front, _ => [])
-}
+import /facade { Block, Rules }
+import ./helpers/lots { Lot }
 
 // H's first line builds all of Up, and then doesn't fit.
 fn tower(floor_height: Str) -> Rules {
@@ -31,18 +26,14 @@ fn tower(floor_height: Str) -> Rules {
 test "a mistyped floor height is blamed on its recursion, though a line that didn't fit came first" {
   set_time_limit(120s)
   block = Block { width: 20_000, depth: 20_000, height: each(30_000, 40_000, 50_000, 55_000) }
-  expect generate(tower("0.003"), block, u64(each(1..=20)), default_max_steps) fails Problem {
-    kind: :too_much_work,
-    rule: "Up",
-    line: 6,
-    ..,
-  }
+  lot = Lot { style: "H", block, seed: u64(each(1..=20)) }
+  expect lot.dress(tower("0.003")) fails Problem { kind: :too_much_work, rule: "Up", line: 6, .. }
 }
 
 test "with the right height, the tower is built" {
   rules = tower("3")
   block = Block { width: 20_000, depth: 20_000, height: 40_000 }
-  expect generate(rules, block, 1, default_max_steps).sum(facade => facade.pieces.size) == 488
+  expect Lot { style: "H", block }.dress(rules).sum(facade => facade.pieces.size) == 488
 }
 
 // Up and Next are the runaway's. The others are sound, though Trim, Floors and Plinth recurse.
@@ -106,7 +97,7 @@ const runaways: List<Text> = [
 // The rule that's named if the steps run out, or none if they don't.
 fn blamed(rules: Rules, max_steps: Int) -> Text? {
   block = Block { width: 4000, depth: 1, height: 12_000 }
-  _ = generate(rules, block, 1, u32(max_steps)) catch problem {
+  _ = Lot { style: "H", block, max_steps: u32(max_steps) }.dress(rules) catch problem {
     expect problem.kind == :too_much_work
     return problem.rule
   }

@@ -3,7 +3,8 @@
 
 import random { Rng }
 import /core/problem { Problem }
-import /facade { Block, Facade, Rules, default_max_steps }
+import /facade { Block, Facade, Rules }
+import ./helpers/lots { Lot }
 
 // No wall is large enough for `huge`.
 const preamble = """
@@ -17,10 +18,6 @@ const preamble = """
     rows 0.5 Bay, 0.5+ huge
 
   """
-
-fn generate(rules: Rules, block: Block, seed: u64) -> List<Facade> {
-  rules.generate("R0", block, seed, default_max_steps, _ => false, _ => [])
-}
 
 // A line without its conditions. One that's doomed has a part that never fits.
 data Line { head: Text, body: Text, is_doomed: Bool }
@@ -66,7 +63,8 @@ test "lines that can't fit neither change a large building nor keep it from bein
 
   // No wall is on a street, so the doomed lines of the second aren't even tried.
   (tried, skipped) = (Rules.parse(written(rules, "")), Rules.parse(written(rules, "if street")))
-  expect generate(tried, block, seed) == generate(skipped, block, seed)
+  lot = Lot { style: "R0", block, streets: [], seed }
+  expect lot.dress(tried) == lot.dress(skipped)
 }
 
 // Each piece, with its floor and its bay. The order of a wall's regions depends on the search.
@@ -102,8 +100,8 @@ test "nor do they change its floors and bays, or the choices that those share" {
   }
 
   block = Block { width: 20_000, depth: 5000, height: 20_000 }
-  expect homes(generate(Rules.parse(tried), block, seed))
-    == homes(generate(Rules.parse(skipped), block, seed))
+  lot = Lot { style: "R0", block, streets: [], seed }
+  expect homes(lot.dress(Rules.parse(tried))) == homes(lot.dress(Rules.parse(skipped)))
 }
 
 // Each rule leads to the next, the last to the first, and all of them to others at random. On a
@@ -130,10 +128,11 @@ test "a tangle of rules at one spot finds its way out, and is endless only if it
   for index, lines in rules { text.add("rule R{index}\n{lines.join("\n")}\n") }
 
   (tangle, block) = (Rules.parse(text), Block { width: 1000, depth: 1000, height: 1000 })
+  lot = Lot { style: "R0", block, streets: [], seed }
   if has_way_out {
-    expect generate(tangle, block, seed).all(facade => facade.pieces[0].label == "stone")
+    expect lot.dress(tangle).all(facade => facade.pieces[0].label == "stone")
   } else {
-    expect generate(tangle, block, seed) fails Problem { kind: :endless_rule, rule: "R0", .. }
+    expect lot.dress(tangle) fails Problem { kind: :endless_rule, rule: "R0", .. }
   }
 }
 
@@ -164,7 +163,7 @@ test "a runaway is named, whatever sound recursions are outside it and inside it
 
   block = Block { width: 30_000, depth: 1000, height: each(3000, 30_000, 300_000) }
   max_steps = u32(20_000 + 37 * each(0..8))
-  expect rules.generate("R0", block, 1, max_steps, _ => false, _ => []) fails Problem {
+  expect Lot { style: "R0", block, streets: [], max_steps }.dress(rules) fails Problem {
     kind: :too_much_work,
     rule: "Runaway",
     ..,
