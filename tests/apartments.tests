@@ -1,9 +1,11 @@
 // Tries the columns and the floors of the Apartments style.
 
-import /core/geometry { Contact }
-import /facade { Block, Facade, Rules, default_max_steps }
+import /core/geometry { Contact, Side }
+import /facade { Block, Facade, Rules }
+import ./helpers/lots { Lot, touching }
+import ./helpers/starters { apartments, street_plans, town }
 import ./regions { marked }
-import ./styles { alone, door_floors, floor_of, street_plans, town }
+import ./styles { door_floors, floor_of }
 
 // Lists the columns upstairs from the left, each with its windows from the bottom up. An arched
 // sash counts as a sash.
@@ -45,7 +47,7 @@ test "a block of 12 x 10 x 16 m has columns of balconies and of sashes, and some
   block = Block { width: 12_000, depth: 10_000, height: 16_000 }
   var with_both_columns = 0, with_both_sashes = 0
   for seed in 1..=100 {
-    facades = alone(rules, :apartments, block, [:front], u64(seed))
+    facades = Lot { style: apartments, block, seed: u64(seed) }.dress(rules)
     expect_order(facades)
 
     front = facades[0]
@@ -63,17 +65,8 @@ test "a block of 12 x 10 x 16 m has columns of balconies and of sashes, and some
 test "mirrored, it has those columns in the opposite order, and its arches on the same floors" {
   rules = Rules.parse(town)
   block = Block { width: 12_000, depth: 10_000, height: 16_000 }
-  seed = u64(each(1..=100))
-  plain = alone(rules, :apartments, block, [:front], seed)[0]
-  mirrored = rules.generate(
-    "Apartments",
-    block,
-    seed,
-    default_max_steps,
-    side => side is :front,
-    _ => [],
-    is_mirrored: true,
-  )[0]
+  lot = Lot { style: apartments, block, seed: u64(each(1..=100)) }
+  (plain, mirrored) = (lot.dress(rules)[0], lot.mirrored().dress(rules)[0])
   expect columns(mirrored) == columns(plain).reversed()
   for floor in marked(plain, :floor) {
     expect sashes(mirrored, floor.number) == sashes(plain, floor.number)
@@ -90,7 +83,8 @@ test "each column has one kind of bay, and each floor one kind of sash" (
   seed: u64,
 ) {
   block = Block { width, depth, height }
-  expect_order(alone(Rules.parse(town), :apartments, block, each(street_plans), seed))
+  lot = Lot { style: apartments, block, streets: each(street_plans), seed }
+  expect_order(lot.dress(Rules.parse(town)))
 }
 
 // Floors may differ by a millimeter, which mustn't decide what fits them.
@@ -103,7 +97,7 @@ test "that holds at each tenth of a meter in height, and a millimeter to either 
       for (width, depth) in [(1100, 1299), (1599, 1600), (1699, 1900), (3799, 7600)] {
         seed += 1
         block = Block { width: i32(width), depth: i32(depth), height: i32(height + extra) }
-        expect_order(alone(rules, :apartments, block, streets, seed))
+        expect_order(Lot { style: apartments, block, streets, seed }.dress(rules))
       }
     }
   }
@@ -114,14 +108,9 @@ test "a neighbor never gives a floor upstairs two kinds of sash" (seed: u64) {
   block = Block { width: 12_000, depth: 10_000, height: 16_000 }
   for y in 3900..8000 by 50 {
     ledge = Contact { x: 0, y: i32(y), width: 6000, height: 50 }
-    for facade in rules.generate(
-      "Apartments",
-      block,
-      seed,
-      default_max_steps,
-      _ => true,
-      _ => [ledge],
-    ) {
+    contacts = touching(Side.all, [ledge])
+    lot = Lot { style: apartments, block, streets: Side.all, contacts, seed }
+    for facade in lot.dress(rules) {
       expect marked(facade, :floor)[1..].all(floor => sashes(facade, floor.number).size <= 1)
     }
   }

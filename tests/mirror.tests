@@ -5,8 +5,8 @@ import /core/geometry { Contact, Rect, meters }
 import /core/problem { Problem }
 import /facade { Block, Facade, Rules }
 import ./helpers/lots { Lot }
+import ./helpers/starters { row_house, starter_styles, town }
 import ./regions { home_of, marked }
-import ./styles { Style, name_of, town }
 
 const cottage = """
   solid brick
@@ -157,7 +157,7 @@ fn doors(facade: Facade) -> List<(Int, Int, Int)> {
 
 test "a row house's doors change ends, and the plain house is the same afterward" {
   rules = Rules.parse(town)
-  lot = Lot { style: "RowHouse", block: Block { width: 6200, depth: 10_000, height: 13_400 } }
+  lot = Lot { style: row_house, block: Block { width: 6200, depth: 10_000, height: 13_400 } }
 
   plain = lot.dress(rules)
   expect doors(plain[0]) == [(4641, 500, 2)] and doors(plain[2]) == [(1050, 300, 0)]
@@ -175,7 +175,7 @@ test "standing alone, a mirrored starter building is the plain one's exact mirro
 ) {
   rules = Rules.parse(town)
   block = Block { width: size.0, depth: size.1, height: size.2 }
-  lot = Lot { style: name_of(each(Style.all)), block, seed }
+  lot = Lot { style: each(starter_styles), block, seed }
   plain = lot.dress(rules)
   for at, facade in lot.mirrored().dress(rules) {
     expect facade.pieces == plain[[0, 3, 2, 1][at]].pieces.map(piece => {

@@ -3,37 +3,17 @@
 import random { Rng }
 import /core/expand { Piece }
 import /core/geometry { Contact, Side }
-import /facade { Block, Facade, Rules, default_max_steps }
+import /facade { Block, Facade, Rules }
+import ./helpers/lots { Lot, touching }
+import ./helpers/starters { apartments, corner_shop, row_house, town }
 import ./regions { bare_pieces }
-import ./styles { Style, name_of, town }
 
-// One wall is on the street, and only it has contacts.
-data Lot {
-  style: Style,
-  block: Block = Block { width: 12_000, depth: 10_000, height: 13_400 },
-  street: Side = :front,
-  contacts: List<Contact>,
-  seed: u64 = 1,
-  is_mirrored: Bool = false,
+const box = Block { width: 12_000, depth: 10_000, height: 13_400 }
+
+// A low neighbor along the whole of the box's front.
+fn garden_wall(height: i32) -> List<(Side, Contact)> {
+  [(:front, Contact { x: 0, y: 0, width: 12_000, height })]
 }
-
-fn Lot.dress(self, rules: Rules) -> List<Facade> {
-  from rules
-
-  rules.generate(
-    name_of(@style),
-    @block,
-    @seed,
-    default_max_steps,
-    side => side == @street,
-    side => if side == @street { @contacts } else { [] },
-    @is_mirrored,
-  )
-}
-
-fn Lot.alone(self) -> Lot { Lot { ..self, contacts: [] } }
-
-fn garden_wall(height: i32) -> List<Contact> { [Contact { x: 0, y: 0, width: 12_000, height }] }
 
 // The height at which each piece with this label begins.
 fn heights_of(facade: Facade, label: Str) -> List<Int> {
@@ -53,11 +33,11 @@ fn pieces_from(facade: Facade, bottom: Int) -> List<Piece> {
 
 test "behind a garden wall, a house has its balconies and a shop its sign, and both a cornice" {
   rules = Rules.parse(town)
-  house = Lot { style: :row_house, contacts: garden_wall(600) }.dress(rules)[0]
+  house = Lot { style: row_house, block: box, contacts: garden_wall(600) }.dress(rules)[0]
   expect heights_of(house, "balcony").size == 18 and heights_of(house, "cornice") == [12_800]
   expect ground_story_height(house) == 3700
 
-  shop = Lot { style: :corner_shop, contacts: garden_wall(600) }.dress(rules)[0]
+  shop = Lot { style: corner_shop, block: box, contacts: garden_wall(600) }.dress(rules)[0]
   expect heights_of(shop, "sign") == [3100] and heights_of(shop, "cornice") == [12_800]
   expect ground_story_height(shop) == 3100
 }
@@ -65,13 +45,13 @@ test "behind a garden wall, a house has its balconies and a shop its sign, and b
 test "a garden wall costs them their door, and nothing upstairs or on another wall" {
   rules = Rules.parse(town)
   lot = Lot {
-    style: each(:row_house, :corner_shop),
-    block: Block { width: 12_000, depth: 10_000, height: each(13_400, 6600, 5000) },
+    style: each(row_house, corner_shop),
+    block: Block { ..box, height: each(13_400, 6600, 5000) },
     contacts: garden_wall(600),
     is_mirrored: each(false, true),
   }
 
-  (touched, free) = (lot.dress(rules), lot.alone().dress(rules))
+  (touched, free) = (lot.dress(rules), Lot { ..lot, contacts: [] }.dress(rules))
   bottom = ground_story_height(free[0])
   expect pieces_from(touched[0], bottom) == pieces_from(free[0], bottom)
   expect doors(touched[0]).is_empty() and touched[1..] == free[1..]
@@ -79,9 +59,9 @@ test "a garden wall costs them their door, and nothing upstairs or on another wa
 
 test "a house whose door has no clear place keeps its cornice" {
   lot = Lot {
-    style: :row_house,
+    style: row_house,
     block: Block { width: 6000, depth: 10_000, height: 13_400 },
-    contacts: [Contact { x: 1500, y: 0, width: 3000, height: 1000 }],
+    contacts: [(:front, Contact { x: 1500, y: 0, width: 3000, height: 1000 })],
     seed: each(1, 2),
   }
 
@@ -90,28 +70,27 @@ test "a house whose door has no clear place keeps its cornice" {
 
 test "a shop behind a curb has a door, a sign and a cornice" {
   rules = Rules.parse(town)
-  shop = Lot { style: :corner_shop, contacts: garden_wall(200) }.dress(rules)[0]
+  shop = Lot { style: corner_shop, block: box, contacts: garden_wall(200) }.dress(rules)[0]
   expect doors(shop).size == 1
   expect heights_of(shop, "sign") == [3100] and heights_of(shop, "cornice") == [12_800]
 }
 
 test "a house whose steps reach over the neighbor has its own door" {
   rules = Rules.parse(town)
-  house = Lot { style: :row_house, contacts: garden_wall(400) }.dress(rules)[0]
+  house = Lot { style: row_house, block: box, contacts: garden_wall(400) }.dress(rules)[0]
   expect doors(house).map(door => (door.rect.x, door.rect.y)) == [(10_475, 500)]
 }
 
 // Returns a house or a shop whose walls are at least 3 m wide and 4.5 m high. Its sizes are often
 // round, or a millimeter less, since that's where a style changes its line.
 fn random_lot(edit rng: Rng) -> Lot {
-  style = [Style.row_house, :corner_shop, :apartments][rng.below(3)]
-  tallest = if style is :apartments { 5900 } else { [7500, 20_000][rng.below(2)] }
+  style = [row_house, corner_shop, apartments][rng.below(3)]
+  tallest = if style == apartments { 5900 } else { [7500, 20_000][rng.below(2)] }
   width = random_size(edit rng, 3000, [5000, 30_000][rng.below(2)])
   Lot {
     style,
     block: Block { width, depth: width, height: random_size(edit rng, 4500, tallest) },
-    street: Side.all[rng.below(4)],
-    contacts: [],
+    streets: [Side.all[rng.below(4)]],
     seed: u64(rng.below(1_000_000)),
     is_mirrored: rng.chance(0.5),
   }
@@ -131,10 +110,11 @@ fn random_contacts(edit rng: Rng, wall_width: Int, top: Int) -> List<Contact> {
   })
 }
 
-fn Lot.street_wall(self, rules: Rules) -> Facade {
+// Returns a lot's one street wall, which alone has the contacts.
+fn street_wall(lot: Lot, contacts: [Contact], rules: Rules) -> Facade {
   from rules
 
-  @dress(rules)[Int(@street)]
+  Lot { ..lot, contacts: touching(lot.streets, contacts) }.dress(rules)[Int(lot.streets[0])]
 }
 
 // The floors and bays that begin at a height or above it.
@@ -149,10 +129,10 @@ test "a neighbor that only touches the ground story changes nothing above it" {
   for seed in 0..4000 {
     var rng = random.new(u64(seed))
     lot = random_lot(edit rng)
-    free = lot.street_wall(rules)
+    free = street_wall(lot, [], rules)
     bottom = ground_story_height(free)
     contacts = random_contacts(edit rng, free.wall.width, bottom)
-    touched = Lot { ..lot, contacts }.street_wall(rules)
+    touched = street_wall(lot, contacts, rules)
     expect pieces_from(touched, bottom) == pieces_from(free, bottom)
     expect regions_from(touched, bottom) == regions_from(free, bottom)
   }
@@ -163,9 +143,9 @@ test "wherever a neighbor is, it only changes the bays upstairs whose openings i
   for seed in 0..4000 {
     var rng = random.new(u64(seed))
     lot = random_lot(edit rng)
-    free = lot.street_wall(rules)
+    free = street_wall(lot, [], rules)
     contacts = random_contacts(edit rng, free.wall.width, free.wall.height)
-    touched = Lot { ..lot, contacts }.street_wall(rules)
+    touched = street_wall(lot, contacts, rules)
 
     blocked_bays = free.pieces
       .filter(piece => piece.kind is not :solid and touched.wall.touches_neighbor(piece.rect))

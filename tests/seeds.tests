@@ -1,15 +1,19 @@
 // Compares the starter styles with earlier ones, by which cities have been saved as their seeds.
 
 import /core/geometry { Contact, Side }
-import /facade { Block, Facade, Rules, default_max_steps }
+import /facade { Block, Facade, Rules }
+import ./helpers/lots { Lot, touching }
+import ./helpers/starters {
+  apartments, corner_shop, corner_streets, row_house, starter_styles, town, warehouse,
+}
 import ./regions { bare_pieces }
-import ./styles { Style, earlier_town, name_of, previous_town, town }
-
-const earlier_styles: List<Style> = [:row_house, :corner_shop, :warehouse]
+import ./styles { earlier_town, previous_town }
 
 // Whether a neighbor cost this wall the front that it's now meant to have.
-fn lost_its_front(style: Style, facade: Facade) -> Bool {
-  (style is :row_house | :corner_shop or (style is :apartments and facade.wall.height < 6000))
+fn lost_its_front(style: Str, facade: Facade) -> Bool {
+  (style == row_house
+      or style == corner_shop
+      or (style == apartments and facade.wall.height < 6000))
     and facade.wall.faces_street
     and facade.wall.width >= 3000
     and facade.wall.height >= 4500
@@ -19,17 +23,12 @@ fn lost_its_front(style: Style, facade: Facade) -> Bool {
 fn has_door(facade: Facade) -> Bool { facade.pieces.any(piece => piece.kind is :door) }
 
 // Returns the height from which a wall has to keep the pieces that the earlier styles gave it.
-fn kept_from(style: Style, earlier: Facade) -> Int {
-  if style is :warehouse and earlier.wall.height < 5100 { return earlier.wall.height }
+fn kept_from(style: Str, earlier: Facade) -> Int {
+  if style == warehouse and earlier.wall.height < 5100 { return earlier.wall.height }
   if lost_its_front(style, earlier) { return earlier.wall.height }
   if not earlier.wall.faces_street or has_door(earlier) { return 0 }
 
-  match style {
-    :row_house => 0
-    :corner_shop => 3900
-    :warehouse => 4600
-    :apartments => panic("the earlier styles have none")
-  }
+  if style == corner_shop { 3900 } else if style == warehouse { 4600 } else { 0 }
 }
 
 data Towns { earlier: Rules, previous: Rules, current: Rules }
@@ -42,22 +41,6 @@ fn Towns.new() -> Towns {
   }
 }
 
-// Every wall has the same contacts.
-data Lot { style: Style, block: Block, streets: List<Side>, contacts: List<Contact>, seed: u64 }
-
-fn Lot.dress(self, rules: Rules) -> List<Facade> {
-  from rules
-
-  rules.generate(
-    name_of(@style),
-    @block,
-    @seed,
-    default_max_steps,
-    side => @streets.has(side),
-    _ => @contacts,
-  )
-}
-
 fn Towns.expect_kept(self, lot: Lot) {
   current = lot.dress(@current)
   for at, previous in lot.dress(@previous) {
@@ -68,7 +51,8 @@ fn Towns.expect_kept(self, lot: Lot) {
     }
   }
 
-  if not earlier_styles.has(lot.style) { return }
+  // The earlier styles have no Apartments.
+  if lot.style == apartments { return }
 
   for at, earlier in lot.dress(@earlier) {
     bottom = kept_from(lot.style, earlier)
@@ -86,8 +70,9 @@ test "a seed keeps its building, apart from the exceptions that NOTES.md gives" 
   seed: u64,
 ) {
   block = Block { width: size.0, depth: size.1, height: size.2 }
-  contacts = touched.map(((x, y, width, height)) => Contact { x, y, width, height })
-  Towns().expect_kept(Lot { style: each(Style.all), block, streets, contacts, seed })
+  rects = touched.map(((x, y, width, height)) => Contact { x, y, width, height })
+  contacts = touching(Side.all, rects)
+  Towns().expect_kept(Lot { style: each(starter_styles), block, streets, contacts, seed })
 }
 
 // A neighbor that blocks one kind of door, or one place for it, sends a wall to its later lines.
@@ -104,7 +89,7 @@ const neighbors: List<List<Contact>> = [
 
 test "seeds keep their buildings at the sizes where a style changes its line" {
   towns = Towns()
-  style = each(Style.all)
+  style = each(starter_styles)
   streets: List<Side> = each([:front, :right], [:back, :left])
   var seed: u64 = 0
   for height in [
@@ -114,8 +99,9 @@ test "seeds keep their buildings at the sizes where a style changes its line" {
       1399, 1400, 2499, 2500, 2999, 3000, 3399, 3400, 4499, 4500, 4900, 8499, 8500, 17_500,
     ] {
       block = Block { width: i32(width), depth: i32(width), height: i32(height) }
-      for contacts in neighbors {
+      for neighbor in neighbors {
         seed += 1
+        contacts = touching(Side.all, neighbor)
         towns.expect_kept(Lot { style, block, streets, contacts, seed })
       }
     }
@@ -126,21 +112,14 @@ test "a wall that gains a door keeps its upstairs, and the other walls keep ever
   seed: u64,
 ) {
   towns = Towns()
-  (wide, narrow) = (
-    Block { width: 20_000, depth: 12_000, height: 10_000 },
-    Block { width: 4200, depth: 12_000, height: 7000 },
-  )
-  towns.expect_kept(Lot { style: :warehouse, block: wide, streets: [:right], contacts: [], seed })
-  towns.expect_kept(Lot { style: :warehouse, block: narrow, streets: [:front], contacts: [], seed })
+  wide = Block { width: 20_000, depth: 12_000, height: 10_000 }
+  towns.expect_kept(Lot { style: warehouse, block: wide, streets: [:right], seed })
 
-  block = Block { width: 8000, depth: 4000, height: 9000 }
-  towns.expect_kept(Lot {
-    style: :corner_shop,
-    block,
-    streets: [:front, :right],
-    contacts: [],
-    seed,
-  })
+  narrow = Block { width: 4200, depth: 12_000, height: 7000 }
+  towns.expect_kept(Lot { style: warehouse, block: narrow, seed })
+
+  shallow = Block { width: 8000, depth: 4000, height: 9000 }
+  towns.expect_kept(Lot { style: corner_shop, block: shallow, streets: corner_streets, seed })
 }
 
 test "a shop's side street that a neighbor covers up to 3 m has no door, and keeps its upstairs" (
@@ -148,14 +127,15 @@ test "a shop's side street that a neighbor covers up to 3 m has no door, and kee
 ) {
   towns = Towns()
   block = Block { width: 10_000, depth: 12_000, height: 9000 }
-  neighbor = Contact { x: 0, y: 0, width: 12_000, height: 3000 }
-  lot = Lot { style: :corner_shop, block, streets: [:right], contacts: [neighbor], seed }
+  contacts = touching(Side.all, [Contact { x: 0, y: 0, width: 12_000, height: 3000 }])
+  lot = Lot { style: corner_shop, block, streets: [:right], contacts, seed }
   expect lot.dress(towns.current)[1].pieces.all(piece => piece.kind is not :door)
   towns.expect_kept(lot)
 }
 
 test "seeds keep their buildings behind a garden wall" {
   block = Block { width: 12_000, depth: 10_000, height: 13_400 }
-  contacts: List<Contact> = [Contact { x: 0, y: 0, width: 12_000, height: each(200, 400, 600) }]
-  Towns().expect_kept(Lot { style: each(Style.all), block, streets: [:front], contacts, seed: 1 })
+  wall = Contact { x: 0, y: 0, width: 12_000, height: each(200, 400, 600) }
+  contacts = touching(Side.all, [wall])
+  Towns().expect_kept(Lot { style: each(starter_styles), block, contacts })
 }

@@ -3,27 +3,21 @@
 import fnv
 import /core/expand { Piece }
 import /core/geometry { Contact, Rect, Side }
-import /facade { Block, Facade, Rules, default_max_steps }
+import /facade { Block, Facade, Rules }
+import ./helpers/lots { Lot, touching }
+import ./helpers/starters {
+  apartments, corner_shop, corner_streets, row_house, starter_styles, street_plans, town, warehouse,
+}
 import ./regions { bare_pieces, marked }
 
-pub const town: [u8] = embed "../styles/town.rules"
 pub const earlier_town: [u8] = embed "earlier_town.rules"
 pub const previous_town: [u8] = embed "previous_town.rules"
 
-pub type Style = row_house | corner_shop | warehouse | apartments
 type Across = i32 where 1 <= it <= 60_000
-
-pub table name_of(style: Style) -> Str {
-  :row_house   => "RowHouse"
-  :corner_shop => "CornerShop"
-  :warehouse   => "Warehouse"
-  :apartments  => "Apartments"
-}
 
 fn count(facade: Facade, label: Str) -> Int { facade.pieces.count(piece => piece.label == label) }
 
 test "every style covers every box, and keeps its openings clear of a neighbor" (
-  style: Style,
   width: Across,
   height: Across,
   shared: (Across, Across),
@@ -32,15 +26,15 @@ test "every style covers every box, and keeps its openings clear of a neighbor" 
 ) {
   rules = Rules.parse(town)
   contact = Contact { x: 0, y: 0, width: shared.0, height: shared.1 }
-  block = Block { width, depth: 9000, height }
-  for facade in rules.generate(
-    name_of(style),
-    block,
+  lot = Lot {
+    style: each(starter_styles),
+    block: Block { width, depth: 9000, height },
+    streets: if is_street { Side.all } else { [] },
+    contacts: touching(Side.all, [contact]),
     seed,
-    default_max_steps,
-    _ => is_street,
-    _ => [contact],
-  ) {
+  }
+
+  for facade in lot.dress(rules) {
     expect facade.pieces.sum(piece => piece.rect.width * piece.rect.height)
       == facade.wall.width * height
     for piece in facade.pieces {
@@ -52,22 +46,15 @@ test "every style covers every box, and keeps its openings clear of a neighbor" 
 test "a front of any usual size has a door of its own style, and windows" {
   rules = Rules.parse(town)
   (style, door) = each(
-    ("RowHouse", "house_door"),
-    ("CornerShop", "shop_door"),
-    ("Warehouse", "loading_door"),
-    ("Apartments", "house_door"),
+    (row_house, "house_door"),
+    (corner_shop, "shop_door"),
+    (warehouse, "loading_door"),
+    (apartments, "house_door"),
   )
   for width in 4500..30_000 by 370 {
     for height in [5500, 9500, 14_000] {
       block = Block { width: i32(width), depth: 9000, height: i32(height) }
-      front = rules.generate(
-        style,
-        block,
-        u64(width),
-        default_max_steps,
-        side => side is :front,
-        _ => [],
-      )[0]
+      front = Lot { style, block, seed: u64(width) }.dress(rules)[0]
       expect count(front, door) >= 1
       expect height == 5500 or front.pieces.any(piece => piece.kind is :window)
     }
@@ -75,7 +62,7 @@ test "a front of any usual size has a door of its own style, and windows" {
 }
 
 // A hash of a style's buildings, on boxes from tiny to large, with and without neighbors.
-fn fingerprint(rules: Rules, style: Style, heights: [i32]) -> u64 {
+fn fingerprint(rules: Rules, style: Str, heights: [i32]) -> u64 {
   neighbors: List<List<Contact>> = [
     [],
     [Contact { x: 0, y: 0, width: 30_000, height: 3500 }],
@@ -88,14 +75,15 @@ fn fingerprint(rules: Rules, style: Style, heights: [i32]) -> u64 {
       for contacts in neighbors {
         seed += 1
         block = Block { width: i32(width), depth: 9000, height }
-        for facade in rules.generate(
-          name_of(style),
+        lot = Lot {
+          style,
           block,
+          streets: corner_streets,
+          contacts: touching(Side.all, contacts),
           seed,
-          default_max_steps,
-          side => side is :front | :right,
-          _ => contacts,
-        ) {
+        }
+
+        for facade in lot.dress(rules) {
           for piece in facade.pieces { text.add("{piece.label} {piece.rect}\n") }
         }
       }
@@ -109,9 +97,9 @@ fn fingerprint(rules: Rules, style: Style, heights: [i32]) -> u64 {
 // buildings over to today's styles.
 test "the earlier styles give the warehouses, and the row houses from 7.4 m up, that they always have" {
   rules = Rules.parse(earlier_town)
-  expect fingerprint(rules, :warehouse, [3000, 5100, 6500, 7400, 9300, 13_000])
+  expect fingerprint(rules, warehouse, [3000, 5100, 6500, 7400, 9300, 13_000])
     == 6501674771243806963
-  expect fingerprint(rules, :row_house, [7400, 7401, 9000, 10_299, 10_300, 16_300])
+  expect fingerprint(rules, row_house, [7400, 7401, 9000, 10_299, 10_300, 16_300])
     == 16234645667544925555
 }
 
@@ -119,21 +107,9 @@ test "the earlier styles give the warehouses, and the row houses from 7.4 m up, 
 test "the previous styles give the buildings that they gave before they had floors and bays" {
   rules = Rules.parse(previous_town)
   heights: List<i32> = [2850, 3000, 3700, 4000, 4500, 5100, 6000, 6500, 7400, 9300, 13_400]
-  expect fingerprint(rules, :row_house, heights) == 12179951633408884951
-  expect fingerprint(rules, :corner_shop, heights) == 9319612339285171369
-  expect fingerprint(rules, :warehouse, heights) == 13105198756392909666
-}
-
-// The four walls of a building whose front and right are on the street, with no neighbor.
-fn on_corner(rules: Rules, style: Style, block: Block, seed: u64) -> List<Facade> {
-  rules.generate(
-    name_of(style),
-    block,
-    seed,
-    default_max_steps,
-    side => side is :front | :right,
-    _ => [],
-  )
+  expect fingerprint(rules, row_house, heights) == 12179951633408884951
+  expect fingerprint(rules, corner_shop, heights) == 9319612339285171369
+  expect fingerprint(rules, warehouse, heights) == 13105198756392909666
 }
 
 fn rects(facade: Facade, label: Str) -> List<Rect> {
@@ -150,7 +126,8 @@ test "a corner shop has glass on both streets, wherever its door is" {
   // Whether there's glass to the left of the door, and to its right.
   var layouts = Set<(Bool, Bool)>()
   for seed in 1..=200 {
-    [front, right, ..] = on_corner(rules, :corner_shop, block, u64(seed)) else panic("four walls")
+    lot = Lot { style: corner_shop, block, streets: corner_streets, seed: u64(seed) }
+    [front, right, ..] = lot.dress(rules) else panic("four walls")
     expect display_width(front) >= width / 2
     expect display_width(right) >= depth / 2
     expect count(front, "shop_door") == 1
@@ -172,8 +149,8 @@ test "half of every street wall of a shop is display windows" (
   seed: u64,
 ) {
   block = Block { width, depth, height }
-  for facade in Rules.parse(town)
-      .generate("CornerShop", block, seed, default_max_steps, _ => true, _ => []) {
+  lot = Lot { style: corner_shop, block, streets: Side.all, seed }
+  for facade in lot.dress(Rules.parse(town)) {
     expect 2 * display_width(facade) >= facade.wall.width
     expect count(facade, "shop_door") == 1
   }
@@ -198,23 +175,13 @@ fn has_slim_trim(facade: Facade) -> Bool {
   (rects(facade, "cornice") + rects(facade, "lintel")).all(rect => rect.height <= 800)
 }
 
-// The four walls of a row house of 6 x 9 m, whose front is on the street.
-fn house(
-  rules: Rules,
-  height: i32,
-  seed: u64,
-  contacts: fn(Side) -> List<Contact>,
-) -> List<Facade> {
-  block = Block { width: 6000, depth: 9000, height }
-  rules.generate("RowHouse", block, seed, default_max_steps, side => side is :front, contacts)
-}
-
 test "a row house from 6 to 7.4 m high has a ground floor and an upstairs" {
   rules = Rules.parse(town)
-  height: i32 = each(6000, 6500, 7000, 7399)
+  block = Block { width: 6000, depth: 9000, height: each(6000, 6500, 7000, 7399) }
   var at_back = List<Rect>()
   for seed in 1..=200 {
-    [front, _, back, _] = house(rules, height, u64(seed), _ => []) else panic("four walls")
+    lot = Lot { style: row_house, block, seed: u64(seed) }
+    [front, _, back, _] = lot.dress(rules) else panic("four walls")
     expect count(front, "house_door") == 1
     expect has_low_window(front) and has_upstairs(front) and has_slim_trim(front)
     at_back += windows(back)
@@ -224,24 +191,27 @@ test "a row house from 6 to 7.4 m high has a ground floor and an upstairs" {
 }
 
 test "a row house 5 m high has its windows near the ground" (seed: u64) {
-  front = house(Rules.parse(town), 5000, seed, _ => [])[0]
+  block = Block { width: 6000, depth: 9000, height: 5000 }
+  front = Lot { style: row_house, block, seed }.dress(Rules.parse(town))[0]
   expect count(front, "house_door") == 1 and has_low_window(front)
 }
 
 test "a corner shop 7.2 m high has windows above its sign" {
   block = Block { width: 8000, depth: 9000, height: 7200 }
-  for facade in on_corner(Rules.parse(town), :corner_shop, block, 2)[..2] {
+  lot = Lot { style: corner_shop, block, streets: corner_streets, seed: 2 }
+  for facade in lot.dress(Rules.parse(town))[..2] {
     expect count(facade, "sign") == 1 and has_upstairs(facade) and has_slim_trim(facade)
   }
 }
 
 test "a two-story house keeps both stories clear of its neighbors" (seed: u64) {
-  facades = house(Rules.parse(town), 7000, seed, side => match side {
-    :left => [Contact { x: 0, y: 0, width: 9000, height: 7000 }]
-    :right => [Contact { x: 0, y: 0, width: 9000, height: 3500 }]
-    else => []
-  })
+  block = Block { width: 6000, depth: 9000, height: 7000 }
+  contacts: List<(Side, Contact)> = [
+    (:left, Contact { x: 0, y: 0, width: 9000, height: 7000 }),
+    (:right, Contact { x: 0, y: 0, width: 9000, height: 3500 }),
+  ]
 
+  facades = Lot { style: row_house, block, contacts, seed }.dress(Rules.parse(town))
   expect facades[3].pieces.all(piece => piece.kind is :solid)
   expect facades[1].pieces.all(piece => piece.kind is :solid or piece.rect.y >= 3500)
 }
@@ -257,25 +227,15 @@ fn count_rows(windows: [Rect]) -> Int {
   rows
 }
 
-// Between them, these have each wall on the street and off it.
-pub const street_plans: List<List<Side>> = [[:front, :right], [:back, :left]]
-
-fn expect_stories(style: Style, block: Block, streets: [Side], first_seed: u64) {
+fn expect_stories(style: Str, block: Block, streets: [Side], first_seed: u64) {
   rules = Rules.parse(town)
-  is_two_story = block.height >= if style is :corner_shop { 6500 } else { 6000 }
+  is_two_story = block.height >= if style == corner_shop { 6500 } else { 6000 }
 
   // A bay on a back or a side may be blank, so it takes several seeds to see all of their stories.
   var seen = List.filled(4, List<Rect>())
   for offset in 0..16 {
     seed = first_seed +% u64(offset)
-    facades = rules.generate(
-      name_of(style),
-      block,
-      seed,
-      default_max_steps,
-      side => streets.has(side),
-      _ => [],
-    )
+    facades = Lot { style, block, streets, seed }.dress(rules)
     for facade in facades {
       if not streets.has(facade.wall.side) { continue }
 
@@ -299,12 +259,12 @@ test "a house or a shop has the stories that it's tall enough for, on every wall
   seed: u64,
 ) {
   block = Block { width, depth, height }
-  expect_stories(each(:row_house, :corner_shop, :apartments), block, each(street_plans), seed)
+  expect_stories(each(row_house, corner_shop, apartments), block, each(street_plans), seed)
 }
 
 // A style changes its line at a round height, and the millimeter below is the most stretched.
 test "no story is lost at any tenth of a meter in height, or just under one" {
-  style: Style = each(:row_house, :corner_shop, :apartments)
+  style = each(row_house, corner_shop, apartments)
   streets = each(street_plans)
   for height in 4500..11_000 by 100 {
     for extra in [0, 99] {
@@ -314,11 +274,6 @@ test "no story is lost at any tenth of a meter in height, or just under one" {
   }
 }
 
-// The four walls of a building with no neighbor.
-pub fn alone(rules: Rules, style: Style, block: Block, streets: [Side], seed: u64) -> List<Facade> {
-  rules.generate(name_of(style), block, seed, default_max_steps, side => streets.has(side), _ => [])
-}
-
 // Whether a warehouse has a window in its ground story.
 fn has_dock_window(facade: Facade) -> Bool {
   windows(facade).any(window => window.y + window.height <= 4600)
@@ -326,7 +281,7 @@ fn has_dock_window(facade: Facade) -> Bool {
 
 test "a warehouse 5 m high has a loading door on its street, and windows elsewhere" (seed: u64) {
   block = Block { width: 20_000, depth: 12_000, height: 5000 }
-  facades = alone(Rules.parse(town), :warehouse, block, [:front], each(1, seed))
+  facades = Lot { style: warehouse, block, seed: each(1, seed) }.dress(Rules.parse(town))
   expect count(facades[0], "loading_door") >= 1
   expect facades[1..].all(has_dock_window)
 }
@@ -355,7 +310,8 @@ test "each wall of a warehouse has a loading door or a window, with pilasters an
   seed: u64,
 ) {
   block = Block { width, depth, height }
-  expect_dressed_warehouse(alone(Rules.parse(town), :warehouse, block, each(street_plans), seed))
+  lot = Lot { style: warehouse, block, streets: each(street_plans), seed }
+  expect_dressed_warehouse(lot.dress(Rules.parse(town)))
 }
 
 test "no warehouse is bare at any tenth of a meter in height, or just under one" (seed: u64) {
@@ -365,7 +321,7 @@ test "no warehouse is bare at any tenth of a meter in height, or just under one"
     for extra in [0, 99] {
       for (width, depth) in [(4500, 8499), (8499, 8500), (8500, 4500)] {
         block = Block { width: i32(width), depth: i32(depth), height: i32(height + extra) }
-        expect_dressed_warehouse(alone(rules, :warehouse, block, streets, seed))
+        expect_dressed_warehouse(Lot { style: warehouse, block, streets, seed }.dress(rules))
       }
     }
   }
@@ -379,41 +335,47 @@ fn has_way_in(facade: Facade) -> Bool { doors(facade).any(door => door.y <= 500)
 
 test "the smallest warehouse with a loading door has it on a side street" (seed: u64) {
   block = Block { width: 4500, depth: 4500, height: 4000 }
-  expect_dressed_warehouse(alone(Rules.parse(town), :warehouse, block, [:left], seed))
+  lot = Lot { style: warehouse, block, streets: [:left], seed }
+  expect_dressed_warehouse(lot.dress(Rules.parse(town)))
 }
 
 test "a warehouse whose street is at its right has a loading door there" (seed: u64) {
   block = Block { width: 20_000, depth: 12_000, height: 10_000 }
-  right = alone(Rules.parse(town), :warehouse, block, [:right], each(1, seed))[1]
+  lot = Lot { style: warehouse, block, streets: [:right], seed: each(1, seed) }
+  right = lot.dress(Rules.parse(town))[1]
   expect count(right, "loading_door") >= 1
 }
 
 test "a warehouse that's too narrow for a loading bay has a door" (seed: u64) {
   block = Block { width: 4200, depth: 12_000, height: 7000 }
-  expect has_way_in(alone(Rules.parse(town), :warehouse, block, [:front], each(1, seed))[0])
+  lot = Lot { style: warehouse, block, seed: each(1, seed) }
+  expect has_way_in(lot.dress(Rules.parse(town))[0])
 }
 
 test "a shop whose street is at its back has its door and its glass there" (seed: u64) {
   block = Block { width: 10_000, depth: 12_000, height: 9000 }
-  back = alone(Rules.parse(town), :corner_shop, block, [:back], each(1, seed))[2]
+  lot = Lot { style: corner_shop, block, streets: [:back], seed: each(1, seed) }
+  back = lot.dress(Rules.parse(town))[2]
   expect count(back, "shop_door") == 1 and display_width(back) >= 5000
 }
 
 test "a shop on a corner has a door and glass on its short side" (seed: u64) {
   block = Block { width: 8000, depth: 4000, height: 9000 }
-  right = on_corner(Rules.parse(town), :corner_shop, block, seed)[1]
+  right =
+    Lot { style: corner_shop, block, streets: corner_streets, seed }.dress(Rules.parse(town))[1]
   expect count(right, "shop_door") == 1 and display_width(right) >= 2000
 }
 
 test "a box of 3 x 3 x 3 m has a door on each of four streets" (seed: u64) {
   block = Block { width: 3000, depth: 3000, height: 3000 }
-  expect alone(Rules.parse(town), each(Style.all), block, Side.all, seed).all(has_way_in)
+  lot = Lot { style: each(starter_styles), block, streets: Side.all, seed }
+  expect lot.dress(Rules.parse(town)).all(has_way_in)
 }
 
-fn expect_street_doors(rules: Rules, style: Style, block: Block, seed: u64) {
-  for facade in alone(rules, style, block, Side.all, seed) {
+fn expect_street_doors(rules: Rules, style: Str, block: Block, seed: u64) {
+  for facade in Lot { style, block, streets: Side.all, seed }.dress(rules) {
     expect has_way_in(facade)
-    if style is :corner_shop and block.height >= 4500 {
+    if style == corner_shop and block.height >= 4500 {
       expect doors(facade).size == 1 and count(facade, "shop_door") == 1
     }
   }
@@ -427,12 +389,12 @@ test "every free street wall from 3 x 3 m has a door, in every style" (
   height: RoomForDoor,
   seed: u64,
 ) {
-  expect_street_doors(Rules.parse(town), each(Style.all), Block { width, depth, height }, seed)
+  expect_street_doors(Rules.parse(town), each(starter_styles), Block { width, depth, height }, seed)
 }
 
 test "no door is lost at any tenth of a meter in width and height, or just under one" {
   rules = Rules.parse(town)
-  style = each(Style.all)
+  style = each(starter_styles)
   var seed: u64 = 0
   for height in 3000..10_000 by 100 {
     for extra in [0, 99] {
@@ -469,28 +431,20 @@ test "every door and window is in a floor and a bay, and the ground story is flo
   block = Block { width: size.0, depth: size.1, height: size.2 }
   contacts = touched.map(((x, y, width, height)) => Contact { x, y, width, height })
   rules = Rules.parse(town)
-  style = name_of(each(Style.all))
-  for facade in rules.generate(
-    style,
-    block,
-    seed,
-    default_max_steps,
-    side => streets.has(side),
-    _ => contacts,
-  ) {
-    expect_marked(facade)
-  }
+  style = each(starter_styles)
+  lot = Lot { style, block, streets, contacts: touching(Side.all, contacts), seed }
+  for facade in lot.dress(rules) { expect_marked(facade) }
 }
 
 test "that holds at each tenth of a meter in width and height, where the styles change their lines" {
   rules = Rules.parse(town)
-  (style, streets) = (each(Style.all), each(street_plans))
+  (style, streets) = (each(starter_styles), each(street_plans))
   var seed: u64 = 0
   for height in 2000..10_000 by 100 {
     for width in 1000..5000 by 100 {
       seed += 1
       block = Block { width: i32(width), depth: i32(width + 4000), height: i32(height) }
-      for facade in alone(rules, style, block, streets, seed) { expect_marked(facade) }
+      for facade in Lot { style, block, streets, seed }.dress(rules) { expect_marked(facade) }
     }
   }
 }
@@ -498,9 +452,9 @@ test "that holds at each tenth of a meter in width and height, where the styles 
 test "a row house 13.4 m high has the same four floors on each wall" (seed: u64) {
   block = Block { width: 6200, depth: 10_000, height: 13_400 }
   (rules, earlier) = (Rules.parse(town), Rules.parse(earlier_town))
-  facades = alone(rules, :row_house, block, [:front], seed)
-  expect facades.map(bare_pieces)
-    == alone(earlier, :row_house, block, [:front], seed).map(bare_pieces)
+  lot = Lot { style: row_house, block, seed }
+  facades = lot.dress(rules)
+  expect facades.map(bare_pieces) == lot.dress(earlier).map(bare_pieces)
   for facade in facades {
     expect marked(facade, :floor).map(floor => (floor.number, floor.rect.y))
       == [(0, 0), (1, 3900), (2, 6866), (3, 9833)]
