@@ -4,14 +4,13 @@ import /core/geometry { Contact, Side }
 import /facade { Block, Facade, Rules }
 import ./helpers/lots { Lot, touching }
 import ./helpers/starters { apartments, street_plans, town }
-import ./regions { marked }
-import ./styles { door_floors, floor_of }
+import ./helpers/walls { door_floors, floor_of, marked, windows }
 
 // Lists the columns upstairs from the left, each with its windows from the bottom up. An arched
 // sash counts as a sash.
 fn columns(facade: Facade) -> List<List<Text>> {
   var labels = Map<(Int, Int), List<Text>>()
-  for piece in facade.pieces.filter(each => each.kind is :window) {
+  for piece in windows(facade) {
     bay = facade.regions[piece.within.bay else panic("a window is in a bay")].rect
     if bay.y == 0 { continue }
     labels.get_or_insert((bay.x, bay.width), []).push(piece.label.trim_prefix("arched_"))

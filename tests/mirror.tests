@@ -6,7 +6,7 @@ import /core/problem { Problem }
 import /facade { Block, Facade, Rules }
 import ./helpers/lots { Lot }
 import ./helpers/starters { row_house, starter_styles, town }
-import ./regions { home_of, marked }
+import ./helpers/walls { doors, home_of, marked }
 
 const cottage = """
   solid brick
@@ -145,13 +145,10 @@ test "a contact with a negative size is refused, and not mirrored into an empty 
 }
 
 // Lists each door's corner, and the number of its bay.
-fn doors(facade: Facade) -> List<(Int, Int, Int)> {
-  facade.pieces.filter(piece => piece.kind is :door).map(door => {
-    (
-      door.rect.x,
-      door.rect.y,
-      facade.regions[door.within.bay else panic("a door is in a bay")].number,
-    )
+fn door_places(facade: Facade) -> List<(Int, Int, Int)> {
+  doors(facade).map(door => {
+    bay = facade.regions[door.within.bay else panic("a door is in a bay")]
+    (door.rect.x, door.rect.y, bay.number)
   })
 }
 
@@ -160,10 +157,11 @@ test "a row house's doors change ends, and the plain house is the same afterward
   lot = Lot { style: row_house, block: Block { width: 6200, depth: 10_000, height: 13_400 } }
 
   plain = lot.dress(rules)
-  expect doors(plain[0]) == [(4641, 500, 2)] and doors(plain[2]) == [(1050, 300, 0)]
+  expect door_places(plain[0]) == [(4641, 500, 2)] and door_places(plain[2]) == [(1050, 300, 0)]
 
   mirrored = lot.mirrored().dress(rules)
-  expect doors(mirrored[0]) == [(509, 500, 0)] and doors(mirrored[2]) == [(4150, 300, 1)]
+  expect door_places(mirrored[0]) == [(509, 500, 0)]
+    and door_places(mirrored[2]) == [(4150, 300, 1)]
   expect lot.dress(rules) == plain
 }
 

@@ -1,12 +1,11 @@
 // Tries the street walls of houses and shops that a neighbor touches.
 
 import random { Rng }
-import /core/expand { Piece }
 import /core/geometry { Contact, Side }
 import /facade { Block, Facade, Rules }
 import ./helpers/lots { Lot, touching }
 import ./helpers/starters { apartments, corner_shop, row_house, town }
-import ./regions { bare_pieces }
+import ./helpers/walls { doors, heights_of, pieces_from }
 
 const box = Block { width: 12_000, depth: 10_000, height: 13_400 }
 
@@ -15,20 +14,9 @@ fn garden_wall(height: i32) -> List<(Side, Contact)> {
   [(:front, Contact { x: 0, y: 0, width: 12_000, height })]
 }
 
-// The height at which each piece with this label begins.
-fn heights_of(facade: Facade, label: Str) -> List<Int> {
-  facade.pieces.filter(piece => piece.label == label).map(piece => Int(piece.rect.y))
-}
-
-fn doors(facade: Facade) -> List<Piece> { facade.pieces.filter(piece => piece.kind is :door) }
-
 fn ground_story_height(facade: Facade) -> Int {
   ground = facade.regions.first_where(region => region.mark is :floor and region.number == 0)
   (ground else panic("the wall has a story")).rect.height
-}
-
-fn pieces_from(facade: Facade, bottom: Int) -> List<Piece> {
-  bare_pieces(facade).filter(piece => piece.rect.y >= bottom)
 }
 
 test "behind a garden wall, a house has its balconies and a shop its sign, and both a cornice" {

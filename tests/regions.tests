@@ -1,76 +1,14 @@
 // Tries floors and bays on a small house.
 
-import /core/expand { Piece }
-import /core/geometry { Rect, meters }
-import /core/grammar { Mark }
-import /core/regions { Region, Within }
+import /core/regions { Region }
 import /facade { Block, Facade, Rules }
+import ./helpers/houses { house, house_line, house_lot, tall, tall_lot, upright, upright_lot }
 import ./helpers/lots { Lot }
-
-pub const house = """
-  solid brick
-  solid band
-  window plain 0.5+ x 0.5+
-  window arched 0.5+ x 0.5+
-  rule House
-    rows repeat 3+ Story, 0.5 band
-  rule Story is floor
-    columns 0.5 brick, repeat 2+ Slot
-  rule Slot is bay
-    Glass
-  rule Glass
-    3: plain
-    1: arched
-    else: brick
-
-  """
-
-pub const box = Block { width: 6500, depth: 4500, height: 9500 }
-
-pub const house_line = "rows repeat 3+ Story, 0.5 band"
-
-// The house with its floors inside its bays.
-pub const upright = house
-  .replace(house_line, "columns repeat 2+ Slot")
-  .replace("is bay\n  Glass", "is bay\n  rows repeat 3+ Story")
-  .replace("columns 0.5 brick, repeat 2+ Slot", "Glass")
-
-pub const upright_box = Block { width: 6000, depth: 4000, height: 9000 }
-
-// The house with a line that never fits, and with floors inside a floor.
-pub const tall = house.replace(
-  house_line,
-  "rows 3 Story, 3 Story, 5.9+ band, 0.1 plain\nelse: rows 3 band, 3 Story, 3+ Tall",
-) + "rule Tall is floor\nrows repeat 3+ Story"
-
-pub const tall_box = Block { ..box, height: 12_000 }
-
-// A wall's pieces, without their floors and bays.
-pub fn bare_pieces(facade: Facade) -> List<Piece> {
-  facade.pieces.map(piece => Piece { ..piece, within: Within {} })
-}
-
-pub fn marked(facade: Facade, mark: Mark) -> List<Region> {
-  facade.regions
-    .filter(region => region.mark == mark)
-    .sorted_by(region => (region.rect.y, region.rect.x))
-}
-
-fn describe(region: Region) -> Text {
-  Rect { x, y, width, height } = region.rect
-  "{region.rule} {region.number}: {meters(width)}x{meters(height)} at {meters(x)},{meters(y)}"
-}
-
-// Describes the floor and the bay of the piece whose corner is at (x, y).
-pub fn home_of(facade: Facade, x: Int, y: Int) -> List<Text> {
-  piece = facade.pieces.first_where(each => each.rect.x == x and each.rect.y == y)
-    else panic("a piece begins there")
-  Mark.all.map(mark => piece.within.get(mark).map(at => describe(facade.regions[at])) else "none")
-}
+import ./helpers/walls { bare_pieces, count, describe, home_of, marked }
 
 test "a house has its floors and bays, and each piece knows which it's in" (seed: u64) {
   rules = Rules.parse(house)
-  facades = Lot { style: "House", block: box, seed }.dress(rules)
+  facades = Lot { ..house_lot, seed }.dress(rules)
   expect facades.sum(facade => marked(facade, :floor).size) == 12
   expect facades.sum(facade => marked(facade, :bay).size) == 30
 
@@ -88,7 +26,7 @@ test "a house has its floors and bays, and each piece knows which it's in" (seed
 
 test "without its marks, it has the same pieces and no floors or bays" (seed: u64) {
   unmarked = Rules.parse(house.replace(" is floor", "").replace(" is bay", ""))
-  lot = Lot { style: "House", block: box, seed }
+  lot = Lot { ..house_lot, seed }
   facades = lot.dress(unmarked)
   expect facades.map(bare_pieces) == lot.dress(Rules.parse(house)).map(bare_pieces)
   expect facades.all(facade => facade.regions.is_empty())
@@ -96,7 +34,7 @@ test "without its marks, it has the same pieces and no floors or bays" (seed: u6
 
 test "floors may be inside bays" (seed: u64) {
   rules = Rules.parse(upright)
-  front = Lot { style: "House", block: upright_box, seed }.dress(rules)[0]
+  front = Lot { ..upright_lot, seed }.dress(rules)[0]
   expect marked(front, :bay).map(describe)
     == ["Slot 0: 2x9 at 0,0", "Slot 1: 2x9 at 2,0", "Slot 2: 2x9 at 4,0"]
   expect marked(front, :floor).map(describe) == [0, 3, 6].flat_map(y => {
@@ -110,7 +48,7 @@ test "a line that didn't fit leaves no floor, and a floor inside a floor doesn't
   seed: u64,
 ) {
   rules = Rules.parse(tall)
-  front = Lot { style: "House", block: tall_box, seed }.dress(rules)[0]
+  front = Lot { ..tall_lot, seed }.dress(rules)[0]
   expect marked(front, :floor).map(describe) == ["Story 0: 6.5x3 at 0,3", "Tall 1: 6.5x6 at 0,6"]
   expect marked(front, :bay).size == 9
   expect home_of(front, 4500, 6000) == ["Tall 1: 6.5x6 at 0,6", "Slot 2: 2x3 at 4.5,6"]
@@ -157,7 +95,7 @@ test "a bay that hands its whole spot to a floor is numbered among those in no f
 test "a rule may be called `floor` or `is`" (seed: u64) {
   (rules, renamed) =
     (Rules.parse(house), Rules.parse(house.replace("Story", "floor").replace("Slot", "is")))
-  lot = Lot { style: "House", block: box, seed }
+  lot = Lot { ..house_lot, seed }
   expect lot.dress(renamed) == lot.dress(rules).map(facade => Facade {
     ..facade,
     regions: facade.regions.map(region => {

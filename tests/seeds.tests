@@ -4,9 +4,9 @@ import /core/geometry { Contact, Side }
 import /facade { Block, Facade, Rules }
 import ./helpers/lots { Lot, touching }
 import ./helpers/starters {
-  apartments, corner_shop, corner_streets, row_house, starter_styles, town, warehouse,
+  apartments, corner_shop, corner_streets, row_house, starter_styles, street_plans, town, warehouse,
 }
-import ./regions { bare_pieces }
+import ./helpers/walls { count, doors, pieces_from, rects }
 import ./styles { earlier_town, previous_town }
 
 // Whether a neighbor cost this wall the front that it's now meant to have.
@@ -17,10 +17,10 @@ fn lost_its_front(style: Str, facade: Facade) -> Bool {
     and facade.wall.faces_street
     and facade.wall.width >= 3000
     and facade.wall.height >= 4500
-    and not facade.pieces.any(piece => piece.label == "cornice")
+    and count(facade, "cornice") == 0
 }
 
-fn has_door(facade: Facade) -> Bool { facade.pieces.any(piece => piece.kind is :door) }
+fn has_door(facade: Facade) -> Bool { not doors(facade).is_empty() }
 
 // Returns the height from which a wall has to keep the pieces that the earlier styles gave it.
 fn kept_from(style: Str, earlier: Facade) -> Int {
@@ -56,8 +56,7 @@ fn Towns.expect_kept(self, lot: Lot) {
 
   for at, earlier in lot.dress(@earlier) {
     bottom = kept_from(lot.style, earlier)
-    expect bare_pieces(current[at]).filter(piece => piece.rect.y >= bottom)
-      == bare_pieces(earlier).filter(piece => piece.rect.y >= bottom)
+    expect pieces_from(current[at], bottom) == pieces_from(earlier, bottom)
   }
 }
 
@@ -90,7 +89,7 @@ const neighbors: List<List<Contact>> = [
 test "seeds keep their buildings at the sizes where a style changes its line" {
   towns = Towns()
   style = each(starter_styles)
-  streets: List<Side> = each([:front, :right], [:back, :left])
+  streets = each(street_plans)
   var seed: u64 = 0
   for height in [
     2849, 3000, 4000, 4099, 4100, 4499, 4500, 4700, 5100, 5999, 6000, 6500, 7400, 9300,
@@ -129,7 +128,7 @@ test "a shop's side street that a neighbor covers up to 3 m has no door, and kee
   block = Block { width: 10_000, depth: 12_000, height: 9000 }
   contacts = touching(Side.all, [Contact { x: 0, y: 0, width: 12_000, height: 3000 }])
   lot = Lot { style: corner_shop, block, streets: [:right], contacts, seed }
-  expect lot.dress(towns.current)[1].pieces.all(piece => piece.kind is not :door)
+  expect not has_door(lot.dress(towns.current)[1])
   towns.expect_kept(lot)
 }
 

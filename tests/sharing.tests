@@ -1,19 +1,16 @@
-// Tries the choices that floors and columns share, on the house of regions.tests.
+// Tries the choices that floors and columns share, on a small house.
 
 import /core/expand { Piece }
 import /core/geometry { Contact }
 import /core/problem { Problem }
 import /facade { Facade, Rules }
+import ./helpers/houses { house, house_line, house_lot, tall, tall_lot, upright, upright_lot }
 import ./helpers/lots { Lot }
-import ./regions { box, home_of, house, house_line, tall, tall_box, upright, upright_box }
-
-const house_lot = Lot { style: "House", block: box }
+import ./helpers/walls { count, home_of, marked, windows }
 
 fn with_glass(text: Str, words: Str) -> Rules {
   Rules.parse(text.replace("rule Glass", "rule Glass {words}"))
 }
-
-fn windows(facade: Facade) -> List<Piece> { facade.pieces.filter(piece => piece.kind is :window) }
 
 fn column(facade: Facade, x: Int) -> List<Piece> {
   windows(facade).filter(piece => piece.rect.x == x)
@@ -29,7 +26,7 @@ fn shared_label(pieces: [Piece], count: Size) -> Text {
   pieces[0].label
 }
 
-// The labels of the box's ten columns. The front has the first three, and the back's begin at 5.
+// The labels of the house's ten columns. The front has the first three, and the back's begin at 5.
 fn column_labels(facades: [Facade]) -> List<Text> {
   facades.flat_map(facade => List.filled_by(facade.wall.width / 2000, at => {
     shared_label(column(facade, 500 + 2000 * at), 3)
@@ -85,17 +82,17 @@ test "a line that's barred from the ground is still its column's choice upstairs
 
 test "floors that are inside bays share a choice by their height" (seed: u64) {
   rules = with_glass(upright, "per floor")
-  expect floor_labels(Lot { ..house_lot, block: upright_box, seed }.dress(rules)).size == 3
+  expect floor_labels(Lot { ..upright_lot, seed }.dress(rules)).size == 3
 }
 
 test "a column runs through floors of different kinds" (seed: u64) {
   rules = with_glass(tall, "per column")
-  expect column_labels(Lot { ..house_lot, block: tall_box, seed }.dress(rules)).size == 10
+  expect column_labels(Lot { ..tall_lot, seed }.dress(rules)).size == 10
 }
 
 test "a floor inside a floor shares the outer one's choice" (seed: u64) {
   rules = with_glass(tall, "per floor")
-  facades = Lot { ..house_lot, block: tall_box, seed }.dress(rules)
+  facades = Lot { ..tall_lot, seed }.dress(rules)
   expect shared_label(row(facades, 6000), 10) == shared_label(row(facades, 9000), 10)
 }
 

@@ -1,21 +1,18 @@
 // Tries the starter styles on boxes of real sizes.
 
 import fnv
-import /core/expand { Piece }
 import /core/geometry { Contact, Rect, Side }
 import /facade { Block, Facade, Rules }
 import ./helpers/lots { Lot, touching }
 import ./helpers/starters {
   apartments, corner_shop, corner_streets, row_house, starter_styles, street_plans, town, warehouse,
 }
-import ./regions { bare_pieces, marked }
+import ./helpers/walls { bare_pieces, count, door_floors, doors, floor_of, marked, rects, windows }
 
 pub const earlier_town: [u8] = embed "earlier_town.rules"
 pub const previous_town: [u8] = embed "previous_town.rules"
 
 type Across = i32 where 1 <= it <= 60_000
-
-fn count(facade: Facade, label: Str) -> Int { facade.pieces.count(piece => piece.label == label) }
 
 test "every style covers every box, and keeps its openings clear of a neighbor" (
   width: Across,
@@ -56,7 +53,7 @@ test "a front of any usual size has a door of its own style, and windows" {
       block = Block { width: i32(width), depth: 9000, height: i32(height) }
       front = Lot { style, block, seed: u64(width) }.dress(rules)[0]
       expect count(front, door) >= 1
-      expect height == 5500 or front.pieces.any(piece => piece.kind is :window)
+      expect height == 5500 or not windows(front).is_empty()
     }
   }
 }
@@ -112,10 +109,6 @@ test "the previous styles give the buildings that they gave before they had floo
   expect fingerprint(rules, warehouse, heights) == 13105198756392909666
 }
 
-fn rects(facade: Facade, label: Str) -> List<Rect> {
-  facade.pieces.filter(piece => piece.label == label).map(piece => piece.rect)
-}
-
 fn display_width(facade: Facade) -> Int { rects(facade, "display").sum(rect => rect.width) }
 
 test "a corner shop has glass on both streets, wherever its door is" {
@@ -157,18 +150,17 @@ test "half of every street wall of a shop is display windows" (
 }
 
 // The windows that make a story, so not the fanlight over a door.
-fn windows(facade: Facade) -> List<Rect> {
-  facade.pieces
-    .filter(piece => piece.kind is :window and piece.label != "fanlight")
-    .map(piece => piece.rect)
+fn story_windows(facade: Facade) -> List<Rect> {
+  windows(facade).filter(piece => piece.label != "fanlight").map(piece => piece.rect)
 }
 
-fn has_low_window(facade: Facade) -> Bool { windows(facade).any(window => window.y <= 1600) }
+fn has_low_window(facade: Facade) -> Bool { story_windows(facade).any(window => window.y <= 1600) }
 
 // Whether some window is wholly above every door, fanlight and sign.
 fn has_upstairs(facade: Facade) -> Bool {
   below = facade.pieces.filter(piece => piece.kind is :door or piece.label is "fanlight" | "sign")
-  windows(facade).any(window => below.all(piece => piece.rect.y + piece.rect.height <= window.y))
+  story_windows(facade)
+    .any(window => below.all(piece => piece.rect.y + piece.rect.height <= window.y))
 }
 
 fn has_slim_trim(facade: Facade) -> Bool {
@@ -184,7 +176,7 @@ test "a row house from 6 to 7.4 m high has a ground floor and an upstairs" {
     [front, _, back, _] = lot.dress(rules) else panic("four walls")
     expect count(front, "house_door") == 1
     expect has_low_window(front) and has_upstairs(front) and has_slim_trim(front)
-    at_back += windows(back)
+    at_back += story_windows(back)
   }
 
   expect at_back.any(window => window.y < 2300) and at_back.any(window => window.y > 3000)
@@ -217,9 +209,9 @@ test "a two-story house keeps both stories clear of its neighbors" (seed: u64) {
 }
 
 // How many rows the windows are in, one wholly above another.
-fn count_rows(windows: [Rect]) -> Int {
+fn count_rows(openings: [Rect]) -> Int {
   var rows = 0, top = 0
-  for window in windows.sorted_by(rect => rect.y) {
+  for window in openings.sorted_by(rect => rect.y) {
     if window.y >= top { rows += 1 }
     top = max(top, window.y + window.height)
   }
@@ -243,7 +235,7 @@ fn expect_stories(style: Str, block: Block, streets: [Side], first_seed: u64) {
       expect has_upstairs(facade) or not is_two_story
     }
 
-    for at, facade in facades { seen[at] += windows(facade) }
+    for at, facade in facades { seen[at] += story_windows(facade) }
   }
 
   for wall in seen {
@@ -276,7 +268,7 @@ test "no story is lost at any tenth of a meter in height, or just under one" {
 
 // Whether a warehouse has a window in its ground story.
 fn has_dock_window(facade: Facade) -> Bool {
-  windows(facade).any(window => window.y + window.height <= 4600)
+  story_windows(facade).any(window => window.y + window.height <= 4600)
 }
 
 test "a warehouse 5 m high has a loading door on its street, and windows elsewhere" (seed: u64) {
@@ -327,11 +319,7 @@ test "no warehouse is bare at any tenth of a meter in height, or just under one"
   }
 }
 
-fn doors(facade: Facade) -> List<Rect> {
-  facade.pieces.filter(piece => piece.kind is :door).map(piece => piece.rect)
-}
-
-fn has_way_in(facade: Facade) -> Bool { doors(facade).any(door => door.y <= 500) }
+fn has_way_in(facade: Facade) -> Bool { doors(facade).any(door => door.rect.y <= 500) }
 
 test "the smallest warehouse with a loading door has it on a side street" (seed: u64) {
   block = Block { width: 4500, depth: 4500, height: 4000 }
@@ -407,10 +395,6 @@ test "no door is lost at any tenth of a meter in width and height, or just under
   }
 }
 
-pub fn floor_of(facade: Facade, piece: Piece) -> Int? {
-  facade.regions[try piece.within.floor].number
-}
-
 fn expect_marked(facade: Facade) {
   for piece in facade.pieces.filter(each => each.kind is not :solid) {
     expect piece.within.floor is not none and piece.within.bay is not none
@@ -461,8 +445,4 @@ test "a row house 13.4 m high has the same four floors on each wall" (seed: u64)
   }
 
   expect door_floors(facades[0]) == [some(0)]
-}
-
-pub fn door_floors(facade: Facade) -> List<Int?> {
-  facade.pieces.filter(piece => piece.kind is :door).map(door => floor_of(facade, door))
 }
