@@ -23,12 +23,12 @@ These are in the words of the artist who relies on them.
 7. The same rules, box, surroundings and seed give me the same building, in whatever order and on
    whichever thread the city is generated, and whichever other buildings are mirrored.
 8. My seeds keep their buildings from one version to the next, by my own rules and by the starter
-   styles. Those give what two sets of old styles do, piece for piece:
-   - tests/previous_town.rules has all four styles. The exception is a wall of rule 16 that has no
-     cornice by it.
-   - tests/earlier_town.rules has all but Apartments. It has that exception and two more: a Warehouse
-     under 5.1 m high, and the ground story of a CornerShop's or a Warehouse's street wall that has no
-     door by it.
+   styles. Those give what both sets of old styles in tests/styles/old do, piece for piece:
+   - 2_before_low_neighbors.rules, the newer, has all four styles. The exception is a wall of rule 16
+     that has no cornice by it.
+   - 1_before_street_doors.rules has all but Apartments. It has that exception and two more: a
+     Warehouse under 5.1 m high, and the ground story of a CornerShop's or a Warehouse's street wall
+     that has no door by it.
 
 ### Floors and bays
 9. A piece lies wholly inside the floor and the bay that it's said to be in, and each floor and bay
@@ -43,7 +43,7 @@ A free wall is one that no neighbor touches.
 12. Every free street wall of 3 x 3 m or more has a door that begins at 0.5 m or lower, on any side of
     any style. A CornerShop's has exactly one, a shop door, from 4.5 m high. A Warehouse's has a
     loading door from 4.5 m wide and 4 m high. A wall of rule 16 that a neighbor touches has a door if
-    tests/previous_town.rules gives it one.
+    2_before_low_neighbors.rules gives it one.
 13. Display windows take up at least half of the width of a CornerShop's free street wall that's 4 to
     30 m wide and at least 4.5 m high.
 14. A house or a shop that's tall enough for two stories gets both: a RowHouse from 6 m, and a

@@ -1,16 +1,12 @@
 // Tries the starter styles on boxes of real sizes.
 
-import fnv
 import /core/geometry { Contact, Rect, Side }
 import /facade { Block, Facade, Rules }
 import ./helpers/lots { Lot, touching }
 import ./helpers/starters {
   apartments, corner_shop, corner_streets, row_house, starter_styles, street_plans, town, warehouse,
 }
-import ./helpers/walls { bare_pieces, count, door_floors, doors, floor_of, marked, rects, windows }
-
-pub const earlier_town: [u8] = embed "earlier_town.rules"
-pub const previous_town: [u8] = embed "previous_town.rules"
+import ./helpers/walls { count, door_floors, doors, floor_of, marked, rects, windows }
 
 type Across = i32 where 1 <= it <= 60_000
 
@@ -56,57 +52,6 @@ test "a front of any usual size has a door of its own style, and windows" {
       expect height == 5500 or not windows(front).is_empty()
     }
   }
-}
-
-// A hash of a style's buildings, on boxes from tiny to large, with and without neighbors.
-fn fingerprint(rules: Rules, style: Str, heights: [i32]) -> u64 {
-  neighbors: List<List<Contact>> = [
-    [],
-    [Contact { x: 0, y: 0, width: 30_000, height: 3500 }],
-    [Contact { x: 1500, y: 2900, width: 2500, height: 2500 }],
-  ]
-
-  var text = "", seed: u64 = 0
-  for height in heights {
-    for width in [1200, 2300, 4000, 6000, 8400, 17_500] {
-      for contacts in neighbors {
-        seed += 1
-        block = Block { width: i32(width), depth: 9000, height }
-        lot = Lot {
-          style,
-          block,
-          streets: corner_streets,
-          contacts: touching(Side.all, contacts),
-          seed,
-        }
-
-        for facade in lot.dress(rules) {
-          for piece in facade.pieces { text.add("{piece.label} {piece.rect}\n") }
-        }
-      }
-    }
-  }
-
-  fnv.hash_64(text)
-}
-
-// If this fails, a city that was saved as its seeds has changed. seeds.tests carries these
-// buildings over to today's styles.
-test "the earlier styles give the warehouses, and the row houses from 7.4 m up, that they always have" {
-  rules = Rules.parse(earlier_town)
-  expect fingerprint(rules, warehouse, [3000, 5100, 6500, 7400, 9300, 13_000])
-    == 6501674771243806963
-  expect fingerprint(rules, row_house, [7400, 7401, 9000, 10_299, 10_300, 16_300])
-    == 16234645667544925555
-}
-
-// These include the doors and the low warehouses that the earlier styles don't have.
-test "the previous styles give the buildings that they gave before they had floors and bays" {
-  rules = Rules.parse(previous_town)
-  heights: List<i32> = [2850, 3000, 3700, 4000, 4500, 5100, 6000, 6500, 7400, 9300, 13_400]
-  expect fingerprint(rules, row_house, heights) == 12179951633408884951
-  expect fingerprint(rules, corner_shop, heights) == 9319612339285171369
-  expect fingerprint(rules, warehouse, heights) == 13105198756392909666
 }
 
 fn display_width(facade: Facade) -> Int { rects(facade, "display").sum(rect => rect.width) }
@@ -435,10 +380,7 @@ test "that holds at each tenth of a meter in width and height, where the styles 
 
 test "a row house 13.4 m high has the same four floors on each wall" (seed: u64) {
   block = Block { width: 6200, depth: 10_000, height: 13_400 }
-  (rules, earlier) = (Rules.parse(town), Rules.parse(earlier_town))
-  lot = Lot { style: row_house, block, seed }
-  facades = lot.dress(rules)
-  expect facades.map(bare_pieces) == lot.dress(earlier).map(bare_pieces)
+  facades = Lot { style: row_house, block, seed }.dress(Rules.parse(town))
   for facade in facades {
     expect marked(facade, :floor).map(floor => (floor.number, floor.rect.y))
       == [(0, 0), (1, 3900), (2, 6866), (3, 9833)]

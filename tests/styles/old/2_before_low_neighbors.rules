@@ -1,5 +1,6 @@
-# The starter styles as they were while a neighbor could cost a street wall its cornice. seeds.tests
-# compares styles/town.rules with these, so don't edit them.
+# The newer of the two sets of old starter styles, from when a low neighbor could cost a street wall its
+# cornice. It has all four styles, and protects their floors and bays as well as their pieces.
+# seeds.tests compares styles/town.rules with these, so don't edit them.
 
 solid brick
 solid stone

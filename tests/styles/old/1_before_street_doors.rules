@@ -1,5 +1,6 @@
-# The starter styles as they were before every street wall had a door. seeds.tests compares
-# styles/town.rules with these, so don't edit them.
+# The older of the two sets of old starter styles, from before every street wall had a door. It has no
+# Apartments, and no floors or bays. It protects the pieces of the cities that were saved then.
+# seeds.tests compares styles/town.rules with these, so don't edit them.
 
 solid brick
 solid stone
