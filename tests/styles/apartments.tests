@@ -2,9 +2,9 @@
 
 import /core/geometry { Contact, Side }
 import /facade { Block, Facade, Rules }
-import ./helpers/lots { Lot, touching }
-import ./helpers/starters { apartments, street_plans, town }
-import ./helpers/walls { door_floors, floor_of, marked, windows }
+import ../helpers/lots { Lot, touching }
+import ../helpers/starters { apartments, street_plans, town }
+import ../helpers/walls { door_floors, floor_of, marked, windows }
 
 // Lists the columns upstairs from the left, each with its windows from the bottom up. An arched
 // sash counts as a sash.

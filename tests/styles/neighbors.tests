@@ -3,9 +3,9 @@
 import random { Rng }
 import /core/geometry { Contact, Side }
 import /facade { Block, Facade, Rules }
-import ./helpers/lots { Lot, touching }
-import ./helpers/starters { apartments, corner_shop, row_house, town }
-import ./helpers/walls { doors, heights_of, pieces_from }
+import ../helpers/lots { Lot, touching }
+import ../helpers/starters { apartments, corner_shop, row_house, town }
+import ../helpers/walls { doors, heights_of, pieces_from }
 
 const box = Block { width: 12_000, depth: 10_000, height: 13_400 }
 
