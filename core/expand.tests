@@ -245,7 +245,7 @@ test "a rule that would split a wall into dust is stopped, and named" {
   }
 }
 
-test "so is one that repeats a billion times" {
+test "a rule that repeats a billion times is stopped, and named" {
   expect layout(
     "rule Wall\nRow\nrule Row\ncolumns repeat 0.001 brick",
     wall_of(1_000_000_000),

@@ -508,7 +508,7 @@ test "a building is one that the rules allow, and an error is deserved" (seed: u
   expect not compare(seed, each(false, true)).is_empty()
 }
 
-test "the same holds of 6,000 blocks, which have every kind of answer" {
+test "6,000 random blocks agree with the model, and have every kind of answer" {
   set_time_limit(120s)
   is_marked = each(false, true)
   answers = List.filled_by(6000, seed => compare(u64(seed), is_marked))

@@ -24,7 +24,7 @@ test "a house has its floors and bays, and each piece knows which it's in" (seed
   expect home_of(front, 0, 9000) == ["none", "none"]
 }
 
-test "without its marks, it has the same pieces and no floors or bays" (seed: u64) {
+test "without its marks, a house has the same pieces and no floors or bays" (seed: u64) {
   unmarked = Rules.parse(house.replace(" is floor", "").replace(" is bay", ""))
   lot = Lot { ..house_lot, seed }
   facades = lot.dress(unmarked)

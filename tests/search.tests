@@ -80,7 +80,7 @@ fn homes(facades: [Facade]) -> List<Text> {
 }
 
 // A rule that's known to fit is put off, and has to remember the floor and the bay that it's in.
-test "nor do they change its floors and bays, or the choices that those share" {
+test "lines that can't fit change no floor or bay, nor a choice that those share" {
   set_time_limit(120s)
   seed = u64(each(0..100))
   var rng = random.new(seed)

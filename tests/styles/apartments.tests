@@ -41,7 +41,7 @@ fn expect_order(facades: [Facade]) {
   }
 }
 
-test "a block of 12 x 10 x 16 m has columns of balconies and of sashes, and some arched floors" {
+test "apartments of 12 x 10 x 16 m have columns of balconies and of sashes, and some arched floors" {
   rules = Rules.parse(town)
   block = Block { width: 12_000, depth: 10_000, height: 16_000 }
   var with_both_columns = 0, with_both_sashes = 0
@@ -61,7 +61,7 @@ test "a block of 12 x 10 x 16 m has columns of balconies and of sashes, and some
   expect with_both_columns >= 50 and with_both_sashes >= 10
 }
 
-test "mirrored, it has those columns in the opposite order, and its arches on the same floors" {
+test "mirrored apartments have their columns in reverse, and their arches on the same floors" {
   rules = Rules.parse(town)
   block = Block { width: 12_000, depth: 10_000, height: 16_000 }
   lot = Lot { style: apartments, block, seed: u64(each(1..=100)) }
@@ -75,7 +75,7 @@ test "mirrored, it has those columns in the opposite order, and its arches on th
 type Frontage = i32 where 1100 <= it <= 40_000
 type Height = i32 where 6000 <= it <= 40_000
 
-test "each column has one kind of bay, and each floor one kind of sash" (
+test "each column of apartments has one kind of bay, and each floor one kind of sash" (
   width: Frontage,
   depth: Frontage,
   height: Height,
@@ -87,7 +87,7 @@ test "each column has one kind of bay, and each floor one kind of sash" (
 }
 
 // Floors may differ by a millimeter, which mustn't decide what fits them.
-test "that holds at each tenth of a meter in height, and a millimeter to either side" {
+test "apartments' columns and floors match at each tenth of a meter in height, and 1 mm from it" {
   rules = Rules.parse(town)
   streets = each(street_plans)
   var seed: u64 = 0

@@ -44,7 +44,8 @@ test "every door and window is in a floor and a bay, and the ground story is flo
   for facade in lot.dress(rules) { expect_marked(facade) }
 }
 
-test "that holds at each tenth of a meter in width and height, where the styles change their lines" {
+// A style changes its line at a round size.
+test "no floor or bay is lost at any tenth of a meter in width and height" {
   rules = Rules.parse(town)
   (style, streets) = (each(starter_styles), each(street_plans))
   var seed: u64 = 0

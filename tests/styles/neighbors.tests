@@ -30,7 +30,7 @@ test "behind a garden wall, a house has its balconies and a shop its sign, and b
   expect ground_story_height(shop) == 3100
 }
 
-test "a garden wall costs them their door, and nothing upstairs or on another wall" {
+test "a garden wall costs a house or a shop its door, and nothing upstairs or on another wall" {
   rules = Rules.parse(town)
   lot = Lot {
     style: each(row_house, corner_shop),
