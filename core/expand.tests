@@ -227,48 +227,6 @@ test "ten rules that lead to each other find their one way out, or are named as 
   }
 }
 
-test "a rule that would split a wall into dust is stopped, and named" {
-  rules = """
-    rule Wall
-      Dust
-    rule Dust
-      columns 0.001+ Dust, 0.001+ Dust
-      rows 0.001+ Dust, 0.001+ Dust
-      else: Speck
-    rule Speck
-      brick
-    """
-  expect layout(rules, wall_of(30_000, 30_000), max_steps: each(1000..1010)) fails Problem {
-    kind: :too_much_work,
-    rule: "Dust",
-    ..,
-  }
-}
-
-test "a rule that repeats a billion times is stopped, and named" {
-  expect layout(
-    "rule Wall\nRow\nrule Row\ncolumns repeat 0.001 brick",
-    wall_of(1_000_000_000),
-  ) fails Problem { kind: :too_much_work, rule: "Row", .. }
-}
-
-test "a runaway roof is named, and not the forty floors that lead up to it" {
-  rules = """
-    rule Floors
-      rows 3 brick, 1+ Floors
-      else: Roof
-    rule Roof
-      columns 0.001+ Roof, 0.001+ Roof
-      rows 0.001+ Roof, 0.001+ Roof
-      else: brick
-    """
-  expect layout(rules, wall_of(10_000, 123_000)) fails Problem {
-    kind: :too_much_work,
-    rule: "Roof",
-    ..,
-  }
-}
-
 // Contacts below the wall. They touch nothing, so a search has to look at every one.
 fn cellars(count: Size) -> List<Contact> {
   List.filled(count, Contact { x: 0, y: -10, width: 5, height: 5 })

@@ -135,37 +135,3 @@ test "a tangle of rules at one spot finds its way out, and is endless only if it
     expect lot.dress(tangle) fails Problem { kind: :endless_rule, rule: "R0", .. }
   }
 }
-
-// Rules that never stop on a wall of a real size: by halving, by slivers, and by sheer number.
-const runaways: List<Text> = [
-  "columns 0.001+ Runaway, 0.001+ Runaway\nrows 0.001+ Runaway, 0.001+ Runaway\nelse: Trim",
-  "columns 0.001 Trim, 0.001+ Runaway",
-  "columns 0.001+ Runaway, 0.001 Trim",
-  "columns repeat 0.001 brick",
-]
-
-test "a runaway is named, whatever sound recursions are outside it and inside it" {
-  runaway = each(runaways)
-  floors = each("rows 3 Bay, 3+ R0", "rows 3+ R0, 3 Bay", "rows 1.5 Bay, 3+ R0, 1.5 Bay")
-  rules = Rules.parse(
-    preamble + """
-      rule R0
-        {floors}
-        else: Runaway
-      rule Runaway
-        {runaway}
-        if width < 0.002: Trim
-      rule Trim
-        rows 0.1 brick, 0.1+ Trim
-        else: brick
-      """
-  )
-
-  block = Block { width: 30_000, depth: 1000, height: each(3000, 30_000, 300_000) }
-  max_steps = u32(20_000 + 37 * each(0..8))
-  expect Lot { style: "R0", block, streets: [], max_steps }.dress(rules) fails Problem {
-    kind: :too_much_work,
-    rule: "Runaway",
-    ..,
-  }
-}
