@@ -121,6 +121,17 @@ test "adding rules that a building doesn't use leaves it as it was" (seed: u64) 
   expect Lot { ..shed_lot, seed }.dress(before) == Lot { ..shed_lot, seed }.dress(after)
 }
 
+test "a rule that only goes around forever at some spots is found by the seeds that reach it" {
+  rules = Rules.parse("solid b\nrule H\n99: b\n1: Loop\nrule Loop\nLoop\nif width < 1: b")
+  cube = Block { width: 6000, depth: 6000, height: 6000 }
+  lot = Lot { style: "H", block: cube, seed: u64(each(1..=100)) }
+  if lot.seed is 44 | 85 {
+    expect lot.dress(rules) fails Problem { kind: :endless_rule, rule: "Loop", line: 5, .. }
+  } else {
+    expect lot.dress(rules) succeeds
+  }
+}
+
 test "a style has to be a rule" {
   style = each("", "shed", "brick")
   expect Lot { style, block }.dress(Rules.parse(shed)) fails Problem { kind: :unknown_style, .. }

@@ -56,6 +56,21 @@ test "a part keeps its leftover millimeter" (seed: u64) {
     == "pane 0-2.001, pane 2.001-4.001, entry 4.001-5.001"
 }
 
+// Lists a wall's pieces from the left, with their widths.
+fn widths(facade: Facade) -> List<Text> {
+  facade.pieces
+    .sorted_by(piece => piece.rect.x)
+    .map(piece => "{piece.label} {meters(piece.rect.width)}")
+}
+
+test "the leftover millimeters beside a fine repeat go to the later part, which changes ends" {
+  rules = Rules.parse("solid a\nsolid b\nrule H\ncolumns 5+ a, repeat 0.05+ b, 5+ a")
+  lot = Lot { style: "H", block: Block { width: 30_049, depth: 30_049, height: 3000 } }
+  middle = List<Text>.filled(400, "b 0.05")
+  expect widths(lot.dress(rules)[0]) == ["a 5.008"] + middle + ["a 5.041"]
+  expect widths(lot.mirrored().dress(rules)[0]) == ["a 5.041"] + middle + ["a 5.008"]
+}
+
 test "an unknown style and an impossible box are refused, mirrored or not" (seed: u64) {
   rules = Rules.parse(cottage)
   lot = Lot { style: "House", block: box, seed, is_mirrored: each(false, true) }
@@ -163,6 +178,21 @@ test "a row house's doors change ends, and the plain house is the same afterward
   expect door_places(mirrored[0]) == [(509, 500, 0)]
     and door_places(mirrored[2]) == [(4150, 300, 1)]
   expect lot.dress(rules) == plain
+}
+
+test "a row house takes 453 steps, plain or mirrored, and one fewer runs out on opposite walls" {
+  rules = Rules.parse(town)
+  (is_mirrored, side) = each((false, "left"), (true, "right"))
+  block = Block { width: 6200, depth: 10_000, height: 13_400 }
+  lot = Lot { style: row_house, block, max_steps: 453, is_mirrored }
+  expect lot.dress(rules).sum(facade => facade.pieces.size) == 322
+
+  _ = Lot { ..lot, max_steps: 452 }.dress(rules) catch problem {
+    expect problem.kind == :too_much_work and problem.message.contains("on the {side} wall")
+    return
+  }
+
+  panic("452 steps were enough")
 }
 
 type Across = i32 where 1 <= it <= 30_000

@@ -45,6 +45,23 @@ test "a garden wall costs a house or a shop its door, and nothing upstairs or on
   expect doors(touched[0]).is_empty() and touched[1..] == free[1..]
 }
 
+fn cornices_behind_garden_wall(style: Str, width: i32, height: i32) -> List<Int> {
+  lot = Lot { style, block: Block { ..box, width, height }, contacts: garden_wall(600) }
+  heights_of(lot.dress(Rules.parse(town))[0], "cornice")
+}
+
+// A front keeps its cornice from 3 m wide and 4.5 m high.
+test cornices_behind_garden_wall {
+  row_house, 2999, 13_400   => []
+  row_house, 3000, 13_400   => [12_800]
+  row_house, 3000, 4499     => []
+  row_house, 3000, 4500     => [4200]
+  corner_shop, 2999, 13_400 => []
+  corner_shop, 3000, 13_400 => [12_800]
+  corner_shop, 3000, 4499   => []
+  corner_shop, 3000, 4500   => [3900]
+}
+
 test "a house whose door has no clear place keeps its cornice" {
   lot = Lot {
     style: row_house,

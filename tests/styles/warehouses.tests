@@ -3,7 +3,7 @@
 import /facade { Block, Facade, Rules }
 import ../helpers/lots { Lot }
 import ../helpers/starters { has_slim_trim, story_windows, street_plans, town, warehouse }
-import ../helpers/walls { count, rects, windows }
+import ../helpers/walls { count, doors, rects, windows }
 
 // Whether a warehouse has a window in its ground story.
 fn has_dock_window(facade: Facade) -> Bool {
@@ -22,6 +22,30 @@ test "a warehouse whose street is at its right has a loading door there" (seed: 
   lot = Lot { style: warehouse, block, streets: [:right], seed: each(1, seed) }
   right = lot.dress(Rules.parse(town))[1]
   expect count(right, "loading_door") >= 1
+}
+
+fn low_warehouse(height: i32, seed: Size) -> Lot {
+  Lot { style: warehouse, block: Block { width: 20_000, depth: 12_000, height }, seed: u64(seed) }
+}
+
+test "a warehouse under 3 m high is blank" {
+  facades = low_warehouse(2999, each(1..=100)).dress(Rules.parse(town))
+  expect facades.all(facade => facade.pieces.size == 1 and facade.pieces[0].kind is :solid)
+}
+
+test "a warehouse under 4 m high has only service doors, and has windows from 3.67 m" {
+  height: i32 = each(3000, 3669, 3670, 3999)
+  facades = low_warehouse(height, each(1..=100)).dress(Rules.parse(town))
+  expect count(facades[0], "service_door") >= 1
+  expect facades.flat_map(doors).all(door => door.label == "service_door")
+  expect facades.flat_map(windows).is_empty() == (height < 3670)
+}
+
+test "a warehouse's loading doors are 2.8 m high from 4 m, and 3.2 m high from 4.55 m" {
+  (height, door_height) = each((4000, 2800), (4549, 2800), (4550, 3200))
+  front = low_warehouse(i32(height), each(1..=100)).dress(Rules.parse(town))[0]
+  expect count(front, "loading_door") >= 1
+  expect rects(front, "loading_door").all(door => door.height == door_height)
 }
 
 fn expect_dressed_warehouse(facades: [Facade]) {
