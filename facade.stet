@@ -4,8 +4,9 @@
 // A panic would reach the artist's editor, so every index and every sum has to be proved.
 must only panic explicitly
 
+import ./core/covering { Piece, tiles, tiles_each }
 import ./core/endless
-import ./core/expand { Piece }
+import ./core/expand
 import ./core/geometry { Contact, Length, Side, Wall }
 import ./core/grammar { Grammar }
 import ./core/notation
@@ -75,7 +76,7 @@ export fn Rules.generate(
 
   // **Covered exactly.**
   claim if succeeds {
-    every facade in result { expand.tiles(facade.pieces, facade.wall.whole()) }
+    every facade in result { tiles(facade.pieces, facade.wall.whole()) }
   }
 
   // **Never squashed.**
@@ -114,7 +115,7 @@ export fn Rules.generate(
 
   // **Each floor and bay is covered exactly by its own pieces.**
   claim if succeeds {
-    every facade in result { expand.tiles_each(facade.pieces, facade.regions) }
+    every facade in result { tiles_each(facade.pieces, facade.regions) }
   }
 
   // Each wall is just what `expand` makes of it, so the law in proved.stet holds of all four.

@@ -1,6 +1,7 @@
 // A law that compares two calls. It's here to be proved, and nothing calls it.
 
-import ./core/expand { expand, mirrors_pieces, mirrors_regions }
+import ./core/covering { mirrors_pieces, mirrors_regions }
+import ./core/expand { expand }
 import ./core/geometry { Wall }
 import ./core/grammar { Grammar }
 

@@ -88,3 +88,13 @@ fn Fact.holds(self, spot: Rect, wall: Wall) -> Bool {
     :extent(axis, span) => span.has(spot.extent(axis))
   }
 }
+
+// A rule at a spot.
+pub data Call { rule: Size, spot: Rect }
+
+// Whether the line is one that a rule may choose at a spot.
+pub spec fn Call.allows(self, option: Option, grammar: Grammar, wall: Wall) -> Bool {
+  grammar.rules.get(@rule) is some(rule)
+    and rule.options.has(option)
+    and option.is_allowed(@spot, wall)
+}

@@ -1,13 +1,6 @@
 // Says why every piece comes from lines whose conditions hold. None of this runs.
 part of expand
 
-// Whether the line is one that a rule may choose at a spot.
-spec fn Call.allows(self, option: Option, grammar: Grammar, wall: Wall) -> Bool {
-  grammar.rules.get(@rule) is some(rule)
-    and rule.options.has(option)
-    and option.is_allowed(@spot, wall)
-}
-
 // Whether the style leads to each rule in progress, and that's trying a line of its own.
 spec fn Expansion.has_lawful_frames(self) -> Bool {
   every frame in @frames {

@@ -1,6 +1,6 @@
 // Tries buildings that are asked for mirrored.
 
-import /core/expand { Piece }
+import /core/covering { Piece }
 import /core/geometry { Contact, Rect, meters }
 import /core/problem { Problem }
 import /facade { Block, Facade, Rules }

@@ -1,6 +1,6 @@
 // Tries the choices that floors and columns share, on a small house.
 
-import /core/expand { Piece }
+import /core/covering { Piece }
 import /core/geometry { Contact }
 import /core/problem { Problem }
 import /facade { Facade, Rules }

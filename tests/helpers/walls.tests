@@ -1,6 +1,6 @@
 // What tests read from a finished wall.
 
-import /core/expand { Piece }
+import /core/covering { Piece }
 import /core/geometry { Rect, meters }
 import /core/grammar { Mark }
 import /core/regions { Region, Within }
