@@ -8,16 +8,17 @@
 // The rules in progress are kept in a list and not on the stack, which belongs to the caller and
 // may be small.
 
-part lineage, nesting, reflection, tiling
+part lineage, nesting, tiling
 
 import ./blame { Trail }
 import ./choice { Candidate }
-import ./covering { Depth, Piece, is_reached, mirrors_pieces, mirrors_regions, tiles, tiles_each }
+import ./covering { Depth, Piece, is_reached, tiles, tiles_each }
 import ./effort
-import ./geometry { Offset, Rect, Side, Wall, max_length, meters }
+import ./geometry { Offset, Rect, Side, Wall, are_apart, contains, max_length, meters }
 import ./grammar { Call, Grammar, Option }
+import ./mirror
 import ./problem { Problem }
-import ./regions { Index, Region, Within }
+import ./regions { Index, Region, Within, is_among, sits }
 import ./split { Cutter, Symbol }
 
 // Whether a rule fits a spot, whatever its key. `misfit` holds the dead end.
@@ -142,24 +143,11 @@ pub fn expand(
 
   var pieces = take expansion.pieces, marked = take expansion.regions
   pieces.reverse()
-  proof tiles_are_inside(pieces, wall)
-  if is_mirrored { flip(edit pieces, edit marked, wall) }
+  proof mirror.tiles_are_inside(pieces, wall)
+  if is_mirrored { mirror.flip(edit pieces, edit marked, wall) }
   regions.number(edit marked)
   proof regions_are_tiled(pieces, marked, wall.whole())
   (pieces, marked)
-}
-
-// Exchanges left and right on a wall that has been covered.
-fn flip(edit pieces: [Piece], edit marked: [Region], wall: Wall) {
-  proved require is_covered(wall, pieces, marked)
-
-  claim is_covered(wall, pieces, marked)
-  claim mirrors_pieces(pieces, old pieces, wall.width)
-  claim mirrors_regions(marked, old marked, wall.width)
-
-  for edit piece in pieces { piece.rect = piece.rect.mirrored(wall.width) }
-  for edit region in marked { region.rect = region.rect.mirrored(wall.width) }
-  proof image_tiles(pieces, old pieces, wall)
 }
 
 // Makes room for a house's wall, which would spend a tenth of its time on growing these lists.

@@ -54,6 +54,17 @@ pub spec fn Rect.has(self, x: Int, y: Int) -> Bool {
   @x <= x < @x + @width and @y <= y < @y + @height
 }
 
+pub spec fn contains(outer: Rect, inner: Rect) -> Bool {
+  outer.x <= inner.x
+    and inner.x + inner.width <= outer.x + outer.width
+    and outer.y <= inner.y
+    and inner.y + inner.height <= outer.y + outer.height
+}
+
+pub spec fn are_apart(a: Rect, b: Rect) -> Bool {
+  a.x + a.width <= b.x or b.x + b.width <= a.x or a.y + a.height <= b.y or b.y + b.height <= a.y
+}
+
 // Where a neighbor touches a wall, measured like a Rect. It may reach past the wall's edges.
 pub data Contact { x: i32, y: i32, width: i32, height: i32 }
 

@@ -1,37 +1,6 @@
 // Says why each floor and bay has just the pieces that lie in it. None of this runs.
 part of expand
 
-spec fn contains(outer: Rect, inner: Rect) -> Bool {
-  outer.x <= inner.x
-    and inner.x + inner.width <= outer.x + outer.width
-    and outer.y <= inner.y
-    and inner.y + inner.height <= outer.y + outer.height
-}
-
-spec fn are_apart(a: Rect, b: Rect) -> Bool {
-  a.x + a.width <= b.x or b.x + b.width <= a.x or a.y + a.height <= b.y or b.y + b.height <= a.y
-}
-
-// Whether the floor and the bay, if any, are among the first `count` regions.
-spec fn is_among(within: Within, count: Int) -> Bool {
-  (within.floor is not some(floor) or floor < count)
-    and (within.bay is not some(bay) or bay < count)
-}
-
-// Whether a spot is inside its own floor and bay, and clear of the rest of the first `count`
-// regions.
-spec fn sits(spot: Rect, within: Within, regions: [Region], count: Int) -> Bool {
-  count <= regions.size and is_among(within, count) and every at in 0..count {
-    if within.is_in(:floor, at) or within.is_in(:bay, at) {
-      contains(regions[at].rect, spot)
-        and within.is_in(:floor, at) == (regions[at].mark is :floor)
-        and within.is_in(:bay, at) == (regions[at].mark is :bay)
-    } else {
-      are_apart(regions[at].rect, spot)
-    }
-  }
-}
-
 // Whether all of a rectangle is in the parts that the rule's current line has cut so far.
 spec fn Frame.has_cut_all(self, rect: Rect) -> Bool {
   line = @attempt else return false

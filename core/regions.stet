@@ -1,6 +1,6 @@
 // A wall's floors and bays, and their numbers.
 
-import ./geometry { Rect }
+import ./geometry { Rect, are_apart, contains }
 import ./grammar { Mark }
 
 // A position among a wall's regions. Every part and piece holds two, so a wider type would show in
@@ -36,6 +36,26 @@ pub fn Within.entering(self, mark: Mark, index: Index) -> Within {
   match mark {
     :floor => Within { ..self, floor: index }
     :bay => Within { ..self, bay: index }
+  }
+}
+
+// Whether the floor and the bay, if any, are among the first `count` regions.
+pub spec fn is_among(within: Within, count: Int) -> Bool {
+  (within.floor is not some(floor) or floor < count)
+    and (within.bay is not some(bay) or bay < count)
+}
+
+// Whether a spot is inside its own floor and bay, and clear of the rest of the first `count`
+// regions.
+pub spec fn sits(spot: Rect, within: Within, regions: [Region], count: Int) -> Bool {
+  count <= regions.size and is_among(within, count) and every at in 0..count {
+    if within.is_in(:floor, at) or within.is_in(:bay, at) {
+      contains(regions[at].rect, spot)
+        and within.is_in(:floor, at) == (regions[at].mark is :floor)
+        and within.is_in(:bay, at) == (regions[at].mark is :bay)
+    } else {
+      are_apart(regions[at].rect, spot)
+    }
   }
 }
 

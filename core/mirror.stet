@@ -1,15 +1,31 @@
-// Says why a wall that has been flipped is still covered exactly. None of this runs.
-part of expand
+// Flips a covered wall from left to right, and says why it's still covered exactly.
+
+import ./covering { Piece, mirrors_pieces, mirrors_regions, tiles }
+import ./geometry { Wall, contains }
+import ./regions { Region, sits }
+
+// Exchanges left and right on a wall that has been covered.
+pub fn flip(edit pieces: [Piece], edit marked: [Region], wall: Wall) {
+  proved require is_covered(wall, pieces, marked)
+
+  claim is_covered(wall, pieces, marked)
+  claim mirrors_pieces(pieces, old pieces, wall.width)
+  claim mirrors_regions(marked, old marked, wall.width)
+
+  for edit piece in pieces { piece.rect = piece.rect.mirrored(wall.width) }
+  for edit region in marked { region.rect = region.rect.mirrored(wall.width) }
+  proof image_tiles(pieces, old pieces, wall)
+}
 
 // What's known of a wall's pieces, floors and bays once it has been expanded.
-spec fn is_covered(wall: Wall, pieces: [Piece], regions: [Region]) -> Bool {
+pub spec fn is_covered(wall: Wall, pieces: [Piece], regions: [Region]) -> Bool {
   tiles(pieces, wall.whole())
     and (every piece in pieces { contains(wall.whole(), piece.rect) })
     and (every region in regions { contains(wall.whole(), region.rect) })
     and every piece in pieces { sits(piece.rect, piece.within, regions, regions.size) }
 }
 
-proof fn tiles_are_inside(pieces: [Piece], wall: Wall) {
+pub proof fn tiles_are_inside(pieces: [Piece], wall: Wall) {
   require tiles(pieces, wall.whole())
 
   claim every piece in pieces { contains(wall.whole(), piece.rect) } by {
