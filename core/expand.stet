@@ -14,12 +14,13 @@ import ./blame { Trail }
 import ./choice { Candidate }
 import ./covering { Depth, Piece, is_reached, tiles, tiles_each }
 import ./effort
-import ./geometry { Offset, Rect, Side, Wall, are_apart, contains, max_length, meters }
+import ./geometry { Offset, Rect, Wall, are_apart, contains, max_length }
 import ./grammar { Call, Grammar, Option }
 import ./mirror
 import ./problem { Problem }
 import ./regions { Index, Region, Within, is_among, sits }
 import ./split { Cutter, Symbol }
+import ./stop { Stop }
 
 // Whether a rule fits a spot, whatever its key. `misfit` holds the dead end.
 type Verdict = fits | misfit(Call)
@@ -51,9 +52,6 @@ data Frame {
 } where attempt is not some(line) or line.cutter.left <= call.spot.extent(line.option.split.axis)
 
 fn Frame.note_loop(edit self, position: Size) { @loops_to = min(position, @loops_to else position) }
-
-// Why a wall wasn't covered. `no_fit` holds the last dead end.
-type Stop = no_fit(Call) | endless(Call) | out_of_steps
 
 type Expansion {
   grammar: read Grammar,
@@ -139,7 +137,11 @@ pub fn expand(
   }
 
   expansion.reserve()
-  expansion.run() catch stop { fail expansion.explain(stop, is_mirrored) }
+  expansion.run() catch plain_stop {
+    // The artist is told of the wall and the spot as they would be in the finished building.
+    real_stop = if is_mirrored { plain_stop.mirrored(wall.width) } else { plain_stop }
+    fail real_stop.explain(grammar, wall.side)
+  }
 
   var pieces = take expansion.pieces, marked = take expansion.regions
   pieces.reverse()
@@ -459,41 +461,6 @@ fn Expansion.give_up(edit self) fails Stop {
 }
 
 fn Expansion.spend(edit self, steps: Size) fails Stop {
-  if steps > @steps_left { fail :out_of_steps }
+  if steps > @steps_left { fail :out_of_steps(@trail.culprit(@steps_left)) }
   @steps_left -= steps
-}
-
-// Walls and spots are given as they would be in the finished building.
-fn Expansion.explain(self, stop: Stop, is_mirrored: Bool) -> Problem {
-  side = if is_mirrored { @wall.side.mirrored() } else { @wall.side }
-  match stop {
-    :no_fit(dead_end) => @no_fit(dead_end, @describe(dead_end.spot, side, is_mirrored))
-    :endless(call) => @endless(call, @describe(call.spot, side, is_mirrored))
-    :out_of_steps => @too_much_work(side)
-  }
-}
-
-fn Expansion.no_fit(self, dead_end: Call, place: Str) -> Problem {
-  rule = @grammar.rule(dead_end.rule)
-  message = "no line of rule {rule.name} fits {place}"
-  Problem { kind: :no_fit, message, rule: rule.name, line: rule.line }
-}
-
-fn Expansion.endless(self, call: Call, place: Str) -> Problem {
-  rule = @grammar.rule(call.rule)
-  message = "rule {rule.name} recurses forever at {place}"
-  Problem { kind: :endless_rule, message, rule: rule.name, line: rule.line }
-}
-
-fn Expansion.too_much_work(self, side: Side) -> Problem {
-  rule = @grammar.rule(@trail.culprit(@steps_left))
-  message = "rule {rule.name} was still going on the {side.name} wall after max_steps steps"
-  Problem { kind: :too_much_work, message, rule: rule.name, line: rule.line }
-}
-
-fn Expansion.describe(self, spot: Rect, side: Side, is_mirrored: Bool) -> Text {
-  from_right = Offset.of(@wall.width - spot.x - spot.width) else panic("a spot is on its wall")
-  x = if is_mirrored { from_right } else { spot.x }
-  size = "{meters(spot.width)} x {meters(spot.height)} m"
-  "the {size} spot at ({meters(x)}, {meters(spot.y)}) on the {side.name} wall"
 }

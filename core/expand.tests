@@ -1,4 +1,4 @@
-import ./geometry { Contact, Length }
+import ./geometry { Contact, Length, meters }
 import ./notation
 
 const shapes = """
