@@ -10,7 +10,7 @@
 
 part lineage, nesting, tiling
 
-import ./blame { Trail }
+import ./blame
 import ./choice { Candidate }
 import ./covering { Depth, Piece, is_reached, tiles, tiles_each }
 import ./effort
@@ -18,15 +18,24 @@ import ./geometry { Offset, Rect, Wall, are_apart, contains, max_length }
 import ./grammar { Call, Grammar, Option }
 import ./mirror
 import ./problem { Problem }
-import ./regions { Index, Region, Within, is_among, sits }
+import ./regions { RegionIndex, Region, Within, is_among, sits }
 import ./split { Cutter, Symbol }
 import ./stop { Stop }
+import ./trail { EntryIndex, Trail }
 
 // Whether a rule fits a spot, whatever its key. `misfit` holds the dead end.
 type Verdict = fits | misfit(Call)
 
 // A part that has been cut, with what goes in it and the key that a rule there chooses by.
-data Slot { symbol: Symbol, spot: Rect, key: u64, within: Within, put_off_by: blame.Index? = none }
+data Slot {
+  symbol: Symbol,
+  spot: Rect,
+  key: u64,
+  within: Within,
+  // A rule that's put off is expanded after the one that led to it has ended. This keeps that one's
+  // entry, so that the steps still count toward it, and a runaway can't hide by being put off.
+  put_off_by: EntryIndex? = none,
+}
 
 // A line that's being tried.
 data Attempt { option: read Option, cutter: Cutter, parts_cut: Offset = 0 }
@@ -350,7 +359,8 @@ fn Expansion.enter(edit self, call: Call, key: u64, outer: Within) fails Stop {
   // A floor inside a floor doesn't count, and nor does a bay inside a bay.
   if rule.mark is some(mark) and outer.get(mark) is none {
     proof if @is_tiling(call.spot) { spot_is_vacant(self, call.spot) }
-    index = Index.of(@regions.size) else panic("each region takes a step, and steps have 32 bits")
+    index =
+      RegionIndex.of(@regions.size) else panic("each region takes a step, and steps have 32 bits")
     within = outer.entering(mark, index)
     @regions.push(Region { mark, rule: rule.name, rect: call.spot, floor: outer.floor })
   }
@@ -461,6 +471,6 @@ fn Expansion.give_up(edit self) fails Stop {
 }
 
 fn Expansion.spend(edit self, steps: Size) fails Stop {
-  if steps > @steps_left { fail :out_of_steps(@trail.culprit(@steps_left)) }
+  if steps > @steps_left { fail :out_of_steps(blame.culprit(@trail.jobs(@steps_left))) }
   @steps_left -= steps
 }

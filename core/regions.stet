@@ -5,7 +5,7 @@ import ./grammar { Mark }
 
 // A position among a wall's regions. Every part and piece holds two, so a wider type would show in
 // the time and the memory that a wall takes.
-pub type Index = u32
+pub type RegionIndex = u32
 
 // A floor or a bay. The name of the rule that fills it is borrowed from the rules.
 pub data Region {
@@ -13,14 +13,14 @@ pub data Region {
   rule: Str,
   rect: Rect,
   // The floor that a bay is inside.
-  floor: Index?,
+  floor: RegionIndex?,
   number: Size = 0,
 }
 
 // The floor and the bay that something is in.
-pub data Within { floor: Index? = none, bay: Index? = none }
+pub data Within { floor: RegionIndex? = none, bay: RegionIndex? = none }
 
-pub fn Within.get(self, mark: Mark) -> Index? {
+pub fn Within.get(self, mark: Mark) -> RegionIndex? {
   match mark {
     :floor => @floor
     :bay => @bay
@@ -32,7 +32,7 @@ pub spec fn Within.is_in(self, mark: Mark, position: Int) -> Bool {
   (if mark is :floor { @floor } else { @bay }) is some(index) and index == position
 }
 
-pub fn Within.entering(self, mark: Mark, index: Index) -> Within {
+pub fn Within.entering(self, mark: Mark, index: RegionIndex) -> Within {
   match mark {
     :floor => Within { ..self, floor: index }
     :bay => Within { ..self, bay: index }
@@ -59,7 +59,7 @@ pub spec fn sits(spot: Rect, within: Within, regions: [Region], count: Int) -> B
   }
 }
 
-pub fn rect_of(regions: [Region], index: Index) -> Rect {
+pub fn rect_of(regions: [Region], index: RegionIndex) -> Rect {
   (regions.get(index) else panic("a region outlasts what's in it")).rect
 }
 
