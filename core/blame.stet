@@ -1,63 +1,82 @@
-// Chooses the rule that `too_much_work` names.
+// Chooses the rule that `too_much_work` names, from the jobs that trail.stet has added up.
+//
+// There are two suspects, and "most" means more than half of the wall's steps.
+// - The ongoing one is the rule that's in progress the most times.
+// - The costly one is a recursion that took most of the steps, even if it has ended.
+//
+// Neither is looked for among the rules that only led up to the long work. Then:
+// 1. If no recursion is costly, the ongoing rule is named. That's how a runaway repeat is found.
+// 2. If the costly rule is no longer in progress, it's named, since the ongoing one only came
+//    after.
+// 3. Otherwise the one with more calls is named, and a tie goes to the ongoing one. Sound floors
+//    may have taken most of the steps on their way to a runaway roof.
+//
+// tests/runaways.tests tries all three.
 
 import ./trail { Job, add_counts }
 
-// Returns the rule to name once the steps have run out.
+// A rule, and how many times it was called in one go.
+data Suspect { rule: Size, calls: Int }
+
 pub fn culprit(jobs: [Job]) -> Size {
   half = outermost(jobs).steps / 2
   in_progress = jobs.filter(job => job.is_in_progress)
-  (busiest, depth) = most_repeated(in_progress[long_job(in_progress, half)..])
-  recursion = costliest_recursion(jobs, half) else return busiest
-
-  // Sound floors may have taken most of the steps on their way to a runaway roof.
-  is_still_going = in_progress.any(job => job.rule == recursion.rule)
-  if is_still_going and depth >= recursion.calls { busiest } else { recursion.rule }
+  ongoing = most_repeated(without_lead_up(in_progress, half))
+  match costliest_recursion(jobs, half) {
+    none => ongoing.rule
+    some(costly) if not in_progress.any(job => job.rule == costly.rule) => costly.rule
+    some(costly) => if costly.calls > ongoing.calls { costly.rule } else { ongoing.rule }
+  }
 }
 
-// Finds the innermost rule that took more than half of the steps in one go, and returns where it
-// was first entered. The rules outside it only led up to it.
-fn long_job(jobs: [Job], half: Size) -> Size {
-  claim result <= jobs.size
+fn outermost(jobs: [Job]) -> Job { jobs.first() else panic("a rule is in progress") }
 
-  var seen = Set<Size>(), first: Size = 0
+// Leaves out the jobs before the long one. That's the innermost job that took most of the steps and
+// isn't inside another of its own rule, so a recursion is kept from where it began.
+fn without_lead_up(jobs: [Job], half: Size) -> [Job] {
+  // Only one job at each depth can have taken most of the steps, so each is inside the one before.
+  var seen = Set<Size>(), long: Size = 0
   for at, job in jobs {
-    if job.steps > half and seen.add(job.rule) { first = at }
+    if job.steps > half and seen.add(job.rule) { long = at }
   }
 
-  first
+  jobs[long..]
 }
 
-// Returns the rule that has the most of these jobs, and how many. A tie goes to the innermost.
-fn most_repeated(jobs: [Job]) -> (Size, Int) {
+// Returns the rule that has the most of these jobs. A tie goes to the innermost.
+fn most_repeated(jobs: [Job]) -> Suspect {
   var counts = Map<Size, Int>()
   for job in reverse jobs { counts.increment(job.rule) }
   most = counts.entry_list().max_by(entry => entry.value) else panic("a rule is in progress")
-  (most.key, most.value)
+  Suspect { rule: most.key, calls: most.value }
 }
 
-// Returns a recursion whose rule took more than half of the steps, over all the times that it
-// recursed. Sound ones inside a runaway or around it may have too, so it's the one with most calls.
-fn costliest_recursion(jobs: [Job], half: Size) -> Recursion? {
-  var steps = Map<Size, Size>()
+// Returns a recursion in the long job whose rule took most of the steps, over all the times that it
+// recursed on the wall. Sound ones inside a runaway or around it may have too, so it's the one with
+// the most calls. A tie goes to the first that `recursions` lists.
+fn costliest_recursion(jobs: [Job], half: Size) -> Suspect? {
+  var steps_by_rule = Map<Size, Size>()
   for each in recursions(jobs) {
-    edit sum = steps.get_or_insert(each.rule, 0)
+    edit sum = steps_by_rule.get_or_insert(each.rule, 0)
     sum = add_counts(sum, each.steps)
   }
 
-  rest = jobs[long_job(jobs, half)..]
-  recursions(rest.first_items(outermost(rest).size))
-    .filter(each => steps.get(each.rule) is some(sum) and sum > half)
+  rest = without_lead_up(jobs, half)
+  long_job = rest.first_items(outermost(rest).size)
+  costliest = try recursions(long_job)
+    .filter(each => steps_by_rule.get(each.rule) is some(sum) and sum > half)
     .max_by(each => each.calls)
+  Suspect { rule: costliest.rule, calls: costliest.calls }
 }
 
 // The outermost job of a rule that led to itself. It ends before the job at `end`, and has `calls`
 // jobs of that rule.
 data Recursion { rule: Size, steps: Size, end: Int, calls: Size = 1 }
 
+// Lists a recursion once its rule begins afresh, and then those that were their rule's last.
 fn recursions(jobs: [Job]) -> List<Recursion> {
   var ended = List<Recursion>(), latest = Map<Size, Recursion>()
   for at, job in jobs {
-    fresh = Recursion { rule: job.rule, steps: job.steps, end: at + job.size }
     if edit latest.get(job.rule) is some(earlier) {
       if at < earlier.end {
         earlier.calls = add_counts(earlier.calls, 1)
@@ -67,10 +86,8 @@ fn recursions(jobs: [Job]) -> List<Recursion> {
       if earlier.calls > 1 { ended.push(earlier) }
     }
 
-    latest[job.rule] = fresh
+    latest[job.rule] = Recursion { rule: job.rule, steps: job.steps, end: at + job.size }
   }
 
   ended + latest.values().filter(each => each.calls > 1)
 }
-
-fn outermost(jobs: [Job]) -> Job { jobs.first() else panic("a rule is in progress") }
