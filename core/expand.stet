@@ -7,6 +7,8 @@
 //
 // The rules in progress are kept in a list and not on the stack, which belongs to the caller and
 // may be small.
+//
+// covering.stet says what a correct wall is, and this module's parts say why the search gives one.
 
 part lineage, nesting, tiling
 
@@ -18,7 +20,7 @@ import ./geometry { Offset, Rect, Wall, are_apart, contains, max_length }
 import ./grammar { Call, Grammar, Option }
 import ./mirror
 import ./problem { Problem }
-import ./regions { RegionIndex, Region, Within, is_among, sits }
+import ./regions { Region, RegionIndex, Within, is_among, sits }
 import ./split { Cutter, Symbol }
 import ./stop { Stop }
 import ./trail { EntryIndex, Trail }
@@ -471,6 +473,9 @@ fn Expansion.give_up(edit self) fails Stop {
 }
 
 fn Expansion.spend(edit self, steps: Size) fails Stop {
-  if steps > @steps_left { fail :out_of_steps(blame.culprit(@trail.jobs(@steps_left))) }
+  if steps > @steps_left { fail @out_of_steps() }
   @steps_left -= steps
 }
+
+// This is apart from `spend`, which has to stay small enough to be inlined.
+fn Expansion.out_of_steps(self) -> Stop { :out_of_steps(blame.culprit(@trail.jobs(@steps_left))) }
