@@ -16,7 +16,7 @@ dist/libfacade.a: facade.stet $(wildcard core/*.stet) cpp/facade.hpp
 	cp dist/c/libfacade.a $@
 	$(AR) rs $@ dist/c/facade_rt.o dist/c/facade_try.o
 
-dist/%_test: cpp/%_test.cpp cpp/expect.hpp dist/libfacade.a
+dist/%_test: cpp/%_test.cpp cpp/expect.hpp cpp/town.hpp dist/libfacade.a
 	$(LINK)
 
 dist/street_test: $(wildcard demo/*.hpp)

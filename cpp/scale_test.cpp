@@ -1,16 +1,13 @@
 // Runs the largest jobs, and the worst rules, on a thread with a small stack. Prints how long each took,
 // and fails if one took ten times the 0.2 s that README.md gives a runaway rule.
-//
-//     scale_test styles/town.rules
 #include <pthread.h>
 
 #include <ctime>
-#include <fstream>
-#include <iterator>
 
 #include <facade.hpp>
 
 #include "expect.hpp"
+#include "town.hpp"
 
 using namespace facade;
 
@@ -50,8 +47,8 @@ void expect_stopped(const std::string &text, const std::string &culprit, const S
   EXPECT(error.kind == ErrorKind::too_much_work && error.rule == culprit);
 }
 
-void *run(void *town_text) {
-  const Rules town(*static_cast<std::string *>(town_text));
+void *run(void *) {
+  const Rules town(town_text());
 
   timed("a city of 10,000 buildings", [&] {
     const char *styles[] = {"RowHouse", "CornerShop", "Warehouse"};
@@ -90,7 +87,7 @@ void *run(void *town_text) {
   });
 
   timed("the same tower, by a rule whose first line fails after the floors below it", [&] {
-    const Rules rules(*static_cast<std::string *>(town_text) + R"(
+    const Rules rules(town_text() + R"(
       rule Tower
         rows 3+ Tower, 3 display
         else: rows 3+ Tower, 3 Floor
@@ -174,13 +171,9 @@ void *run(void *town_text) {
 
 }  // namespace
 
-int main(int argc, char **argv) {
-  EXPECT(argc == 2);
-  std::ifstream file(argv[1]);
-  std::string town(std::istreambuf_iterator<char>(file), {});
-
+int main() {
   pthread_attr_t small_stack;
   pthread_t thread;
   EXPECT(pthread_attr_init(&small_stack) == 0 && pthread_attr_setstacksize(&small_stack, 256 << 10) == 0);
-  EXPECT(pthread_create(&thread, &small_stack, run, &town) == 0 && pthread_join(thread, nullptr) == 0);
+  EXPECT(pthread_create(&thread, &small_stack, run, nullptr) == 0 && pthread_join(thread, nullptr) == 0);
 }

@@ -1,11 +1,8 @@
 // Tests that the demo's street begins with a mirrored pair of row houses.
-//
-//     street_test styles/town.rules
-#include <fstream>
-#include <iterator>
 
 #include "../demo/lots.hpp"
 #include "expect.hpp"
+#include "town.hpp"
 
 using namespace facade;
 
@@ -23,10 +20,8 @@ std::vector<Piece> front(const Rules &rules, const Lot &lot, uint64_t city_seed)
 
 }  // namespace
 
-int main(int argc, char **argv) {
-  EXPECT(argc == 2);
-  std::ifstream file(argv[1]);
-  const Rules town(std::string(std::istreambuf_iterator<char>(file), {}));
+int main() {
+  const Rules town(town_text());
 
   for (uint64_t city_seed = 0; city_seed < 1000; city_seed++) {
     std::vector<Piece> reflected = front(town, lots[0], city_seed);

@@ -1,10 +1,7 @@
 // Tests what README.md says of the steps that a tower takes, with contacts that are really on its walls.
-//
-//     tower_test styles/town.rules
-#include <fstream>
-#include <iterator>
 
 #include "expect.hpp"
+#include "town.hpp"
 
 using namespace facade;
 
@@ -44,10 +41,8 @@ void expect_built(const Rules &town, int32_t width, int count, uint32_t max_step
 
 }  // namespace
 
-int main(int argc, char **argv) {
-  EXPECT(argc == 2);
-  std::ifstream file(argv[1]);
-  const Rules town(std::string(std::istreambuf_iterator<char>(file), {}));
+int main() {
+  const Rules town(town_text());
 
   for (bool is_all_street : {false, true}) expect_built(town, 60000, 500, facade_default_max_steps, is_all_street);
 

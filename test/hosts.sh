@@ -4,9 +4,9 @@ set -e
 
 make -s dist/facade_test dist/scale_test dist/street_test dist/tower_test dist/street
 dist/facade_test
-dist/scale_test styles/town.rules
-dist/street_test styles/town.rules
-dist/tower_test styles/town.rules
+dist/scale_test
+dist/street_test
+dist/tower_test
 
 work=$(mktemp -d)
 trap 'rm -r "$work"' EXIT
