@@ -34,6 +34,31 @@ a_seed_draws_the_same_street_every_time_and_another_draws_another() {
   if cmp -s "$work/seed7.png" "$work/seed8.png"; then exit 1; fi
 }
 
+the_seed_is_1_if_none_is_given() {
+  dist/street "$rules" "$work/unseeded.png"
+  dist/street "$rules" "$work/seed1.png" 1
+  cmp "$work/unseeded.png" "$work/seed1.png"
+}
+
+bad_arguments_get_the_usage_and_no_picture() {
+  usage='usage: street RULES PICTURE.png [SEED]'
+  expect_refusal 2 "$usage"
+  for seed in -1 7x; do expect_refusal 2 "$usage" "$rules" "$work/none.png" "$seed"; done
+  test ! -e "$work/none.png"
+}
+
+missing_rules_and_a_missing_folder_are_named() {
+  expect_refusal 1 "$work/missing.rules" "$work/missing.rules" "$work/none.png"
+  expect_refusal 1 "$work/missing/street.png" "$rules" "$work/missing/street.png"
+}
+
+a_missing_style_is_named_and_an_earlier_picture_is_kept() {
+  printf 'solid b\nrule RowHouse\nb\n' > "$work/houses.rules"
+  cp "$work/seed7.png" "$work/kept.png"
+  expect_refusal 1 'no rule is named `CornerShop`' "$work/houses.rules" "$work/kept.png"
+  cmp "$work/kept.png" "$work/seed7.png"
+}
+
 an_endless_rule_is_named_and_no_picture_is_written() {
   printf 'solid brick\nrule RowHouse\n  rows 3 brick, 1+ RowHouse\n' > "$work/endless.rules"
   expect_refusal 1 'line 2: rule RowHouse recurses forever' "$work/endless.rules" "$work/none.png"
@@ -85,6 +110,10 @@ an_empty_file_a_link_to_a_picture_and_a_pipe_are_drawn_to() {
 
 for check in \
   a_seed_draws_the_same_street_every_time_and_another_draws_another \
+  the_seed_is_1_if_none_is_given \
+  bad_arguments_get_the_usage_and_no_picture \
+  missing_rules_and_a_missing_folder_are_named \
+  a_missing_style_is_named_and_an_earlier_picture_is_kept \
   an_endless_rule_is_named_and_no_picture_is_written \
   rules_are_never_drawn_over_by_any_name \
   a_file_that_only_looks_like_a_picture_is_never_drawn_over \
