@@ -1,19 +1,27 @@
 # facade
 
-A library for a C++ city generator. It splits plain building blocks into floors, bays, doors and
-windows, by an artist's weighted rules and a repeatable seed, and hands back labeled, positioned
-pieces. It's written in Stet.
+This is a library for a C++ city generator. An artist writes short weighted rules for splitting walls
+into floors, bays, doors and windows. The generator hands the library those rules, a plain box and a
+seed, and gets back labeled, positioned pieces to put its own meshes on. The same seed always gives the
+same building. The library is written in Stet.
+
+## Drawing a street
+
+You need `stet`, and g++ or clang++.
 
     make
     dist/street styles/town.rules street.png 7
 
-That builds the library and a small generator (demo/), and draws a street of row houses, corner
-shops, a warehouse and apartments with seed 7. It needs `stet`, and g++ or clang++. Edit
-styles/town.rules and run the second line again to see the change. Its styles are `RowHouse`,
-`CornerShop`, `Warehouse` and `Apartments`. The demo draws over an earlier picture. If the file has
-anything else in it, the demo leaves it alone, names it and exits with 1.
+The first line builds the library and the small generator in demo/. The second draws a street with
+seed 7, in the four starter styles: `RowHouse`, `CornerShop`, `Warehouse` and `Apartments`. Edit
+styles/town.rules and run it again to see the change. If you leave out the seed, it's 1.
 
-## Calling it
+The demo draws over an earlier picture. If the file has anything else in it, the demo leaves it alone,
+names it and exits with 1.
+
+## Calling it from C++
+
+This program dresses one house, and lists the doors and windows on its front.
 
 ```cpp
 #include <cstdio>
@@ -59,7 +67,8 @@ int main() {
   try {
     const facade::Rules rules(text);
     for (const facade::Piece &piece : rules.generate("House", {6000, 9000, 6500}, 42, lot)) {
-      std::printf("%s on wall %d at %d, %d\n", piece.label.c_str(), int(piece.side), piece.rect.x, piece.rect.y);
+      if (piece.side != Side::front || piece.kind == facade::Kind::solid) continue;
+      std::printf("%s at %d, %d\n", piece.label.c_str(), piece.rect.x, piece.rect.y);
     }
   } catch (const facade::Error &error) {
     std::printf("%s\n", error.what());  // It also has a kind, a rule and a line.
@@ -68,7 +77,20 @@ int main() {
 }
 ```
 
+Save it as house.cpp in this folder, and after `make`, run:
+
     c++ -std=c++17 -Idist/include house.cpp dist/libfacade.a -pthread -o house
+    ./house
+
+It prints:
+
+```text
+door at 500, 0
+sash at 2450, 900
+sash at 450, 4150
+sash at 2450, 4150
+sash at 4450, 4150
+```
 
 - A block is a box: width, depth and height. In C++, every length is in **millimeters**.
 - Right and left are as seen by someone who faces the front. Pieces and contacts are measured from
@@ -76,24 +98,8 @@ int main() {
   wall, and at the back on the left wall.
 - Give each building a seed of its own, made from its lot and not from a counter.
 - Read the rules once. Any number of threads may then generate from them.
-
-| `Error::kind` | When |
-|-|-|
-| `bad_rules` | The text has a mistake. |
-| `endless_rule` | A rule has no way out at all, which is found as the text is read, or it comes back to the same spot and no way out fits there. |
-| `no_fit` | Nothing that the style offers covers a wall. |
-| `too_much_work` | A wall took more than `max_steps`, an optional last argument. The default of 2,000,000 stops a runaway rule within about 0.2 s and 200 MB. |
-| `unknown_style` | No rule has that name. |
-| `bad_geometry` | A block's size isn't positive, or a contact's is negative. |
-
-The default `max_steps` covers a tower of 60 x 60 x 800 m in a starter style, with 500 contacts on each
-wall. Contacts cost steps, and most where they block windows. With 5,000 on each wall, that tower may be
-`too_much_work`, so pass a `max_steps` of 10,000,000, which covers it up to 100 x 100 x 800 m. A runaway
-rule then takes about five times the time and the memory.
-
-If a recursion took most of a wall's steps, `too_much_work` names a rule of that recursion. With
-runaway repeats, nothing can tell which was mistyped, so the slip may be in a rule further out than
-the one that's named.
+- If the rules have a mistake or a building can't be made, the call throws `facade::Error`.
+  [Errors and limits](#errors-and-limits) lists the reasons.
 
 ## Writing rules
 
@@ -270,6 +276,8 @@ int main() {
 }
 ```
 
+It prints:
+
 ```text
 entry at 0
 pane at 1000
@@ -289,13 +297,43 @@ pane at 0
   measured as ever. So a mirrored building keeps its doors and windows clear of its real neighbors, and
   two walls may not match where their streets or neighbors aren't mirrored too.
 
+## Errors and limits
+
+A `facade::Error` has a message for the artist, a `kind`, and the `rule` and `line` at fault, if any.
+
+| `Error::kind` | When |
+|-|-|
+| `bad_rules` | The text has a mistake. |
+| `endless_rule` | A rule has no way out at all, which is found as the text is read, or it comes back to the same spot and no way out fits there. |
+| `no_fit` | Nothing that the style offers covers a wall. |
+| `too_much_work` | A wall took more than `max_steps`. |
+| `unknown_style` | No rule has that name. |
+| `bad_geometry` | A block's size isn't positive, or a contact's is negative. |
+
+**Steps.** `max_steps` is an optional last argument of `generate` and `lay_out`, and it limits the work
+on each wall. The default of 2,000,000 covers a tower of 60 x 60 x 800 m in a starter style, with 500
+contacts on each wall. Contacts cost steps, and most where they block windows. With 5,000 on each wall,
+that tower may be `too_much_work`, so pass 10,000,000, which covers it up to 100 x 100 x 800 m.
+
+**Runaway rules.** If a recursion took most of a wall's steps, `too_much_work` names a rule of that
+recursion. With runaway repeats, nothing can tell which was mistyped, so the slip may be in a rule
+further out than the one that's named.
+
+**Time and memory.** A house takes about 40 µs. The default `max_steps` stops a runaway rule within
+about 0.2 s and 200 MB, and 10,000,000 takes about five times as much of each. The slowest runaway
+that's been measured took 1 s, among 100,000 scattered contacts. Each wall has `max_steps` of its own,
+so four that all come close to the default take about 1 GB, or 1.6 GB if the labels have 60 letters.
+`lay_out` takes 250 MB more for those.
+
 ## What's proved, and what's only tested
+
+### Proved
 
 The proofs are about the Stet code, and not the C++ that passes your box and callbacks in and copies
 the results out. They take the rules as they were read, so it's only tested that `width < 2`, say, is
 read as that.
 
-Proved of every wall, plain or mirrored, whenever a building comes back:
+Whenever a building comes back, these hold of each of its walls, plain or mirrored:
 - The wall has the block's size, and the street and the contacts that the callbacks gave for it. That
   assumes a callback which would give the same answer if it were asked again.
 - Its pieces cover it exactly, with no gap, no overlap and nothing over its edge.
@@ -307,11 +345,11 @@ Proved of every wall, plain or mirrored, whenever a building comes back:
   of sizes that those lines allow. A mirrored building meets the conditions before it's flipped, so a
   line that's written `if right` ends up on the left wall.
 
-Proved of mirroring, one wall at a time: if a plain wall is built, so is its mirrored twin, provided
+Mirroring is proved one wall at a time. If a plain wall is built, so is its mirrored twin, provided
 that the street and the neighbors are mirrored too. The twin's pieces, floors and bays are the plain
 wall's, flipped to the millimeter. That leaves out the names and numbers of the floors and bays.
 
-Proved, whether or not a building comes back:
+These hold whether or not a building comes back:
 - Reading rules always ends, and so does work on a wall.
 - No wall takes more than `max_steps` steps. Trying a door, a window or a `neighbor` condition takes at
   least one for every 64 contacts. That the steps limit the time and the memory isn't proved.
@@ -322,38 +360,31 @@ Proved, whether or not a building comes back:
 The compiler checks that the Stet code uses no clock, file or random source, and that generating can't
 change the rules.
 
-Only tested:
-- Reading the notation.
-- That a line lays all of its parts in order, how often one repeats, and how they share what's left over.
-- That a building is found whenever one fits, that `else` and `per building` are honored, and that an
-  endless rule is named. These, and the reading, are compared with a plain model, on random rules
-  that have every kind of condition.
-- Which spots are floors and bays, their names and numbers, that marks change no piece, and that a
-  choice `per floor` or `per column` holds wherever it fits. These are tried on random rules too.
-- That a whole mirrored building is the plain one's mirror image, and the names and numbers of its
-  floors and bays, on random rules and lots. Also the walls and positions that its errors give.
-- That lines which don't fit, and rules that lead to each other, don't make the work multiply with
-  each floor or rule.
-- That a runaway rule is stopped quickly, even with many contacts, many lines or long names, and that
-  a runaway recursion is the one that's named, whatever was tried before it. The 200 MB is only
-  measured by hand.
-- That the 800 m towers are built within the `max_steps` that this page gives, with contacts that are
-  scattered over their walls or cover them.
-- That lines are chosen as often as their weights say, and that heights and columns draw on their own.
-- That a seed gives the same building in any order, on several threads at once.
-- The starter styles: that they cover any box up to 60 m, that a shop of an ordinary size has display
-  windows on every street wall, and that a house from 6 m, or a shop from 6.5 m, has an upstairs.
-- That where no neighbor touches it, a starter style's street wall of 3 x 3 m or more has a door, and
-  a warehouse's wall from 4.5 m wide and 4 m high has a loading door on the street, or a window off it.
-- That on a house's or a shop's street wall from 3 m wide and 4.5 m high, a neighbor changes nothing
-  above the ground story but the bays whose openings it's in the way of.
-- That the starter styles have every door and window in a floor and a bay, and that the columns and
-  the floors of Apartments match.
-- That seeds keep the buildings that the earlier starter styles gave them, as far as NOTES.md says.
-- The C++ interface, including how it passes on the callbacks' answers and copies out the floors and
-  bays, the demo, and this page's examples.
+### Only tested
 
-`sh test/hosts.sh` runs the C++ tests, and fails if one of the largest jobs takes 2 s. A house takes
-about 40 µs. The slowest runaway that's been measured took 1 s, among 100,000 scattered contacts. Each
-wall has `max_steps` of its own, so four that all come close to the default take about 1 GB, or
-1.6 GB if the labels have 60 letters. `lay_out` takes 250 MB more for those.
+- **What the rules mean.** On random rules, the library is compared with a slow, plain model of this
+  page. That tests how the notation is read, how a line orders, repeats and sizes its parts, that `else`
+  and each `per` are honored, that a building is found whenever one fits, and that an endless rule is
+  named. It also tests which spots are floors and bays, with their names and numbers, and that marks
+  change no piece.
+- **Seeds.** Lines are chosen as often as their weights say, and each height and column draws on its
+  own. A seed gives the same building in any order and on several threads at once. It also keeps the
+  building that older starter styles gave it, as far as NOTES.md's rule on seeds says.
+- **Mirroring.** A whole mirrored building is the plain one's mirror image, its floors and bays have
+  the right names and numbers, and its errors give the right walls and positions.
+- **Limits.** Lines that don't fit, and rules that lead to each other, don't make the work multiply. A
+  runaway rule is stopped quickly, and a runaway recursion is the one that's named. The 800 m towers
+  are built within the steps that this page gives. Memory is only measured by hand.
+- **The starter styles.** They cover any box up to 60 m, and they keep the rules that NOTES.md gives
+  for their street doors, shop windows, stories, warehouses, neighbors, floors and bays.
+- **The C++.** Tests call the built library through its interface, run the demo, and check that this
+  page's examples print what it shows.
+
+## Working on the library
+
+    stet prove --thorough
+    stet test --thorough --scripts
+
+Those run all of the proofs and the tests, and `sh test/hosts.sh` runs just the C++ ones. AGENTS.md
+says where the code and the tests are. NOTES.md lists the rules that must always hold, and the finer
+points that this page leaves out.

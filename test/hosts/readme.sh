@@ -1,4 +1,5 @@
-# Builds and runs README.md's C++ examples. Run it in the project's top folder, after `make`.
+# Builds and runs README.md's C++ examples, and checks that each prints what's shown below it.
+# Run it in the project's top folder, after `make`.
 set -e
 
 work=$(mktemp -d)
@@ -13,9 +14,6 @@ readme_block() {
 for number in 1 2 3; do
   readme_block cpp "$number" > "$work/house.cpp"
   c++ -std=c++17 -Idist/include "$work/house.cpp" dist/libfacade.a -pthread -o "$work/house"
-  "$work/house" > "$work/printed$number"
+  "$work/house" > "$work/printed"
+  readme_block text "$number" | diff - "$work/printed"
 done
-
-# The later ones print what README.md says.
-readme_block text 1 | diff - "$work/printed2"
-readme_block text 2 | diff - "$work/printed3"
