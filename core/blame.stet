@@ -34,6 +34,8 @@ fn outermost(jobs: [Job]) -> Job { jobs.first() else panic("a rule is in progres
 // Leaves out the jobs before the long one. That's the innermost job that took most of the steps and
 // isn't inside another of its own rule, so a recursion is kept from where it began.
 fn without_lead_up(jobs: [Job], half: Size) -> [Job] {
+  claim result.size <= jobs.size and result == jobs[jobs.size - result.size..]
+
   // Only one job at each depth can have taken most of the steps, so each is inside the one before.
   var seen = Set<Size>(), long: Size = 0
   for at, job in jobs {
