@@ -365,8 +365,8 @@ change the rules.
 - **What the rules mean.** On random rules, the library is compared with a slow, plain model of this
   page. That tests how the notation is read, how a line orders, repeats and sizes its parts, that `else`
   and each `per` are honored, that a building is found whenever one fits, and that an endless rule is
-  named. It also tests which spots are floors and bays, with their names and numbers, and that marks
-  change no piece.
+  named. Random rules also test which spots are floors and bays, with their names and numbers, and that
+  marks change no piece.
 - **Seeds.** Lines are chosen as often as their weights say, and each height and column draws on its
   own. A seed gives the same building in any order and on several threads at once. It also keeps the
   building that older starter styles gave it, as far as NOTES.md's rule on seeds says.
@@ -376,7 +376,7 @@ change the rules.
   runaway rule is stopped quickly, and a runaway recursion is the one that's named. The 800 m towers
   are built within the steps that this page gives. Memory is only measured by hand.
 - **The starter styles.** They cover any box up to 60 m, and they keep the rules that NOTES.md gives
-  for their street doors, shop windows, stories, warehouses, neighbors, floors and bays.
+  for their street doors, shop windows, stories, warehouses, apartments, neighbors, floors and bays.
 - **The C++.** Tests call the built library through its interface, run the demo, and check that this
   page's examples print what it shows.
 
