@@ -4,7 +4,7 @@ import /core/regions { Region }
 import /facade { Block, Facade, Rules }
 import ./helpers/houses { house, house_line, house_lot, tall, tall_lot, upright, upright_lot }
 import ./helpers/lots { Lot }
-import ./helpers/walls { bare_pieces, count, describe, home_of, marked }
+import ./helpers/walls { bare_pieces, describe, home_of, marked }
 
 test "a house has its floors and bays, and each piece knows which it's in" (seed: u64) {
   rules = Rules.parse(house)

@@ -6,7 +6,7 @@ import /core/problem { Problem }
 import /facade { Facade, Rules }
 import ./helpers/houses { house, house_line, house_lot, tall, tall_lot, upright, upright_lot }
 import ./helpers/lots { Lot }
-import ./helpers/walls { count, home_of, marked, windows }
+import ./helpers/walls { home_of, windows }
 
 fn with_glass(text: Str, words: Str) -> Rules {
   Rules.parse(text.replace("rule Glass", "rule Glass {words}"))

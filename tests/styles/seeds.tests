@@ -11,7 +11,7 @@ import ../helpers/lots { Lot, touching }
 import ../helpers/starters {
   apartments, corner_shop, corner_streets, row_house, starter_styles, street_plans, town, warehouse,
 }
-import ../helpers/walls { bare_pieces, count, doors, pieces_from, rects }
+import ../helpers/walls { bare_pieces, count, doors, pieces_from }
 
 const before_street_doors: [u8] = embed "old/1_before_street_doors.rules"
 const before_low_neighbors: [u8] = embed "old/2_before_low_neighbors.rules"

@@ -4,7 +4,7 @@ import /core/geometry { Side }
 import /facade { Block, Facade, Rules }
 import ../helpers/lots { Lot }
 import ../helpers/starters { corner_shop, corner_streets, town }
-import ../helpers/walls { count, doors, rects, windows }
+import ../helpers/walls { count, doors, rects }
 
 fn display_width(facade: Facade) -> Int { rects(facade, "display").sum(rect => rect.width) }
 

@@ -7,7 +7,7 @@ import ../helpers/starters {
   apartments, corner_shop, corner_streets, has_slim_trim, row_house, story_windows, street_plans,
   town,
 }
-import ../helpers/walls { count, windows }
+import ../helpers/walls { count }
 
 fn has_low_window(facade: Facade) -> Bool { story_windows(facade).any(window => window.y <= 1600) }
 
